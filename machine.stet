@@ -1,0 +1,27 @@
+// The machines that a caller wants restarted.
+
+pub data Machine {
+  name: Text,
+  // The machine's type. Machines of one type are expected to take a restart alike.
+  kind: Text,
+  // How long it's expected to be down.
+  estimate: Duration,
+}
+
+// Why a list of machines can't be used. `position` counts from 0.
+pub data InvalidMachine { position: Int, flaw: Flaw }
+pub type Flaw = no_name | no_kind | no_estimate | listed_twice
+
+// A forgotten type would skip a trial, and a forgotten estimate would fit any window.
+pub fn check_machines(machines: [Machine]) fails InvalidMachine {
+  var seen = Set<Text>()
+  for position, machine in machines {
+    if machine.name.is_empty() { fail InvalidMachine { position, flaw: :no_name } }
+    if machine.kind.is_empty() { fail InvalidMachine { position, flaw: :no_kind } }
+    if machine.estimate <= 0s { fail InvalidMachine { position, flaw: :no_estimate } }
+    if seen.has(machine.name) { fail InvalidMachine { position, flaw: :listed_twice } }
+    seen.add(machine.name)
+  }
+}
+
+pub fn names_of(machines: [Machine]) -> List<Text> { machines.map(machine => machine.name) }

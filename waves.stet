@@ -1,0 +1,1 @@
+// Restarts machines in waves that the caller's own tool has approved.
