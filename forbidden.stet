@@ -1,0 +1,75 @@
+// Learns which small sets of machines may not be down together.
+//
+// This supposes that an outage stays forbidden when more machines join it. If the judge doesn't
+// work that way, waves may be smaller than they could be, but each still needs its own approval.
+
+import ./fleet { Fleet }
+
+// A pool that can spare 10 of its 100 machines has about 10^14 forbidden sets. Each would take many
+// questions to find and would hardly ever come up again, so only small sets are learned.
+const max_set_size = 4
+
+pub type Forbidden {
+  pub readonly sets: List<List<Text>> = [],
+  // For each machine, the positions in `sets` of those that it's in.
+  positions: Map<Text, List<Size>> = Map(),
+}
+
+pub fn Forbidden.new() -> Forbidden { Forbidden {} }
+
+// Asks the judge about parts of an outage that it refused, and remembers the set that's to blame.
+// Returns false if that set is too large to be worth learning.
+pub fn Forbidden.learn(edit self, refused: [Text]) -> Bool {
+  require not refused.is_empty()
+
+  if @find_within(Set.of(refused)) is not none { return true }
+  set = narrow_down(refused) else return false
+  for name in set { @positions.get_or_insert(name, []).push(@sets.size) }
+  @sets.push(set)
+  true
+}
+
+// Returns a learned set whose machines are all in the outage.
+pub fn Forbidden.find_within(self, outage: Set<Text>) -> List<Text>? {
+  for name in outage {
+    positions = @positions.get(name) else continue
+    for position in positions {
+      if @sets[position].all(member => outage.has(member)) { return @sets[position] }
+    }
+  }
+
+  none
+}
+
+// Returns the size of the shortest start of `suspects` that's refused together with `culprits`.
+// All of them together have to be refused, and the culprits alone allowed.
+pub fn shortest_refused(suspects: [Text], culprits: [Text]) -> Size {
+  require not suspects.is_empty()
+  claim if succeeds { 1 <= result <= suspects.size }
+
+  // The machines of a service tend to be listed together, so this starts near the end, and takes
+  // longer strides until it's a binary search.
+  var allowed = 0, refused = suspects.size
+  while refused - allowed > 1 {
+    stride = min(suspects.size - refused + 1, (refused - allowed) / 2)
+    size = refused - stride
+    if Fleet.may_be_down(suspects[..size] + culprits) { allowed = size } else { refused = size }
+  }
+
+  refused
+}
+
+// Finds a refused part of the outage that needs every one of its machines to be refused.
+fn narrow_down(refused: [Text]) -> List<Text>? {
+  require not refused.is_empty()
+
+  var suspects = refused, culprits = List<Text>()
+  while culprits.size < max_set_size {
+    position = shortest_refused(suspects, culprits) - 1
+    culprits.push(suspects[position])
+    suspects = suspects[..position]
+    if suspects.is_empty() or not Fleet.may_be_down(culprits) { return culprits.sorted() }
+  }
+
+  none
+}
