@@ -1,6 +1,7 @@
 // A fake of the caller's tool, for the other tests.
 
 import ./fleet { Fleet, FleetError }
+import ./machine { Machine }
 
 // A service stays available with up to `spare` of its members down.
 pub data Service { members: List<Text>, spare: Int }
@@ -18,3 +19,12 @@ pub Campus is Fleet {
 pub fn names(words: Str) -> List<Text> { words.words().map(word => copy word) }
 
 pub fn service(members: Str, spare: Int) -> Service { Service { members: names(members), spare } }
+
+// A machine's type is its name without the number.
+pub fn server(name: Str, estimate: Duration = 10m) -> Machine {
+  Machine { name, kind: name.trim_chars(digits), estimate }
+}
+
+const digits = ascii_set("0123456789")
+
+pub fn servers(words: Str) -> List<Machine> { words.words().map(name => server(name)) }
