@@ -10,35 +10,55 @@ import ./fleet { Fleet }
 const max_set_size = 4
 
 pub type Forbidden {
-  pub readonly sets: List<List<Text>> = [],
+  // Each set's names are sorted.
+  pub readonly sets: Set<List<Text>> = Set(),
   // For each machine, the positions in `sets` of those that it's in.
   positions: Map<Text, List<Size>> = Map(),
+  // The machines that are a forbidden set by themselves.
+  essential: Set<Text> = Set(),
 }
+
+// An outage that's being put together, and the machines that are known not to fit in it.
+pub type Outage { members: Set<Text> = Set(), pub readonly barred: Set<Text> }
 
 pub fn Forbidden.new() -> Forbidden { Forbidden {} }
 
 // Asks the judge about parts of an outage that it refused, and remembers the set that's to blame.
-// Returns false if that set is too large to be worth learning.
-pub fn Forbidden.learn(edit self, refused: [Text]) -> Bool {
+// Returns none if that set is too large to be worth learning.
+pub fn Forbidden.learn(edit self, refused: [Text]) -> List<Text>? {
   require not refused.is_empty()
 
-  if @find_within(Set.of(refused)) is not none { return true }
-  set = narrow_down(refused) else return false
-  for name in set { @positions.get_or_insert(name, []).push(@sets.size) }
-  @sets.push(set)
-  true
-}
-
-// Returns a learned set whose machines are all in the outage.
-pub fn Forbidden.find_within(self, outage: Set<Text>) -> List<Text>? {
-  for name in outage {
-    positions = @positions.get(name) else continue
-    for position in positions {
-      if @sets[position].all(member => outage.has(member)) { return @sets[position] }
-    }
+  set = try narrow_down(refused)
+  if not @sets.has(set) {
+    for name in set { @positions.get_or_insert(name, []).push(@sets.size) }
+    if set is [name] { @essential.add(name) }
+    @sets.add(set)
   }
 
-  none
+  set
+}
+
+pub fn Outage.new(down: Set<Text>, forbidden: Forbidden) -> Outage {
+  var outage = Outage { barred: forbidden.essential }
+  for name in down { outage.add(name, forbidden) }
+  outage
+}
+
+// Adds a machine, and bars each one that would now complete a forbidden set.
+pub fn Outage.add(edit self, name: Str, forbidden: Forbidden) {
+  @members.add(name)
+  positions = forbidden.positions.get(name) else return
+  for position in positions {
+    still_up = forbidden.sets.key_at(position).filter(member => not @members.has(member))
+    if still_up is [last] { @barred.add(last) }
+  }
+}
+
+// Lists the outage's machines, followed by one more.
+pub fn Outage.plus(self, name: Str) -> List<Text> {
+  var names = @members.keys()
+  names.push(name)
+  names
 }
 
 // Returns the size of the shortest start of `suspects` that's refused together with `culprits`.

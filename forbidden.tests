@@ -2,37 +2,38 @@ import ./campus { Campus, Service, names, service }
 
 with Fleet = Campus {}
 
-test "a refusal is narrowed down to the machines that caused it" {
+test "a refusal is narrowed down to the machines that caused it, and remembered once" {
   Fleet.services = [service("b e", 1)]
   var forbidden = Forbidden()
-  expect forbidden.learn(names("a b c d e f"))
-  expect forbidden.sets == [names("b e")]
-  expect forbidden.find_within(Set.of(names("e x b"))) == names("b e")
-  expect forbidden.find_within(Set.of(names("a b c"))) is none
+  expect forbidden.learn(names("a b c d e f")) == names("b e")
+  expect forbidden.learn(names("e x b")) == names("b e")
+  expect forbidden.sets.keys() == [names("b e")]
 }
 
-test "a refusal that's already explained costs no questions" {
-  Fleet.services = [service("a b", 1)]
+test "an outage bars the machines that would complete a learned set" {
+  Fleet.services = [service("a b c", 2), service("z", 0)]
   var forbidden = Forbidden()
-  expect forbidden.learn(names("a b c"))
-  asked = Fleet.may_be_down.calls.size
-  expect forbidden.learn(names("d b a"))
-  expect Fleet.may_be_down.calls.size == asked and forbidden.sets.size == 1
+  _ = forbidden.learn(names("a b c"))
+  _ = forbidden.learn(names("z"))
+
+  var outage = Outage(Set.of(names("c")), forbidden)
+  expect outage.barred == Set.of(names("z"))
+  outage.add("a", forbidden)
+  expect outage.barred == Set.of(names("b z"))
 }
 
 test "a set of four is learned, and a set of five isn't" {
   spare = each(3, 4)
   Fleet.services = [service("a b c d e", spare)]
   var forbidden = Forbidden()
-  expect forbidden.learn(names("a b c d e")) == (spare == 3)
+  expect (forbidden.learn(names("a b c d e")) is not none) == (spare == 3)
   expect forbidden.sets.size == if spare == 3 { 1 } else { 0 }
 }
 
 test "a pair among a thousand machines takes few questions" {
   Fleet.services = [service("m3 m600", 1)]
   var forbidden = Forbidden()
-  expect forbidden.learn(List.filled_by(1000, i => "m{i}"))
-  expect forbidden.sets == [names("m3 m600")]
+  expect forbidden.learn(List.filled_by(1000, i => "m{i}")) == names("m3 m600")
   expect Fleet.may_be_down.calls.size <= 40
 }
 
