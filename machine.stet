@@ -25,3 +25,10 @@ pub fn check_machines(machines: [Machine]) fails InvalidMachine {
 }
 
 pub fn names_of(machines: [Machine]) -> List<Text> { machines.map(machine => machine.name) }
+
+// A wave's machines restart side by side, so it takes as long as its slowest.
+pub fn estimate_of(wave: [Machine]) -> Duration {
+  var longest = 0s
+  for machine in wave { longest = max(longest, machine.estimate) }
+  longest
+}

@@ -1,11 +1,21 @@
 // What became of each machine.
 
+pub data Outcome { name: Text, status: Status }
+
 pub type Status =
   | finished
   // Its restart failed, with this message.
   | failed(Text)
   // Its restart began, and the tool hasn't said how that ended.
   | unconfirmed
+  | postponed(Delay)
+  | blocked(Obstacle)
+
+// Why a machine was left for another window.
+pub type Delay =
+  | no_time
+  // The tool's answers about it kept changing.
+  | unsettled
 
 // What keeps a machine from being restarted, however much time there is.
 pub type Obstacle =
@@ -13,3 +23,5 @@ pub type Obstacle =
   // These two name the trial of the machine's type.
   | trial_failed(Text)
   | trial_down(Text)
+  // The judge won't have these machines down together.
+  | refused(List<Text>)

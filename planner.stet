@@ -1,0 +1,111 @@
+// Packs the machines that are still waiting into waves. A plan is only a proposal.
+
+import ./fleet { Fleet }
+import ./forbidden { Forbidden, Outage }
+import ./machine { Machine, estimate_of, names_of }
+import ./progress { Progress }
+
+pub data Situation { progress: Progress, down: Set<Text>, time_left: Duration }
+
+pub data Plan {
+  waves: List<List<Machine>>,
+  // How things will stand if each wave succeeds in its estimated time.
+  ending: Situation,
+}
+
+pub fn make_plan(machines: [Machine], take start: Situation, edit forbidden: Forbidden) -> Plan {
+  var waves = List<List<Machine>>(), situation = start
+  loop {
+    wave = pack_wave(candidates_for(machines, situation), situation, edit forbidden)
+    if wave.is_empty() { return Plan { waves, ending: situation } }
+
+    situation.progress.begin(wave)
+    for machine in wave { situation.progress.end(machine, :finished) }
+    situation.time_left -= estimate_of(wave)
+    waves.push(wave)
+  }
+}
+
+// Lists the waiting machines that there's time for, in the order to offer them a place. Possible
+// trials come first, since others wait for them, and keep the caller's order. The rest go slowest
+// first, so that slow machines share their waves.
+fn candidates_for(machines: [Machine], situation: Situation) -> List<Machine> {
+  progress = situation.progress
+  var candidates = machines.filter(machine => {
+    not progress.started.has(machine.name) and machine.estimate <= situation.time_left
+  })
+
+  candidates.sort_by(machine => {
+    if progress.trials.has(machine.kind) { (1, -machine.estimate) } else { (0, 0s) }
+  })
+
+  candidates
+}
+
+fn pack_wave(
+  candidates: [Machine],
+  situation: Situation,
+  edit forbidden: Forbidden,
+) -> List<Machine> {
+  guess = pack_from_memory(candidates, situation, forbidden)
+  if not guess.is_empty() and Fleet.may_be_down(situation.down.keys() + names_of(guess)) {
+    return guess
+  }
+
+  pack_by_asking(candidates, situation, edit forbidden)
+}
+
+// Takes each candidate that no learned set rules out.
+fn pack_from_memory(
+  candidates: [Machine],
+  situation: Situation,
+  forbidden: Forbidden,
+) -> List<Machine> {
+  var wave = List<Machine>(), outage = Outage(situation.down, forbidden)
+  for machine in candidates {
+    if outage.barred.has(machine.name) { continue }
+    if not situation.progress.may_join(machine, wave, situation.down) { continue }
+    outage.add(machine.name, forbidden)
+    wave.push(machine)
+  }
+
+  wave
+}
+
+// Takes each candidate that the judge allows beside those before it, and learns from the others.
+fn pack_by_asking(
+  candidates: [Machine],
+  situation: Situation,
+  edit forbidden: Forbidden,
+) -> List<Machine> {
+  var wave = List<Machine>(), outage = Outage(situation.down, forbidden)
+
+  // When a large pool has no more to spare, its machines are refused one after another. So after
+  // one refusal that taught nothing, those that directly follow it aren't looked into.
+  var is_learning = true
+
+  for machine in candidates {
+    // A judge can change its mind, so memory alone never leaves a wave empty.
+    is_barred = outage.barred.has(machine.name)
+    if is_barred and not wave.is_empty() { continue }
+    if not situation.progress.may_join(machine, wave, situation.down) { continue }
+
+    proposal = outage.plus(machine.name)
+    if not Fleet.may_be_down(proposal) {
+      if is_learning and not is_barred { is_learning = forbidden.learn(proposal) is not none }
+      continue
+    }
+
+    if is_barred {
+      // It has changed its mind, so the other sets may be out of date too.
+      forbidden = Forbidden()
+      outage = Outage(situation.down, forbidden)
+    }
+
+    outage.add(machine.name, forbidden)
+    wave.push(machine)
+    is_learning = true
+  }
+
+  wave
+}
