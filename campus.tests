@@ -1,19 +1,96 @@
 // A fake of the caller's tool, for the other tests.
 
-import ./fleet { Fleet, FleetError }
+import ./fleet { Fleet, FleetError, RestartResult }
 import ./machine { Machine }
 
 // A service stays available with up to `spare` of its members down.
 pub data Service { members: List<Text>, spare: Int }
 
-pub data Campus { services: List<Service> = [] }
+// Something that happens just before a health check.
+pub type Surprise = calm | crash(Text) | recovery(Text) | new_rules(List<Service>)
+
+pub data Campus {
+  services: List<Service> = [],
+  offline: List<Text> = [],
+  remaining: Duration = 8h,
+  // The machines that won't come back from a restart.
+  broken: List<Text> = [],
+  // Each health check uses up one of these.
+  surprises: List<Surprise> = [],
+  judging_takes: Duration = 0s,
+  // How long a restart takes, as a percentage of its estimate.
+  pace: Int = 100,
+  // The tool fails once it has answered this many calls.
+  answers_left: Int? = none,
+  restarted: List<List<Machine>> = [],
+}
 
 pub fn Campus.is_available(self, outage: [Text]) -> Bool {
   @services.all(service => service.members.count(name => outage.has(name)) <= service.spare)
 }
 
+fn Campus.count_answer(edit self) {
+  left = @answers_left else return
+  if left == 0 { fail FleetError { message: "link lost" } }
+  @answers_left = left - 1
+}
+
+// Panics if the wave breaks a rule of SPEC.md. This calls none of the library's code.
+fn Campus.audit(self, wave: [Machine]) {
+  earlier = @restarted.flat_map(each_wave => each_wave)
+  if not @is_available(@offline + wave.map(machine => machine.name)) { panic("a service is out") }
+  for machine in wave {
+    if (earlier + wave).count(other => other.name == machine.name) > 1 { panic("restarted twice") }
+    if @offline.has(machine.name) { panic("restarted while down") }
+    if machine.estimate > @remaining { panic("started too late") }
+    if earlier.first_where(other => other.kind == machine.kind) is some(trial) {
+      if @broken.has(trial.name) or @offline.has(trial.name) { panic("its trial failed") }
+    } else if wave.count(other => other.kind == machine.kind) > 1 {
+      panic("a type had no single trial")
+    }
+  }
+}
+
 pub Campus is Fleet {
-  fn may_be_down(self, outage: [Text]) -> Bool fails FleetError { @is_available(outage) }
+  fn down(edit self) -> List<Text> fails FleetError {
+    @count_answer()
+    if not @surprises.is_empty() {
+      match @surprises.remove(0) {
+        :calm => {}
+        :crash(name) => @offline.push(name)
+        :recovery(name) => @offline.retain(other => other != name)
+        :new_rules(services) => @services = services
+      }
+    }
+
+    @offline
+  }
+
+  fn may_be_down(edit self, outage: [Text]) -> Bool fails FleetError {
+    @count_answer()
+    @remaining -= @judging_takes
+    @is_available(outage)
+  }
+
+  fn time_left(edit self) -> Duration fails FleetError {
+    @count_answer()
+    @remaining
+  }
+
+  fn restart(edit self, wave: [Machine]) -> List<RestartResult> fails FleetError {
+    @audit(wave)
+    @restarted.push(wave)
+    @count_answer()
+    slowest = wave.map(machine => machine.estimate).max() else panic("an empty wave")
+    @remaining -= slowest * @pace / 100
+    @offline.append(wave.map(machine => machine.name).filter(name => @broken.has(name)))
+    wave.map(machine => if @broken.has(machine.name) { :failed("no boot") } else { :back })
+  }
+}
+
+// Shows waves as "a b | c".
+pub fn show(waves: [List<Machine>]) -> Text {
+  waves.map(wave => wave.map(machine => machine.name).join(" ")).join(" | ")
 }
 
 pub fn names(words: Str) -> List<Text> { words.words().map(word => copy word) }

@@ -1,8 +1,7 @@
-import ./campus { Campus, Service, names, server, servers, service }
+import ./campus { Campus, Service, names, server, servers, service, show }
 
 with Fleet = Campus {}
 
-// Plans from the start, and shows the waves as "a b | c".
 fn planned(
   machines: [Machine],
   edit forbidden: Forbidden,
@@ -10,7 +9,7 @@ fn planned(
   time_left: Duration = 8h,
 ) -> Text {
   start = Situation { progress: Progress(), down: Set.of(names(down)), time_left }
-  make_plan(machines, start, edit forbidden).waves.map(wave => names_of(wave).join(" ")).join(" | ")
+  show(make_plan(machines, start, edit forbidden).waves)
 }
 
 test "trials go first, and then all that the judge allows" {
