@@ -86,6 +86,8 @@ pub Campus is Fleet {
     @offline.append(wave.map(machine => machine.name).filter(name => @broken.has(name)))
     wave.map(machine => if @broken.has(machine.name) { :failed("no boot") } else { :back })
   }
+
+  fn announce(edit self, _waves: [List<Machine>]) fails FleetError { @count_answer() }
 }
 
 // Shows waves as "a b | c".

@@ -19,4 +19,7 @@ pub port Fleet {
 
   // Restarts the machines side by side, waits for them, and gives a result for each, in order.
   restart(wave: [Machine]) -> List<RestartResult> fails FleetError
+
+  // Hears each new plan for the remaining waves. An empty one means that the run is ending.
+  announce(waves: [List<Machine>]) fails FleetError
 }

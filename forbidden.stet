@@ -62,7 +62,7 @@ pub fn Outage.plus(self, name: Str) -> List<Text> {
 }
 
 // Returns the size of the shortest start of `suspects` that's refused together with `culprits`.
-// All of them together have to be refused, and the culprits alone allowed.
+// It's at least 1, and all of them together are taken to be refused.
 pub fn shortest_refused(suspects: [Text], culprits: [Text]) -> Size {
   require not suspects.is_empty()
   claim if succeeds { 1 <= result <= suspects.size }

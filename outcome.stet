@@ -16,6 +16,8 @@ pub type Delay =
   | no_time
   // The tool's answers about it kept changing.
   | unsettled
+  // The run was cut short before its turn.
+  | interrupted
 
 // What keeps a machine from being restarted, however much time there is.
 pub type Obstacle =

@@ -1,6 +1,6 @@
 // Remembers which machines have been restarted, and decides from that which may go next.
 
-import ./machine { Machine }
+import ./machine { Machine, names_of }
 import ./outcome { Obstacle, Status }
 
 pub type Progress {
@@ -8,11 +8,13 @@ pub type Progress {
   pub readonly started: Map<Text, Status> = Map(),
   // For each type, the name of the first machine that was started.
   pub readonly trials: Map<Text, Text> = Map(),
+  pub readonly waves: List<List<Text>> = [],
 }
 
 pub fn Progress.new() -> Progress { Progress {} }
 
 pub fn Progress.begin(edit self, wave: [Machine]) {
+  @waves.push(names_of(wave))
   for machine in wave {
     @started[machine.name] = :unconfirmed
     if not @trials.has(machine.kind) { @trials[machine.kind] = machine.name }

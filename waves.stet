@@ -1,1 +1,72 @@
 // Restarts machines in waves that the caller's own tool has approved.
+
+import ./fleet { Fleet }
+import ./forbidden { Forbidden }
+import ./launch { launch }
+import ./machine { InvalidMachine, Machine, check_machines }
+import ./planner { Plan, Situation, make_plan }
+import ./progress { Progress }
+import ./report { Report, final_report, interrupted_report }
+
+// Restarts as many of the machines as it safely can. If the tool fails, the run stops, and the
+// report still says how far it got.
+export fn run(machines: [Machine]) -> Report fails InvalidMachine {
+  check_machines(machines)
+  var progress = Progress(), forbidden = Forbidden()
+  {
+    ending = run_waves(machines, edit progress, edit forbidden)
+    final_report(machines, ending, edit forbidden)
+  } catch error {
+    interrupted_report(machines, progress, forbidden, error)
+  }
+}
+
+// Gives the report that `run` would if all went as estimated, and restarts nothing.
+export fn preview(machines: [Machine]) -> Report fails InvalidMachine {
+  claim never uses Fleet.restart
+
+  check_machines(machines)
+  var forbidden = Forbidden()
+  {
+    plan = make_plan(machines, observe(Progress()), edit forbidden)
+    final_report(machines, plan.ending, edit forbidden)
+  } catch error {
+    interrupted_report(machines, Progress(), forbidden, error)
+  }
+}
+
+// Follows a plan until events overtake it, and then makes another, until one comes out empty.
+fn run_waves(machines: [Machine], edit progress: Progress, edit forbidden: Forbidden) -> Situation {
+  // The machines that waves were turned away for, since one last ran. One that's named twice is set
+  // aside, or a tool that kept contradicting itself would hold up all the others.
+  var setbacks = List<Text>()
+
+  loop {
+    eligible = machines.filter(machine => setbacks.count(name => name == machine.name) < 2)
+    plan = make_plan(eligible, observe(progress), edit forbidden)
+    Fleet.announce(plan.waves)
+    if plan.waves.is_empty() { return plan.ending }
+
+    is_partial = eligible.size < machines.size or is_short_of_time(plan, machines)
+    for wave in plan.waves {
+      if launch(wave, edit progress) is :turned_away(name) {
+        setbacks.push(name)
+        break
+      }
+
+      // A machine that was left out gets another chance after each wave, which may have been quick.
+      setbacks.clear()
+      if is_partial or progress.counted_as_down(Fleet.down()) != plan.ending.down { break }
+    }
+  }
+}
+
+fn observe(progress: Progress) -> Situation {
+  Situation { progress, down: progress.counted_as_down(Fleet.down()), time_left: Fleet.time_left() }
+}
+
+fn is_short_of_time(plan: Plan, machines: [Machine]) -> Bool {
+  machines.any(machine => {
+    not plan.ending.progress.started.has(machine.name) and machine.estimate > plan.ending.time_left
+  })
+}

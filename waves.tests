@@ -1,0 +1,105 @@
+import ./campus { Campus, names, server, servers, service, show }
+import ./fleet { FleetError }
+import ./outcome { Status }
+
+with Fleet = Campus {}
+
+fn Report.status(self, name: Str) -> Status {
+  (@outcomes.first_where(outcome => outcome.name == name) else panic("it isn't listed")).status
+}
+
+test "everything is restarted, trials first" {
+  Fleet.services = [service("auth1 auth2 auth3", 1)]
+  report = run(servers("auth1 auth2 auth3 lab1 lab2 lab3"))
+  expect show(Fleet.restarted) == "auth1 lab1 | auth2 lab2 lab3 | auth3"
+  expect report.waves == [names("auth1 lab1"), names("auth2 lab2 lab3"), names("auth3")]
+  expect report.outcomes.all(outcome => outcome.status == :finished)
+  expect report.forbidden == [names("auth2 auth3")] and report.interruption is none
+}
+
+test "an empty list is fine, and a bad one is refused before anything happens" {
+  expect run(servers("a1 a1")) fails InvalidMachine { position: 1, flaw: :listed_twice }
+  expect Fleet.down never called
+  expect run([]).outcomes.is_empty()
+}
+
+test "a failed trial holds back its own type" {
+  Fleet.broken = names("mail1")
+  report = run(servers("mail1 mail2 web1 web2"))
+  expect show(Fleet.restarted) == "mail1 web1 | web2"
+  expect report.status("mail1") == :failed("no boot")
+  expect report.status("mail2") == :blocked(:trial_failed("mail1"))
+}
+
+test "a trial that comes back and then crashes holds back its type" {
+  Fleet.surprises = [:calm, :calm, :crash("mail1")]
+  report = run(servers("mail1 mail2"))
+  expect report.status("mail1") == :finished
+  expect report.status("mail2") == :blocked(:trial_down("mail1"))
+}
+
+test "the remaining waves are revised after a failure" {
+  Fleet.services = [service("w1 w2 w3 w4 w5", 2)]
+  Fleet.broken = names("w2")
+  _ = run(servers("w1 w2 w3 w4 w5"))
+  expect Fleet.announce.calls.map(call => show(call.args.waves))
+    == ["w1 | w2 w3 | w4 w5", "w4 | w5", ""]
+  expect show(Fleet.restarted) == "w1 | w2 w3 | w4 | w5"
+}
+
+test "a crash between the plan and the wave blocks the partner" {
+  Fleet.services = [service("db1 db2", 1)]
+  Fleet.surprises = [:calm, :crash("db2")]
+  report = run(servers("db1 db2 web1"))
+  expect show(Fleet.restarted) == "web1"
+  expect report.status("db1") == :blocked(:refused(names("db1 db2")))
+  expect report.status("db2") == :blocked(:already_down)
+}
+
+test "a machine is restarted once its partner recovers" {
+  Fleet.services = [service("db1 db2", 1)]
+  Fleet.offline = names("db2")
+  Fleet.surprises = [:calm, :calm, :recovery("db2")]
+  _ = run(servers("db1 web1 web2"))
+  expect show(Fleet.restarted) == "web1 | db1 web2"
+}
+
+test "a slow wave postpones the next, and a quick one makes room for it" {
+  (pace, window, status) = each((101, 20m, Status.postponed(:no_time)), (50, 15m, Status.finished))
+  Fleet.pace = pace
+  Fleet.remaining = window
+  expect run(servers("a1 a2")).status("a2") == status
+}
+
+test "in a closed window, a machine that could never go is blocked and not postponed" {
+  Fleet.services = [service("core1", 0)]
+  Fleet.remaining = -1h
+  report = run(servers("core1 web1"))
+  expect report.status("core1") == :blocked(:refused(names("core1")))
+  expect report.status("web1") == :postponed(:no_time)
+}
+
+test "a health check that flaps sets one machine aside, and the rest go on" {
+  Fleet.services = [service("db1 db2", 1)]
+  for _ in 0..50 { Fleet.surprises.append([:recovery("db2"), :crash("db2")]) }
+  report = run(servers("db1 web1 web2"))
+  expect show(Fleet.restarted) == "web1 | web2"
+  expect report.status("db1") == :postponed(:unsettled)
+}
+
+test "a preview restarts nothing, and gives the report of a run that goes as estimated" {
+  Fleet.services = [service("a1 a2 a3", 1), service("core1", 0)]
+  Fleet.remaining = 25m
+  machines = servers("a1 a2 a3 core1") + [server("b1", 15m)]
+  forecast = preview(machines)
+  expect Fleet.restarted.is_empty()
+  expect run(machines) == forecast
+  expect show(Fleet.restarted) == "a1 b1 | a2"
+}
+
+test "a preview that's cut short says so" {
+  Fleet.answers_left = 2
+  report = preview(servers("a1"))
+  expect report.interruption == FleetError { message: "link lost" }
+  expect report.status("a1") == :postponed(:interrupted)
+}
