@@ -1,0 +1,111 @@
+// Whole runs on generated campuses. The fake audits each wave as it starts, and these tests then
+// compare the report with what the fake saw.
+
+import random
+import ./campus { Campus, Service, Surprise }
+import ./fleet { Fleet }
+import ./machine { Machine }
+import ./report { Report }
+import ./waves { preview, run }
+
+with Fleet = Campus {}
+
+// The world is drawn from a seed, since independent values seldom get a run past its first wave.
+fn any_name(edit rng: random.Rng) -> Text { "m{rng.below(16)}" }
+
+fn any_names(edit rng: random.Rng, most: Int) -> List<Text> {
+  Set.of(List.filled_by(rng.below(most + 1), _ => any_name(edit rng))).keys()
+}
+
+fn any_services(edit rng: random.Rng) -> List<Service> {
+  List.filled_by(rng.below(6), _ => {
+    members = any_names(edit rng, 12)
+    Service { members, spare: members.size / 3 + rng.below(3) }
+  })
+}
+
+fn any_surprise(edit rng: random.Rng) -> Surprise {
+  match rng.below(6) {
+    0 => :crash(any_name(edit rng))
+    1 | 2 => :recovery(any_name(edit rng))
+    3 => :new_rules(any_services(edit rng))
+    else => :calm
+  }
+}
+
+// Some of the campus's machines are never listed.
+fn any_machines(edit rng: random.Rng) -> List<Machine> {
+  List.filled_by(rng.below(15), i => {
+    Machine { name: "m{i}", kind: "k{rng.below(3)}", estimate: 5m * (1 + rng.below(4)) }
+  })
+}
+
+fn expect_truth(report: Report, machines: [Machine], campus: Campus) {
+  restarted = campus.restarted.flat_map(wave => wave)
+  expect report.waves == campus.restarted.map(wave => wave.map(machine => machine.name))
+  expect report.outcomes.map(outcome => outcome.name) == machines.map(machine => machine.name)
+
+  for position, machine in machines {
+    status = report.outcomes[position].status
+    trial = restarted.first_where(other => other.kind == machine.kind)?.name
+    is_held = campus.offline.any(name => name == machine.name or name == trial)
+    is_allowed = campus.is_available(campus.offline + [machine.name])
+    has_time = machine.estimate <= campus.remaining
+
+    expect restarted.has(machine) == (status is :finished | :failed(_) | :unconfirmed)
+    expect match status {
+      :finished => not campus.broken.has(machine.name)
+      :failed(_) => campus.broken.has(machine.name)
+      :unconfirmed | :postponed(:interrupted) => report.interruption is not none
+      :postponed(:no_time) => not is_held and is_allowed and not has_time
+      :postponed(:unsettled) => not is_held and is_allowed and has_time
+      :blocked(:already_down) => campus.offline.has(machine.name)
+      :blocked(:trial_failed(name)) => name == trial and campus.broken.has(name)
+      :blocked(:trial_down(name)) => name == trial and campus.offline.has(name)
+      :blocked(:refused(set)) => not campus.is_available(set) and set.all(name => {
+        has_failed = campus.broken.has(name) and restarted.any(other => other.name == name)
+        name == machine.name or campus.offline.has(name) or has_failed
+      })
+    }
+  }
+}
+
+test "whatever happens, no rule is broken and the report is true" (seed: u64) {
+  var rng = random.new(seed)
+  for _ in 0..20 {
+    machines = any_machines(edit rng)
+    var campus = Campus {
+      services: any_services(edit rng),
+      offline: any_names(edit rng, 2),
+      remaining: 5m * rng.below(24),
+      broken: any_names(edit rng, 3),
+      surprises: List.filled_by(rng.below(20), _ => any_surprise(edit rng)),
+      pace: 50 * rng.below(5),
+      answers_left: if rng.below(3) == 0 { rng.below(50) } else { none },
+    }
+
+    report = with Fleet = edit campus { run(machines) }
+    expect_truth(report, machines, campus)
+    expect report.interruption is none or campus.answers_left == 0
+  }
+}
+
+test "on a calm campus, the run matches its preview and leaves out nothing that could go" (
+  seed: u64,
+) {
+  var rng = random.new(seed)
+  for _ in 0..20 {
+    machines = any_machines(edit rng)
+    var campus = Campus {
+      services: any_services(edit rng),
+      offline: any_names(edit rng, 2),
+      remaining: 5m * rng.below(24),
+    }
+
+    (forecast, report) = with Fleet = edit campus { (preview(machines), run(machines)) }
+    expect_truth(report, machines, campus)
+    expect report.waves == forecast.waves and report.outcomes == forecast.outcomes
+    expect report.outcomes.all(outcome => outcome.status != :postponed(:unsettled))
+    expect report.forbidden.all(set => not campus.is_available(set))
+  }
+}
