@@ -1,0 +1,319 @@
+// All of the cgo is in this file, since cgo can't share the header's unnamed structs between files.
+
+package waves
+
+// #cgo LDFLAGS: ${SRCDIR}/lib/libwaves.a
+// #include <stdlib.h>
+// #include "lib/waves.h"
+// const char *call_library(uintptr_t, bool, waves_Heap *, waves_MachineSlice, waves_ReportOrInvalidMachine *);
+import "C"
+
+import (
+	"context"
+	_ "embed"
+	"errors"
+	"fmt"
+	"runtime"
+	"runtime/cgo"
+	"runtime/debug"
+	"strings"
+	"time"
+	"unicode/utf8"
+	"unsafe"
+)
+
+// Go's cache doesn't look at an archive in LDFLAGS, so this makes it notice a new build.
+//
+//go:embed lib/libwaves.a
+var _ string
+
+// A session is one call of the library.
+type session struct {
+	ctx       context.Context
+	fleet     Fleet
+	job       Job
+	isPreview bool
+	answer    arena // It holds the latest callback's answer, which the library copies at once.
+	err       error // What stopped the run, kept here so that errors.Is works on it.
+}
+
+func (s *session) call() (Report, error) {
+	if s.job.WindowEnd.IsZero() {
+		return Report{}, errors.New("waves: the job has no WindowEnd")
+	}
+	for i, machine := range s.job.Machines {
+		if !utf8.ValidString(machine.Name) || !utf8.ValidString(machine.Type) {
+			return Report{}, s.invalidMachine(i, "has a name or type that isn't UTF-8")
+		}
+	}
+	if s.job.Now == nil {
+		s.job.Now = time.Now
+	}
+
+	// Why a call stopped belongs to the thread.
+	runtime.LockOSThread()
+	defer runtime.UnlockOSThread()
+	handle := cgo.NewHandle(s)
+	defer handle.Delete()
+	var memory arena
+	defer memory.free()
+	defer s.answer.free()
+	heap := allocate[C.waves_Heap](&memory, 1)
+	defer C.waves_free_heap(heap)
+
+	result := allocate[C.waves_ReportOrInvalidMachine](&memory, 1)
+	machines := memory.machines(s.job.Machines)
+	if why := C.call_library(C.uintptr_t(handle), C.bool(s.isPreview), heap, machines, result); why != nil {
+		return Report{}, fmt.Errorf("waves: the library stopped, and its report is lost: %s", C.GoString(why))
+	}
+	if result.kind == C.waves_ReportOrInvalidMachine_failed {
+		invalid := payload[C.waves_InvalidMachine](result.anon0[:])
+		return Report{}, s.invalidMachine(int(invalid.position), flaws[invalid.flaw])
+	}
+	return goReport(payload[C.waves_Report](result.anon0[:])), s.err
+}
+
+func (s *session) invalidMachine(i int, flaw string) error {
+	return fmt.Errorf("waves: Machines[%d] (%q) %s", i, s.job.Machines[i].Name, flaw)
+}
+
+// respond runs a callback, and says whether it succeeded. A panic mustn't unwind the library's
+// frames, so it becomes a failure too.
+func respond(handle C.uintptr_t, failure *C.waves_FleetError, callback func(*session) error) (ok C.bool) {
+	s := cgo.Handle(handle).Value().(*session)
+	s.answer.free()
+	fail := func(err error) {
+		s.err = fmt.Errorf("waves: interrupted: %w", err)
+		failure.message = s.answer.message(err)
+	}
+	defer func() {
+		if value := recover(); value != nil {
+			fail(fmt.Errorf("panic: %v\n%s", value, debug.Stack()))
+		}
+	}()
+
+	if err := callback(s); err != nil {
+		fail(err)
+		return false
+	}
+	return true
+}
+
+func respondUnlessCanceled(handle C.uintptr_t, failure *C.waves_FleetError, callback func(*session) error) C.bool {
+	return respond(handle, failure, func(s *session) error {
+		if err := s.ctx.Err(); err != nil {
+			return err
+		}
+		return callback(s)
+	})
+}
+
+//export wavesDown
+func wavesDown(handle C.uintptr_t, answer *C.waves_TextList, failure *C.waves_FleetError) C.bool {
+	return respondUnlessCanceled(handle, failure, func(s *session) error {
+		names, err := s.fleet.Down(s.ctx)
+		if err != nil {
+			return err
+		}
+		for _, name := range names {
+			if !utf8.ValidString(name) {
+				return fmt.Errorf("the name %q from Down isn't UTF-8", name)
+			}
+		}
+		*answer = s.answer.names(names)
+		return nil
+	})
+}
+
+//export wavesMayBeDown
+func wavesMayBeDown(handle C.uintptr_t, outage C.waves_TextSlice, answer *C.bool, failure *C.waves_FleetError) C.bool {
+	return respondUnlessCanceled(handle, failure, func(s *session) error {
+		isAllowed, err := s.fleet.MayBeDown(s.ctx, goSlice(outage.data, outage.size, goString))
+		*answer = C.bool(isAllowed)
+		return err
+	})
+}
+
+//export wavesTimeLeft
+func wavesTimeLeft(handle C.uintptr_t, answer *C.waves_Duration, failure *C.waves_FleetError) C.bool {
+	return respondUnlessCanceled(handle, failure, func(s *session) error {
+		*answer = C.waves_Duration(s.job.WindowEnd.Sub(s.job.Now()).Microseconds())
+		return nil
+	})
+}
+
+//export wavesRestart
+func wavesRestart(handle C.uintptr_t, wave C.waves_MachineSlice, answer *C.waves_RestartResultList, failure *C.waves_FleetError) C.bool {
+	// The wave is already on record as started, and ctx was checked as the time was read.
+	return respond(handle, failure, func(s *session) error {
+		results, err := s.fleet.Restart(s.ctx, goSlice(wave.data, wave.size, goMachine))
+		*answer = s.answer.results(results)
+		return err
+	})
+}
+
+//export wavesAnnounce
+func wavesAnnounce(handle C.uintptr_t, waves C.waves_MachineListSlice, failure *C.waves_FleetError) C.bool {
+	return respondUnlessCanceled(handle, failure, func(s *session) error {
+		if s.job.OnPlan != nil {
+			s.job.OnPlan(goSlice(waves.data, waves.size, goMachines))
+		}
+		return nil
+	})
+}
+
+// An arena holds the C memory of values that go to the library.
+type arena []unsafe.Pointer
+
+func (a *arena) free() {
+	for _, block := range *a {
+		C.free(block)
+	}
+	*a = nil
+}
+
+// allocate returns the first of count zeroed values.
+func allocate[T any](a *arena, count int) *T {
+	var zero T
+	block := C.malloc(C.size_t(count) * C.size_t(unsafe.Sizeof(zero))) // cgo's never returns nil.
+	*a = append(*a, block)
+	clear(unsafe.Slice((*T)(block), count))
+	return (*T)(block)
+}
+
+func cSlice[From, To any](a *arena, items []From, convert func(From) To) *To {
+	first := allocate[To](a, len(items))
+	for i, item := range items {
+		unsafe.Slice(first, len(items))[i] = convert(item)
+	}
+	return first
+}
+
+func goSlice[From, To any](first *From, size C.size_t, convert func(From) To) []To {
+	items := make([]To, size)
+	for i, item := range unsafe.Slice(first, size) {
+		items[i] = convert(item)
+	}
+	return items
+}
+
+func bytesOf[T any](value *T) []byte {
+	return unsafe.Slice((*byte)(unsafe.Pointer(value)), unsafe.Sizeof(*value))
+}
+
+// payload reads a member of a union. cgo shows one as bytes, which may not be aligned.
+func payload[T any](union []byte) (member T) {
+	copy(bytesOf(&member), union)
+	return member
+}
+
+func (a *arena) text(s string) C.waves_Text {
+	data := C.CString(s)
+	*a = append(*a, unsafe.Pointer(data))
+	return C.waves_Text{data: data, size: C.size_t(len(s))}
+}
+
+// An error may quote any bytes, and the library only takes UTF-8.
+func (a *arena) message(err error) C.waves_Text {
+	return a.text(strings.ToValidUTF8(err.Error(), "\uFFFD"))
+}
+
+func (a *arena) names(names []string) C.waves_TextList {
+	return C.waves_TextList{data: cSlice(a, names, a.text), size: C.size_t(len(names))}
+}
+
+func (a *arena) machine(machine Machine) C.waves_Machine {
+	// The library counts microseconds. An estimate rounds up, so that it never gains a place by it.
+	estimate := machine.Estimate.Microseconds()
+	if machine.Estimate%time.Microsecond > 0 {
+		estimate++
+	}
+	return C.waves_Machine{name: a.text(machine.Name), kind: a.text(machine.Type), estimate: C.waves_Duration(estimate)}
+}
+
+func (a *arena) machines(machines []Machine) C.waves_MachineSlice {
+	return C.waves_MachineSlice{data: cSlice(a, machines, a.machine), size: C.size_t(len(machines))}
+}
+
+func (a *arena) result(err error) C.waves_RestartResult {
+	if err == nil {
+		return C.waves_RestartResult{kind: C.waves_RestartResult_back}
+	}
+	result := C.waves_RestartResult{kind: C.waves_RestartResult_failed}
+	message := a.message(err)
+	copy(result.anon0[:], bytesOf(&message))
+	return result
+}
+
+func (a *arena) results(results []error) C.waves_RestartResultList {
+	return C.waves_RestartResultList{data: cSlice(a, results, a.result), size: C.size_t(len(results))}
+}
+
+func goString(text C.waves_Text) string {
+	return string(unsafe.Slice((*byte)(unsafe.Pointer(text.data)), text.size))
+}
+
+func goNames(names C.waves_TextList) []string { return goSlice(names.data, names.size, goString) }
+
+func goMachine(machine C.waves_Machine) Machine {
+	return Machine{goString(machine.name), goString(machine.kind), time.Duration(machine.estimate) * time.Microsecond}
+}
+
+func goMachines(wave C.waves_MachineList) []Machine { return goSlice(wave.data, wave.size, goMachine) }
+
+var flaws = map[C.waves_Flaw]string{
+	C.waves_Flaw_no_name:      "has no name",
+	C.waves_Flaw_no_kind:      "has no type",
+	C.waves_Flaw_no_estimate:  "needs an estimate above zero",
+	C.waves_Flaw_listed_twice: "is listed twice",
+}
+
+var statuses = map[C.uint8_t]Status{
+	C.waves_Status_finished:    Finished,
+	C.waves_Status_failed:      Failed,
+	C.waves_Status_unconfirmed: Unconfirmed,
+	C.waves_Status_postponed:   Postponed,
+	C.waves_Status_blocked:     Blocked,
+}
+
+var delays = map[C.waves_Delay]Reason{
+	C.waves_Delay_no_time:     NoTime,
+	C.waves_Delay_unsettled:   Unsettled,
+	C.waves_Delay_interrupted: Interrupted,
+}
+
+func goObstacle(obstacle C.waves_Obstacle) (Reason, []string) {
+	switch obstacle.kind {
+	case C.waves_Obstacle_already_down:
+		return AlreadyDown, nil
+	case C.waves_Obstacle_trial_failed:
+		return TrialFailed, []string{goString(payload[C.waves_Text](obstacle.anon0[:]))}
+	case C.waves_Obstacle_trial_down:
+		return TrialDown, []string{goString(payload[C.waves_Text](obstacle.anon0[:]))}
+	case C.waves_Obstacle_refused:
+		return Refused, goNames(payload[C.waves_TextList](obstacle.anon0[:]))
+	}
+	panic("waves: the library has an obstacle that this binding doesn't know")
+}
+
+func goOutcome(from C.waves_Outcome) Outcome {
+	outcome := Outcome{Name: goString(from.name), Status: statuses[from.status.kind]}
+	union := from.status.anon0[:]
+	switch outcome.Status {
+	case Failed:
+		outcome.Message = goString(payload[C.waves_Text](union))
+	case Postponed:
+		outcome.Reason = delays[payload[C.waves_Delay](union)]
+	case Blocked:
+		outcome.Reason, outcome.Blockers = goObstacle(payload[C.waves_Obstacle](union))
+	}
+	return outcome
+}
+
+func goReport(report C.waves_Report) Report {
+	return Report{
+		Outcomes:  goSlice(report.outcomes.data, report.outcomes.size, goOutcome),
+		Waves:     goSlice(report.waves.data, report.waves.size, goNames),
+		Forbidden: goSlice(report.forbidden.data, report.forbidden.size, goNames),
+	}
+}

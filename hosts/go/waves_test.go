@@ -1,0 +1,109 @@
+package waves_test
+
+import (
+	"context"
+	"errors"
+	"reflect"
+	"slices"
+	"strings"
+	"testing"
+	"time"
+
+	"waves"
+)
+
+// A fleet allows every outage and succeeds in every restart, unless its fields say otherwise.
+type fleet struct {
+	down      []string
+	judge     func(outage []string) bool
+	failures  map[string]error
+	before    func(method string) error
+	restarted []string
+}
+
+func (f *fleet) enter(method string) error {
+	if f.before == nil {
+		return nil
+	}
+	return f.before(method)
+}
+
+func (f *fleet) Down(context.Context) ([]string, error) {
+	err := f.enter("Down")
+	return f.down, err
+}
+
+func (f *fleet) MayBeDown(_ context.Context, outage []string) (bool, error) {
+	return f.judge == nil || f.judge(outage), f.enter("MayBeDown")
+}
+
+func (f *fleet) Restart(_ context.Context, wave []waves.Machine) (results []error, _ error) {
+	for _, machine := range wave {
+		f.restarted = append(f.restarted, machine.Name)
+		results = append(results, f.failures[machine.Name])
+	}
+	return results, f.enter("Restart")
+}
+
+// A machine's type is its name without the number.
+func jobOf(names ...string) waves.Job {
+	job := waves.Job{WindowEnd: time.Now().Add(time.Hour)}
+	for _, name := range names {
+		machine := waves.Machine{Name: name, Type: strings.TrimRight(name, "0123456789"), Estimate: time.Minute}
+		job.Machines = append(job.Machines, machine)
+	}
+	return job
+}
+
+func expectEqual[T any](t *testing.T, got, want T) {
+	t.Helper()
+	if !reflect.DeepEqual(got, want) {
+		t.Errorf("got  %+v\nwant %+v", got, want)
+	}
+}
+
+func TestTheWholeReportReachesGo(t *testing.T) {
+	job := jobOf("web1", "web2", "mail1", "mail2", "db1", "db2", "dns1", "dns2", "tape1")
+	job.Machines[8].Estimate = 2 * time.Hour
+	var plans [][][]waves.Machine
+	job.OnPlan = func(plan [][]waves.Machine) { plans = append(plans, plan) }
+	f := &fleet{
+		down:     []string{"db2"},
+		judge:    func(outage []string) bool { return !slices.Contains(outage, "db1") || !slices.Contains(outage, "db2") },
+		failures: map[string]error{"mail1": errors.New("no boot \xff")},
+	}
+	f.before = func(method string) error {
+		if method == "Restart" {
+			f.down = []string{"db2", "dns1"}
+		}
+		return nil
+	}
+
+	report, err := waves.Run(t.Context(), f, job)
+	expectEqual(t, err, nil)
+	expectEqual(t, report, waves.Report{
+		Outcomes: []waves.Outcome{
+			{Name: "web1", Status: waves.Finished},
+			{Name: "web2", Status: waves.Finished},
+			{Name: "mail1", Status: waves.Failed, Message: "no boot \uFFFD"},
+			{Name: "mail2", Status: waves.Blocked, Reason: waves.TrialFailed, Blockers: []string{"mail1"}},
+			{Name: "db1", Status: waves.Blocked, Reason: waves.Refused, Blockers: []string{"db1", "db2"}},
+			{Name: "db2", Status: waves.Blocked, Reason: waves.AlreadyDown},
+			{Name: "dns1", Status: waves.Finished},
+			{Name: "dns2", Status: waves.Blocked, Reason: waves.TrialDown, Blockers: []string{"dns1"}},
+			{Name: "tape1", Status: waves.Postponed, Reason: waves.NoTime},
+		},
+		Waves:     [][]string{{"web1", "mail1", "dns1"}, {"web2"}},
+		Forbidden: [][]string{{"db1", "db2"}},
+	})
+	expectEqual(t, report.Names(waves.Finished), []string{"web1", "web2", "dns1"})
+	expectEqual(t, plans[1:], [][][]waves.Machine{{{job.Machines[1]}}, {}})
+}
+
+func TestPreviewRestartsNothing(t *testing.T) {
+	f := &fleet{}
+	report, err := waves.Preview(t.Context(), f, jobOf("büro1", "büro2", "büro3"))
+	expectEqual(t, err, nil)
+	expectEqual(t, report.Waves, [][]string{{"büro1"}, {"büro2", "büro3"}})
+	expectEqual(t, f.restarted, nil)
+}
