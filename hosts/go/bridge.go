@@ -70,7 +70,15 @@ func (s *session) call() (Report, error) {
 		invalid := payload[C.waves_InvalidMachine](result.anon0[:])
 		return Report{}, s.invalidMachine(int(invalid.position), flaws[invalid.flaw])
 	}
-	return goReport(payload[C.waves_Report](result.anon0[:])), s.err
+
+	report := payload[C.waves_Report](result.anon0[:])
+	if !report.interruption.is_some {
+		return goReport(report), nil
+	}
+	if s.err == nil { // No callback failed, but the library couldn't use an answer.
+		s.err = errors.New(goString(report.interruption.value.message))
+	}
+	return goReport(report), fmt.Errorf("waves: interrupted: %w", s.err)
 }
 
 func (s *session) invalidMachine(i int, flaw string) error {
@@ -83,7 +91,7 @@ func respond(handle C.uintptr_t, failure *C.waves_FleetError, callback func(*ses
 	s := cgo.Handle(handle).Value().(*session)
 	s.answer.free()
 	fail := func(err error) {
-		s.err = fmt.Errorf("waves: interrupted: %w", err)
+		s.err = err
 		failure.message = s.answer.message(err)
 	}
 	defer func() {
