@@ -1,0 +1,114 @@
+package main
+
+import (
+	"context"
+	"fmt"
+	"math/rand/v2"
+	"os"
+	"slices"
+	"testing"
+	"time"
+
+	"waves"
+)
+
+func Example_badNight() {
+	c := newCampus()
+	c.down = []string{"db3"}
+	c.broken = []string{"smtp1", "imap6"}
+	fmt.Println(maintain(context.Background(), c, 2*time.Hour, os.Stdout))
+	// Output:
+	// 01:00 waves to go: [6 267 27 26 25 24 22]
+	// 01:15 waves to go: [265 26 26 25 24 22]
+	// 01:30 waves to go: [26 26 25 24 22]
+	// 01:45 waves to go: [25 24 23 22 3]
+	// 02:00 waves to go: [24 23 22 3]
+	// 02:15 waves to go: [23 22 3]
+	// 02:30 waves to go: [22 3]
+	// 02:45 waves to go: [3]
+	// 03:00 waves to go: []
+	// finished: 392 of 400
+	// smtp1 failed: didn't boot
+	// smtp2 blocked: trial failed (smtp1)
+	// smtp3 blocked: trial failed (smtp1)
+	// smtp4 blocked: trial failed (smtp1)
+	// imap6 failed: didn't boot
+	// db1 blocked: refused (db1, db3)
+	// db2 blocked: refused (db2, db3)
+	// db3 blocked: already down
+	// <nil>
+}
+
+// An auditor counts the questions, and checks each wave as it starts.
+type auditor struct {
+	*campus
+	t         *testing.T
+	questions int
+	restarted map[string]bool
+}
+
+func (a *auditor) MayBeDown(ctx context.Context, outage []string) (bool, error) {
+	a.questions++
+	return a.campus.MayBeDown(ctx, outage)
+}
+
+func (a *auditor) Restart(ctx context.Context, wave []waves.Machine) ([]error, error) {
+	outage := slices.Clone(a.down)
+	for _, machine := range wave {
+		if a.restarted[machine.Name] {
+			a.t.Errorf("%s was restarted twice", machine.Name)
+		}
+		a.restarted[machine.Name] = true
+		outage = append(outage, machine.Name)
+	}
+	if isAllowed, _ := a.campus.MayBeDown(ctx, outage); !isAllowed {
+		a.t.Errorf("a service was out while %v were down", outage)
+	}
+	return a.campus.Restart(ctx, wave)
+}
+
+// pools makes a shuffled campus of one type, with a service for each pool.
+func pools(count, size, spare int) *campus {
+	c := &campus{services: map[string][]service{}}
+	for i := range count {
+		name := fmt.Sprintf("pool%d-", i)
+		c.add(name, size, time.Minute, service{name, spare})
+	}
+	for i := range c.machines {
+		c.machines[i].Type = "server"
+	}
+	rand.New(rand.NewPCG(1, 2)).Shuffle(len(c.machines), func(i, j int) {
+		c.machines[i], c.machines[j] = c.machines[j], c.machines[i]
+	})
+	return c
+}
+
+func TestLargeFleetsTakeTheFewestWaves(t *testing.T) {
+	for _, test := range []struct {
+		name                string
+		campus              *campus
+		waves, maxQuestions int
+	}{
+		{"the university", newCampus(), 7, 1000},
+		{"500 pairs", pools(500, 2, 1), 3, 10_000},
+		{"200 quorums of five", pools(200, 5, 2), 4, 25_000},
+		{"20 pools that spare three", pools(20, 50, 3), 18, 200_000},
+		{"one pool of 1000", pools(1, 1000, 100), 11, 6000},
+		{"500 in single file", pools(1, 500, 1), 500, 400_000},
+	} {
+		t.Run(test.name, func(t *testing.T) {
+			a := &auditor{campus: test.campus, t: t, restarted: map[string]bool{}}
+			report, err := waves.Run(t.Context(), a, waves.Job{
+				Machines:  a.machines,
+				WindowEnd: a.now.Add(24 * time.Hour),
+				Now:       func() time.Time { return a.now },
+			})
+			if err != nil || len(a.restarted) != len(a.machines) {
+				t.Fatalf("restarted %d of %d, with the error %v", len(a.restarted), len(a.machines), err)
+			}
+			if len(report.Waves) != test.waves || a.questions > test.maxQuestions {
+				t.Errorf("took %d waves and %d questions", len(report.Waves), a.questions)
+			}
+		})
+	}
+}

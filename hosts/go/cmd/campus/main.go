@@ -1,0 +1,61 @@
+// Campus restarts the servers of a simulated university, whose clock only moves during a restart.
+package main
+
+import (
+	"context"
+	"flag"
+	"fmt"
+	"io"
+	"log"
+	"os"
+	"strings"
+	"time"
+
+	"waves"
+)
+
+func main() {
+	log.SetFlags(0)
+	c := newCampus()
+	window := flag.Duration("window", 4*time.Hour, "the length of the maintenance window")
+	flag.Func("down", "`machines` that are already down, with commas between", c.addTo(&c.down))
+	flag.Func("fail", "`machines` that won't come back from a restart", c.addTo(&c.broken))
+	flag.Parse()
+
+	if err := maintain(context.Background(), c, *window, os.Stdout); err != nil {
+		log.Fatal(err)
+	}
+}
+
+func maintain(ctx context.Context, c *campus, window time.Duration, out io.Writer) error {
+	report, err := waves.Run(ctx, c, waves.Job{
+		Machines:  c.machines,
+		WindowEnd: c.now.Add(window),
+		Now:       func() time.Time { return c.now },
+		OnPlan: func(plan [][]waves.Machine) {
+			var sizes []int
+			for _, wave := range plan {
+				sizes = append(sizes, len(wave))
+			}
+			fmt.Fprintf(out, "%s waves to go: %v\n", c.now.Format("15:04"), sizes)
+		},
+	})
+
+	// The report matters most when the run was cut short, so print it either way.
+	printReport(out, report)
+	return err
+}
+
+func printReport(out io.Writer, report waves.Report) {
+	fmt.Fprintf(out, "finished: %d of %d\n", len(report.Names(waves.Finished)), len(report.Outcomes))
+	for _, outcome := range report.Outcomes {
+		if outcome.Status == waves.Finished {
+			continue
+		}
+		fmt.Fprintf(out, "%s %s: %s%s", outcome.Name, outcome.Status, outcome.Reason, outcome.Message)
+		if outcome.Blockers != nil {
+			fmt.Fprintf(out, " (%s)", strings.Join(outcome.Blockers, ", "))
+		}
+		fmt.Fprintln(out)
+	}
+}
