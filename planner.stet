@@ -5,6 +5,10 @@ import ./forbidden { Forbidden, Outage }
 import ./machine { Machine, estimate_of, names_of }
 import ./progress { Progress }
 
+// Learning a set can take 30 questions, where turning one machine down takes one. So while a wave
+// is packed, only this many refusals are looked into. A later plan goes on to the others.
+const lessons_per_wave = 32
+
 pub data Situation { progress: Progress, down: Set<Text>, time_left: Duration }
 
 pub data Plan {
@@ -82,7 +86,7 @@ fn pack_by_asking(
 
   // When a large pool has no more to spare, its machines are refused one after another. So after
   // one refusal that taught nothing, those that directly follow it aren't looked into.
-  var is_learning = true
+  var is_learning = true, lessons = 0
 
   for machine in candidates {
     // A judge can change its mind, so memory alone never leaves a wave empty.
@@ -92,7 +96,11 @@ fn pack_by_asking(
 
     proposal = outage.plus(machine.name)
     if not Fleet.may_be_down(proposal) {
-      if is_learning and not is_barred { is_learning = forbidden.learn(proposal) is not none }
+      if is_learning and not is_barred and lessons < lessons_per_wave {
+        lessons += 1
+        is_learning = forbidden.learn(proposal) is not none
+      }
+
       continue
     }
 

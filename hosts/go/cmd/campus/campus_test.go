@@ -90,11 +90,11 @@ func TestLargeFleetsTakeTheFewestWaves(t *testing.T) {
 		waves, maxQuestions int
 	}{
 		{"the university", newCampus(), 7, 1000},
-		{"500 pairs", pools(500, 2, 1), 3, 10_000},
-		{"200 quorums of five", pools(200, 5, 2), 4, 25_000},
-		{"20 pools that spare three", pools(20, 50, 3), 18, 200_000},
+		{"500 pairs", pools(500, 2, 1), 3, 1500},
+		{"200 quorums of five", pools(200, 5, 2), 4, 3500},
+		{"20 pools that spare three", pools(20, 50, 3), 18, 20_000},
 		{"one pool of 1000", pools(1, 1000, 100), 11, 6000},
-		{"500 in single file", pools(1, 500, 1), 500, 400_000},
+		{"500 in single file", pools(1, 500, 1), 500, 160_000},
 	} {
 		t.Run(test.name, func(t *testing.T) {
 			a := &auditor{campus: test.campus, t: t, restarted: map[string]bool{}}
@@ -106,8 +106,9 @@ func TestLargeFleetsTakeTheFewestWaves(t *testing.T) {
 			if err != nil || len(a.restarted) != len(a.machines) {
 				t.Fatalf("restarted %d of %d, with the error %v", len(a.restarted), len(a.machines), err)
 			}
+			t.Logf("took %d waves and %d questions", len(report.Waves), a.questions)
 			if len(report.Waves) != test.waves || a.questions > test.maxQuestions {
-				t.Errorf("took %d waves and %d questions", len(report.Waves), a.questions)
+				t.Errorf("wanted %d waves and at most %d questions", test.waves, test.maxQuestions)
 			}
 		})
 	}
