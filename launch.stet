@@ -11,6 +11,33 @@ pub type Launch = ran | turned_away(Text)
 pub fn launch(wave: [Machine], edit progress: Progress) -> Launch {
   require not wave.is_empty()
 
+  // One set of checks starts one wave.
+  claim before Fleet.restart(started) { started == wave and Fleet.restart never called }
+
+  // The judge's latest answer approved an outage that has the whole wave in it, with every machine
+  // that the health check reported, and every one whose restart failed.
+  claim before Fleet.restart(_) {
+    last Fleet.down returned reported
+      and last Fleet.may_be_down(outage) returned true
+      and wave.all(machine => outage.has(machine.name))
+      and reported.all(name => outage.has(name))
+      and every name, status in (old progress).started {
+        if status is :failed(_) { outage.has(name) }
+      }
+  }
+
+  // No machine is restarted while it's reported down.
+  claim before Fleet.restart(_) {
+    last Fleet.down returned reported and wave.all(machine => not reported.has(machine.name))
+  }
+
+  // Each machine's estimate fits in the time that was left after the judge had answered.
+  claim before Fleet.restart(_) {
+    last Fleet.time_left returned left and wave.all(machine => machine.estimate <= left)
+  }
+
+  claim before Fleet.may_be_down(_) { Fleet.time_left never called }
+
   down = progress.counted_as_down(Fleet.down())
   for position, machine in wave {
     if not progress.may_join(machine, wave[..position], down) { return :turned_away(machine.name) }

@@ -25,6 +25,11 @@ pub fn Progress.end(edit self, machine: Machine, status: Status) { @started[mach
 
 // A health check can lag, so a machine whose restart failed counts as down whatever it says.
 pub fn Progress.counted_as_down(self, reported: [Text]) -> Set<Text> {
+  claim reported.all(name => result.has(name))
+  claim every name, status in @started {
+    if status is :failed(_) { result.has(name) }
+  }
+
   var down = Set.of(reported)
   for name, status in @started {
     if status is :failed(_) { down.add(name) }

@@ -8,6 +8,9 @@ import ./planner { Plan, Situation, make_plan }
 import ./progress { Progress }
 import ./report { Report, final_report, interrupted_report }
 
+// So every wave gets the checks that `launch` claims.
+claim never uses Fleet.restart except [launch]
+
 // Restarts as many of the machines as it safely can. If the tool fails, the run stops, and the
 // report still says how far it got.
 export fn run(machines: [Machine]) -> Report fails InvalidMachine {
