@@ -23,3 +23,32 @@ pub port Fleet {
   // Hears each new plan for the remaining waves. An empty one means that the run is ending.
   announce(waves: [List<Machine>]) fails FleetError
 }
+
+// These are for claims, and are about the calls of `restart` so far.
+
+pub spec fn was_started(name: Text) -> Bool {
+  any Fleet.restart(wave) returned _ {
+    any machine in wave { machine.name == name }
+  }
+}
+
+pub spec fn kind_was_started(kind: Text) -> Bool {
+  any Fleet.restart(wave) returned _ {
+    any machine in wave { machine.kind == kind }
+  }
+}
+
+pub spec fn kind_came_back(kind: Text) -> Bool {
+  any Fleet.restart(wave) returned results {
+    results.size == wave.size
+      and any i in 0..wave.size { wave[i].kind == kind and results[i] is :back }
+  }
+}
+
+// Unless one of its type has come back, a machine is the first of its type and the wave's only one.
+pub spec fn respects_trials(wave: [Machine]) -> Bool {
+  every i, machine in wave {
+    kind_came_back(machine.kind)
+      or (not kind_was_started(machine.kind) and every j in 0..i { wave[j].kind != machine.kind })
+  }
+}

@@ -12,7 +12,7 @@ pub fn launch(wave: [Machine], edit progress: Progress) -> Launch {
   require not wave.is_empty()
 
   // One set of checks starts one wave.
-  claim before Fleet.restart(started) { started == wave and Fleet.restart never called }
+  claim before Fleet.restart(started) { started == wave and Fleet.restart.calls.size == 0 }
 
   // The judge's latest answer approved an outage that has the whole wave in it, with every machine
   // that the health check reported, and every one whose restart failed.
@@ -38,6 +38,10 @@ pub fn launch(wave: [Machine], edit progress: Progress) -> Launch {
 
   claim before Fleet.may_be_down(_) { Fleet.time_left never called }
 
+  claim before Fleet.restart(started) { (old progress).allows(started) }
+  claim progress.is_record_since(old progress)
+  claim if succeeds { Fleet.restart never failed }
+
   down = progress.counted_as_down(Fleet.down())
   for position, machine in wave {
     if not progress.may_join(machine, wave[..position], down) { return :turned_away(machine.name) }
@@ -53,6 +57,8 @@ pub fn launch(wave: [Machine], edit progress: Progress) -> Launch {
     return :turned_away(slow.name)
   }
 
+  prove progress.allows(wave)
+
   // This comes first, so that a wave is on record even if the tool fails in the middle of it.
   progress.begin(wave)
   results = Fleet.restart(wave)
@@ -62,12 +68,6 @@ pub fn launch(wave: [Machine], edit progress: Progress) -> Launch {
     }
   }
 
-  for position, machine in wave {
-    progress.end(machine, match results[position] {
-      :back => :finished
-      :failed(message) => :failed(message)
-    })
-  }
-
+  progress.end(wave, results)
   :ran
 }

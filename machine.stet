@@ -32,3 +32,9 @@ pub fn estimate_of(wave: [Machine]) -> Duration {
   for machine in wave { longest = max(longest, machine.estimate) }
   longest
 }
+
+pub spec fn has_distinct_names(machines: [Machine]) -> Bool {
+  every i, machine in machines {
+    every j in 0..i { machines[j].name != machine.name }
+  }
+}

@@ -1,6 +1,6 @@
 // Packs the machines that are still waiting into waves. A plan is only a proposal.
 
-import ./fleet { Fleet }
+import ./fleet { Fleet, RestartResult }
 import ./forbidden { Forbidden, Outage }
 import ./machine { Machine, estimate_of, names_of }
 import ./progress { Progress }
@@ -24,7 +24,7 @@ pub fn make_plan(machines: [Machine], take start: Situation, edit forbidden: For
     if wave.is_empty() { return Plan { waves, ending: situation } }
 
     situation.progress.begin(wave)
-    for machine in wave { situation.progress.end(machine, :finished) }
+    situation.progress.end(wave, List.filled(wave.size, RestartResult.back))
     situation.time_left -= estimate_of(wave)
     waves.push(wave)
   }

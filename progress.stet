@@ -1,6 +1,7 @@
 // Remembers which machines have been restarted, and decides from that which may go next.
 
-import ./machine { Machine, names_of }
+import ./fleet { Fleet, RestartResult, kind_came_back }
+import ./machine { Machine, has_distinct_names, names_of }
 import ./outcome { Obstacle, Status }
 
 pub type Progress {
@@ -14,6 +15,23 @@ pub type Progress {
 pub fn Progress.new() -> Progress { Progress {} }
 
 pub fn Progress.begin(edit self, wave: [Machine]) {
+  claim every name: Text {
+    @started.get(name)
+      == if any machine in wave { machine.name == name } {
+        Status.unconfirmed
+      } else {
+        (old @started).get(name)
+      }
+  }
+
+  // A type keeps its trial, and a new type's trial is one of its machines in this wave.
+  claim every machine in wave { @trials.has(machine.kind) }
+  claim every kind, trial in old @trials { @trials.get(kind) == trial }
+  claim every kind, trial in @trials {
+    (old @trials).has(kind)
+      or any machine in wave { machine.kind == kind and machine.name == trial }
+  }
+
   @waves.push(names_of(wave))
   for machine in wave {
     @started[machine.name] = :unconfirmed
@@ -21,7 +39,25 @@ pub fn Progress.begin(edit self, wave: [Machine]) {
   }
 }
 
-pub fn Progress.end(edit self, machine: Machine, status: Status) { @started[machine.name] = status }
+pub fn Progress.end(edit self, wave: [Machine], results: [RestartResult]) {
+  require results.size == wave.size
+  claim if has_distinct_names(wave) {
+    every i, machine in wave { @started.get(machine.name) == status_after(results[i]) }
+  }
+
+  claim every name: Text {
+    (any machine in wave { machine.name == name }) or @started.get(name) == (old @started).get(name)
+  }
+
+  for position, machine in wave { @started[machine.name] = status_after(results[position]) }
+}
+
+pub fn status_after(restart: RestartResult) -> Status {
+  match restart {
+    :back => :finished
+    :failed(message) => :failed(message)
+  }
+}
 
 // A health check can lag, so a machine whose restart failed counts as down whatever it says.
 pub fn Progress.counted_as_down(self, reported: [Text]) -> Set<Text> {
@@ -56,4 +92,31 @@ pub fn Progress.may_join(self, machine: Machine, wave: [Machine], down: Set<Text
     some(trial) => @started.get(trial) is some(:finished)
     none => wave.all(other => other.kind != machine.kind)
   }
+}
+
+// No machine of the wave has been started, and each follows a good trial or is its type's only one.
+pub spec fn Progress.allows(self, wave: [Machine]) -> Bool {
+  has_distinct_names(wave)
+    and every machine in wave { not @started.has(machine.name) }
+    and every i, machine in wave {
+      match @trials.get(machine.kind) {
+        some(trial) => @started.get(trial) == :finished
+        none => every j in 0..i { wave[j].kind != machine.kind }
+      }
+    }
+}
+
+pub spec fn Progress.has_begun(self, wave: [Machine]) -> Bool {
+  every machine in wave { @started.has(machine.name) and @trials.has(machine.kind) }
+}
+
+// This has all that `earlier` had, and is a true record of the restarts that were asked for since.
+pub spec fn Progress.is_record_since(self, earlier: Progress) -> Bool {
+  every name, status in earlier.started { @started.get(name) == status }
+    and every kind, trial in earlier.trials { @trials.get(kind) == trial }
+    and every Fleet.restart(wave) returned _ { @has_begun(wave) }
+    and every kind, trial in @trials {
+      earlier.trials.has(kind)
+        or (@started.has(trial) and (@started.get(trial) != :finished or kind_came_back(kind)))
+    }
 }

@@ -1,9 +1,9 @@
 import ./campus { names, server, servers }
 
-fn after_trial(status: Status) -> Progress {
+fn after_trial(restart: RestartResult?) -> Progress {
   var progress = Progress()
   progress.begin(servers("web1"))
-  progress.end(server("web1"), status)
+  if restart is some(known) { progress.end(servers("web1"), [known]) }
   progress
 }
 
@@ -13,26 +13,26 @@ test "a trial shares its wave only with other types" {
 }
 
 test "after a good trial, the rest of the type may go together, and each only once" {
-  progress = after_trial(:finished)
+  progress = after_trial(:back)
   expect progress.may_join(server("web3"), servers("web2"), Set())
   expect not progress.may_join(server(each("web1", "web2")), servers("web2"), Set())
 }
 
 test "a trial that hasn't finished holds back its own type alone" {
-  progress = after_trial(each(:failed("no boot"), :unconfirmed))
+  progress = after_trial(each(:failed("no boot"), none))
   expect not progress.may_join(server(each("web1", "web2")), [], Set())
   expect progress.may_join(server("mail1"), [], Set())
 }
 
 test "a trial that goes down later holds back its type" {
   down = Set.of(names("web1"))
-  expect after_trial(:finished).obstacle(server("web2"), down) == :trial_down("web1")
+  expect after_trial(:back).obstacle(server("web2"), down) == :trial_down("web1")
 }
 
 test "a failure after the trial counts as down, and doesn't hold back the type" {
-  var progress = after_trial(:finished)
+  var progress = after_trial(:back)
   progress.begin(servers("web2"))
-  progress.end(server("web2"), :failed("no boot"))
+  progress.end(servers("web2"), [:failed("no boot")])
   down = progress.counted_as_down(names("web4"))
   expect down == Set.of(names("web2 web4"))
   expect progress.may_join(server("web3"), [], down)

@@ -1,6 +1,6 @@
 // Restarts machines in waves that the caller's own tool has approved.
 
-import ./fleet { Fleet }
+import ./fleet { Fleet, kind_came_back, kind_was_started, respects_trials, was_started }
 import ./forbidden { Forbidden }
 import ./launch { launch }
 import ./machine { InvalidMachine, Machine, check_machines }
@@ -14,6 +14,19 @@ claim never uses Fleet.restart except [launch]
 // Restarts as many of the machines as it safely can. If the tool fails, the run stops, and the
 // report still says how far it got.
 export fn run(machines: [Machine]) -> Report fails InvalidMachine {
+  // Nothing more is restarted after a wave that the tool couldn't account for.
+  claim before Fleet.restart(_) { Fleet.restart never failed }
+
+  // No machine is restarted twice.
+  claim before Fleet.restart(wave) {
+    every i, machine in wave {
+      not was_started(machine.name) and every j in 0..i { wave[j].name != machine.name }
+    }
+  }
+
+  // Each type starts with a single trial, and goes no further unless that comes back.
+  claim before Fleet.restart(wave) { respects_trials(wave) }
+
   check_machines(machines)
   var progress = Progress(), forbidden = Forbidden()
   {
@@ -40,11 +53,16 @@ export fn preview(machines: [Machine]) -> Report fails InvalidMachine {
 
 // Follows a plan until events overtake it, and then makes another, until one comes out empty.
 fn run_waves(machines: [Machine], edit progress: Progress, edit forbidden: Forbidden) -> Situation {
+  proved require progress.started.is_empty() and progress.trials.is_empty()
+  claim before Fleet.restart(wave) { respects_trials(wave) }
+
   // The machines that waves were turned away for, since one last ran. One that's named twice is set
   // aside, or a tool that kept contradicting itself would hold up all the others.
   var setbacks = List<Text>()
 
   loop {
+    invariant progress.is_record_since(old progress) and Fleet.restart never failed
+
     eligible = machines.filter(machine => setbacks.count(name => name == machine.name) < 2)
     plan = make_plan(eligible, observe(progress), edit forbidden)
     Fleet.announce(plan.waves)
@@ -52,6 +70,16 @@ fn run_waves(machines: [Machine], edit progress: Progress, edit forbidden: Forbi
 
     is_partial = eligible.size < machines.size or is_short_of_time(plan, machines)
     for wave in plan.waves {
+      invariant progress.is_record_since(old progress) and Fleet.restart never failed
+
+      prove every machine in wave {
+        match progress.trials.get(machine.kind) {
+          some(trial) => progress.started.get(trial) != :finished or kind_came_back(machine.kind)
+          none => not kind_was_started(machine.kind)
+        }
+      }
+
+      prove if progress.allows(wave) { respects_trials(wave) }
       if launch(wave, edit progress) is :turned_away(name) {
         setbacks.push(name)
         break
