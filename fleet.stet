@@ -32,6 +32,13 @@ pub spec fn was_started(name: Text) -> Bool {
   }
 }
 
+pub spec fn was_answered(name: Text, answer: RestartResult) -> Bool {
+  any Fleet.restart(wave) returned results {
+    results.size == wave.size
+      and any i in 0..wave.size { wave[i].name == name and results[i] == answer }
+  }
+}
+
 pub spec fn kind_was_started(kind: Text) -> Bool {
   any Fleet.restart(wave) returned _ {
     any machine in wave { machine.kind == kind }

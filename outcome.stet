@@ -1,5 +1,7 @@
 // What became of each machine.
 
+import ./fleet { was_answered }
+
 pub data Outcome { name: Text, status: Status }
 
 pub type Status =
@@ -27,3 +29,14 @@ pub type Obstacle =
   | trial_down(Text)
   // The judge won't have these machines down together.
   | refused(List<Text>)
+
+pub spec fn Status.is_untouched(self) -> Bool { self is :postponed(_) | :blocked(_) }
+
+// A machine is only called finished or failed on the tool's word.
+pub spec fn is_attested(name: Text, status: Status) -> Bool {
+  match status {
+    :finished => was_answered(name, :back)
+    :failed(message) => was_answered(name, :failed(message))
+    :unconfirmed | :postponed(_) | :blocked(_) => true
+  }
+}

@@ -18,6 +18,14 @@ pub data Plan {
 }
 
 pub fn make_plan(machines: [Machine], take start: Situation, edit forbidden: Forbidden) -> Plan {
+  claim if succeeds {
+    every wave in result.waves {
+      not wave.is_empty() and every machine in wave { machines.has(machine) }
+    }
+  }
+
+  claim if succeeds and result.waves.is_empty() { identical(result.ending, start) }
+
   var waves = List<List<Machine>>(), situation = start
   loop {
     wave = pack_wave(candidates_for(machines, situation), situation, edit forbidden)
@@ -65,6 +73,8 @@ fn pack_from_memory(
   situation: Situation,
   forbidden: Forbidden,
 ) -> List<Machine> {
+  claim every machine in result { candidates.has(machine) }
+
   var wave = List<Machine>(), outage = Outage(situation.down, forbidden)
   for machine in candidates {
     if outage.barred.has(machine.name) { continue }
@@ -82,6 +92,10 @@ fn pack_by_asking(
   situation: Situation,
   edit forbidden: Forbidden,
 ) -> List<Machine> {
+  claim if succeeds {
+    every machine in result { candidates.has(machine) }
+  }
+
   var wave = List<Machine>(), outage = Outage(situation.down, forbidden)
 
   // When a large pool has no more to spare, its machines are refused one after another. So after

@@ -2,7 +2,7 @@
 
 import ./fleet { Fleet, RestartResult, kind_came_back }
 import ./machine { Machine, has_distinct_names, names_of }
-import ./outcome { Obstacle, Status }
+import ./outcome { Obstacle, Status, is_attested }
 
 pub type Progress {
   // Each machine whose restart has begun, by its name.
@@ -115,6 +115,10 @@ pub spec fn Progress.is_record_since(self, earlier: Progress) -> Bool {
   every name, status in earlier.started { @started.get(name) == status }
     and every kind, trial in earlier.trials { @trials.get(kind) == trial }
     and every Fleet.restart(wave) returned _ { @has_begun(wave) }
+    and every Fleet.restart(wave) failed _ { @has_begun(wave) }
+    and every name, status in @started {
+      earlier.started.has(name) or (not status.is_untouched() and is_attested(name, status))
+    }
     and every kind, trial in @trials {
       earlier.trials.has(kind)
         or (@started.has(trial) and (@started.get(trial) != :finished or kind_came_back(kind)))

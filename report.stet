@@ -17,8 +17,19 @@ pub data Report {
   interruption: FleetError?,
 }
 
+pub spec fn Report.agrees_with(self, machines: [Machine], progress: Progress) -> Bool {
+  @outcomes.size == machines.size and every i, outcome in @outcomes {
+    outcome.name == machines[i].name and match progress.started.get(outcome.name) {
+      some(status) => outcome.status == status
+      none => outcome.status.is_untouched()
+    }
+  }
+}
+
 // Reports on a run that has no wave left to start.
 pub fn final_report(machines: [Machine], ending: Situation, edit forbidden: Forbidden) -> Report {
+  claim if succeeds { result.agrees_with(machines, ending.progress) }
+
   var outcomes = List<Outcome>()
   for machine in machines {
     status =
@@ -41,6 +52,8 @@ pub fn interrupted_report(
   forbidden: Forbidden,
   error: FleetError,
 ) -> Report {
+  claim result.agrees_with(machines, progress)
+
   outcomes = machines.map(machine => Outcome {
     name: machine.name,
     status: progress.started.get(machine.name) else why_not_reached(machine, progress),

@@ -4,6 +4,7 @@ import ./fleet { Fleet, kind_came_back, kind_was_started, respects_trials, was_s
 import ./forbidden { Forbidden }
 import ./launch { launch }
 import ./machine { InvalidMachine, Machine, check_machines }
+import ./outcome { is_attested }
 import ./planner { Plan, Situation, make_plan }
 import ./progress { Progress }
 import ./report { Report, final_report, interrupted_report }
@@ -17,6 +18,11 @@ export fn run(machines: [Machine]) -> Report fails InvalidMachine {
   // Nothing more is restarted after a wave that the tool couldn't account for.
   claim before Fleet.restart(_) { Fleet.restart never failed }
 
+  // Only the listed machines are restarted.
+  claim before Fleet.restart(wave) {
+    every machine in wave { machines.has(machine) }
+  }
+
   // No machine is restarted twice.
   claim before Fleet.restart(wave) {
     every i, machine in wave {
@@ -26,6 +32,28 @@ export fn run(machines: [Machine]) -> Report fails InvalidMachine {
 
   // Each type starts with a single trial, and goes no further unless that comes back.
   claim before Fleet.restart(wave) { respects_trials(wave) }
+
+  // The report covers each machine, and makes up no result.
+  claim if succeeds {
+    result.outcomes.size == machines.size and every i, outcome in result.outcomes {
+      outcome.name == machines[i].name and is_attested(outcome.name, outcome.status)
+    }
+  }
+
+  // A machine that's called postponed or blocked wasn't touched, so it's safe to list it again.
+  claim if succeeds {
+    every outcome in result.outcomes {
+      if outcome.status.is_untouched() {
+        not was_started(outcome.name)
+          and every Fleet.restart(wave) failed _ {
+            every machine in wave { machine.name != outcome.name }
+          }
+      }
+    }
+  }
+
+  // Once anything has been restarted, there's a report.
+  claim if fails { Fleet.restart never called }
 
   check_machines(machines)
   var progress = Progress(), forbidden = Forbidden()
@@ -55,6 +83,8 @@ export fn preview(machines: [Machine]) -> Report fails InvalidMachine {
 fn run_waves(machines: [Machine], edit progress: Progress, edit forbidden: Forbidden) -> Situation {
   proved require progress.started.is_empty() and progress.trials.is_empty()
   claim before Fleet.restart(wave) { respects_trials(wave) }
+  claim progress.is_record_since(old progress)
+  claim if succeeds { identical(result.progress, progress) }
 
   // The machines that waves were turned away for, since one last ran. One that's named twice is set
   // aside, or a tool that kept contradicting itself would hold up all the others.
