@@ -12,8 +12,8 @@ const max_set_size = 4
 pub type Forbidden {
   // Each set's names are sorted.
   pub readonly sets: Set<List<Text>> = Set(),
-  // For each machine, the positions in `sets` of those that it's in.
-  positions: Map<Text, List<Size>> = Map(),
+  // For each machine, the sets that it's in.
+  by_member: Map<Text, List<List<Text>>> = Map(),
   // The machines that are a forbidden set by themselves.
   essential: Set<Text> = Set(),
 }
@@ -29,10 +29,9 @@ pub fn Forbidden.learn(edit self, refused: [Text]) -> List<Text>? {
   require not refused.is_empty()
 
   set = try narrow_down(refused)
-  if not @sets.has(set) {
-    for name in set { @positions.get_or_insert(name, []).push(@sets.size) }
+  if @sets.add(set) {
+    for name in set { @by_member.get_or_insert(name, []).push(set) }
     if set is [name] { @essential.add(name) }
-    @sets.add(set)
   }
 
   set
@@ -47,15 +46,17 @@ pub fn Outage.new(down: Set<Text>, forbidden: Forbidden) -> Outage {
 // Adds a machine, and bars each one that would now complete a forbidden set.
 pub fn Outage.add(edit self, name: Str, forbidden: Forbidden) {
   @members.add(name)
-  positions = forbidden.positions.get(name) else return
-  for position in positions {
-    still_up = forbidden.sets.key_at(position).filter(member => not @members.has(member))
+  sets = forbidden.by_member.get(name) else return
+  for set in sets {
+    still_up = set.filter(member => not @members.has(member))
     if still_up is [last] { @barred.add(last) }
   }
 }
 
 // Lists the outage's machines, followed by one more.
 pub fn Outage.plus(self, name: Str) -> List<Text> {
+  claim not result.is_empty()
+
   var names = @members.keys()
   names.push(name)
   names

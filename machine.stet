@@ -24,7 +24,11 @@ pub fn check_machines(machines: [Machine]) fails InvalidMachine {
   }
 }
 
-pub fn names_of(machines: [Machine]) -> List<Text> { machines.map(machine => machine.name) }
+pub fn names_of(machines: [Machine]) -> List<Text> {
+  claim result.size == machines.size
+
+  machines.map(machine => machine.name)
+}
 
 // A wave's machines restart side by side, so it takes as long as its slowest.
 pub fn estimate_of(wave: [Machine]) -> Duration {

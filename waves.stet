@@ -1,5 +1,8 @@
 // Restarts machines in waves that the caller's own tool has approved.
 
+// A panic would lose the report of what has been restarted.
+must not panic
+
 import ./fleet { Fleet, kind_came_back, kind_was_started, respects_trials, was_started }
 import ./forbidden { Forbidden }
 import ./launch { launch }
