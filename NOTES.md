@@ -13,3 +13,15 @@
 4. No wave starts without its estimated time left in the window.
 5. The report tells the truth about every machine, even if the run is cut short.
 6. No machine is left out that could safely have been restarted in the time that was left at the end.
+
+## Other rules
+- A machine that's already down isn't restarted, since someone may be working on it. It gets its turn if it recovers before the run ends.
+- A failure after a type's trial doesn't hold back the type.
+- A run never waits for a machine to recover. It ends as soon as no wave can start.
+- If the judge refuses the machines that are already down, by themselves, everything is blocked, even in other services. A judge that wants work to go on has to allow that.
+- A machine that's both blocked and out of time is reported as blocked.
+- If waves are turned away twice for one machine, with no wave run in between, it's set aside until another wave has run. If none does, and nothing then stands in its way, it's postponed as unsettled.
+- If the judge approves an outage with a learned set in it, every learned set is forgotten. Until then, a set that's out of date can make waves smaller.
+- If `Restart` gives the wrong number of results, its whole wave is unconfirmed, and the run stops.
+- Only `WindowEnd` sets the window. A context's deadline just cancels the run, and a wave that overruns the window isn't interrupted.
+- Names and types are UTF-8 and are compared exactly. A name that's listed twice is an error.

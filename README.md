@@ -1,2 +1,108 @@
 # waves
-A library for Go programs that restarts servers in safe waves. SPEC.md describes it.
+A library for Go programs that restarts servers in safe waves.
+
+Your tool says which machines are down, judges whether a set of them may be down together, and performs the restarts. The library packs the machines into waves, starts each type with a single trial, has each wave approved just before it starts, and plans again when something fails. It's written in Stet, and called through cgo.
+
+## Try it
+You need Stet, Go 1.24 or later, and a C compiler.
+
+```sh
+stet release waves.stet --lib c -o hosts/go/lib
+cd hosts/go
+go run ./cmd/campus
+go run ./cmd/campus -down db3 -fail smtp1,imap6 -window 2h
+go test ./...
+```
+
+[cmd/campus](hosts/go/cmd/campus) is a small caller, which restarts the 400 servers of a simulated university.
+
+## Use it
+After that build, add the package to your module. If this folder is ../waves, that's:
+
+```sh
+go mod edit -require waves@v0.0.0 -replace waves=../waves/hosts/go
+```
+
+```go
+package main
+
+import (
+	"context"
+	"fmt"
+	"log"
+	"time"
+
+	"waves"
+)
+
+type fleet struct{}
+
+// Ask your monitoring here. Include machines that aren't part of the job.
+func (fleet) Down(context.Context) ([]string, error) { return []string{"web4"}, nil }
+
+func (fleet) MayBeDown(_ context.Context, outage []string) (bool, error) {
+	return len(outage) <= 3, nil
+}
+
+// Restart the wave side by side, and wait. A machine's result is nil once Down would see it as up.
+func (fleet) Restart(_ context.Context, wave []waves.Machine) ([]error, error) {
+	return make([]error, len(wave)), nil
+}
+
+func main() {
+	job := waves.Job{WindowEnd: time.Now().Add(2 * time.Hour)}
+	for _, name := range []string{"web1", "web2", "web3", "web4"} {
+		job.Machines = append(job.Machines, waves.Machine{Name: name, Type: "web", Estimate: 5 * time.Minute})
+	}
+
+	// A run that's cut short still has a report, so read it before the error.
+	report, err := waves.Run(context.Background(), fleet{}, job)
+	fmt.Println(report.Waves, report.Names(waves.Blocked)) // [[web1] [web2 web3]] [web4]
+	if err != nil {
+		log.Fatal(err)
+	}
+}
+```
+
+`waves.Preview` gives the same report without restarting anything, and `Job.OnPlan` hears each revised plan. [waves.go](hosts/go/waves.go) has the whole interface.
+
+| In the report, a machine is | If |
+|-|-|
+| finished, or failed | `Restart` said so |
+| unconfirmed | its restart began, and `Restart` gave no result |
+| postponed | there was no time, the run was interrupted, or your tool's answers kept changing |
+| blocked | it's already down, its type's trial failed or is down, or the judge refuses it with what's down |
+
+The library saves nothing and takes no locks. In the next window, list only the machines that are still to do, and don't have two runs at once on the same services.
+
+## How it plans
+A type's trial is the first machine listed that can go, and it may share its wave with other types. The rest go slowest first, each in the first wave that has room. A wave's estimate is its slowest machine's. This doesn't always find the fewest waves.
+
+Refusals are narrowed down to forbidden sets of up to four machines, which later plans avoid without asking. Larger limits, such as 20 of 120 web servers, are respected but not learned, and `Report.Forbidden` isn't a complete list.
+
+Keep `MayBeDown` quick, since a plan can ask about each waiting machine for each wave.
+
+| Fleet | Waves | Questions |
+|-|-:|-:|
+| The 400 servers in cmd/campus | 7 | 938 |
+| 1,000 in pools of 50 that can each spare 3 | 18 | 18,796 |
+| 500 that have to go one at a time | 500 | 156,629 |
+
+## What's proved
+These hold for one run, whatever your tool answers. The first four are checked before each wave, and it's proved that no wave starts unless they hold.
+- Each wave has its own health check and approval. The approved outage includes the wave, the machines reported down, and those whose restart failed.
+- The time is read after that approval, and each machine's estimate fits in what's left.
+- No machine is restarted twice, or while it's reported down.
+- Each type starts with a single machine, and no other of that type starts unless it came back.
+- Only listed machines are restarted, and a preview restarts none.
+- A run's report covers every machine. It calls one finished or failed only if `Restart` said so, and postponed or blocked only if it wasn't touched.
+- The Stet code doesn't panic, though it could run out of memory.
+
+## What's only tested
+- That a run ends, and leaves out no machine that could have gone.
+- The packing, the learned sets, the revising of plans, and that a preview matches a run.
+- That a trial which goes down later holds back its type.
+- The rest of the report: its reasons, its list of waves, and which machines are unconfirmed.
+- All of the Go and C code, including the clock, cancellation and panics in your tool.
+
+A machine can still crash just after its wave's health check, and a wave can take longer than its estimate.

@@ -38,6 +38,7 @@ pub fn launch(wave: [Machine], edit progress: Progress) -> Launch {
 
   claim before Fleet.may_be_down(_) { Fleet.time_left never called }
 
+  // The rules about a whole run, in waves.stet, follow from these.
   claim before Fleet.restart(started) { (old progress).allows(started) }
   claim progress.is_record_since(old progress)
   claim if succeeds { Fleet.restart never failed }

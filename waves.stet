@@ -18,7 +18,7 @@ claim never uses Fleet.restart except [launch]
 // Restarts as many of the machines as it safely can. If the tool fails, the run stops, and the
 // report still says how far it got.
 export fn run(machines: [Machine]) -> Report fails InvalidMachine {
-  // Nothing more is restarted after a wave that the tool couldn't account for.
+  // Nothing more is restarted once the tool has failed in the middle of a wave.
   claim before Fleet.restart(_) { Fleet.restart never failed }
 
   // Only the listed machines are restarted.
