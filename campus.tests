@@ -9,6 +9,8 @@ pub data Service { members: List<Text>, spare: Int }
 // Something that happens just before a health check.
 pub type Surprise = calm | crash(Text) | recovery(Text) | new_rules(List<Service>)
 
+pub type Call = health_check | question | clock | restart | announcement
+
 pub data Campus {
   services: List<Service> = [],
   offline: List<Text> = [],
@@ -23,20 +25,23 @@ pub data Campus {
   // The tool fails once it has answered this many calls.
   answers_left: Int? = none,
   restarted: List<List<Machine>> = [],
+  answered: List<Call> = [],
 }
 
 pub fn Campus.is_available(self, outage: [Text]) -> Bool {
   @services.all(service => service.members.count(name => outage.has(name)) <= service.spare)
 }
 
-fn Campus.count_answer(edit self) {
-  left = @answers_left else return
-  if left == 0 { fail FleetError { message: "link lost" } }
-  @answers_left = left - 1
+fn Campus.count_answer(edit self, call: Call) {
+  if @answers_left == 0 { fail FleetError { message: "link lost" } }
+  @answers_left = @answers_left.map(left => left - 1)
+  @answered.push(call)
 }
 
 // Panics if the wave breaks a rule of SPEC.md. This calls none of the library's code.
 fn Campus.audit(self, wave: [Machine]) {
+  if @answered.last_items(3) is not [:health_check, :question, :clock] { panic("stale checks") }
+
   earlier = @restarted.flat_map(each_wave => each_wave)
   if not @is_available(@offline + wave.map(machine => machine.name)) { panic("a service is out") }
   for machine in wave {
@@ -53,7 +58,7 @@ fn Campus.audit(self, wave: [Machine]) {
 
 pub Campus is Fleet {
   fn down(edit self) -> List<Text> fails FleetError {
-    @count_answer()
+    @count_answer(:health_check)
     if not @surprises.is_empty() {
       match @surprises.remove(0) {
         :calm => {}
@@ -67,27 +72,27 @@ pub Campus is Fleet {
   }
 
   fn may_be_down(edit self, outage: [Text]) -> Bool fails FleetError {
-    @count_answer()
+    @count_answer(:question)
     @remaining -= @judging_takes
     @is_available(outage)
   }
 
   fn time_left(edit self) -> Duration fails FleetError {
-    @count_answer()
+    @count_answer(:clock)
     @remaining
   }
 
   fn restart(edit self, wave: [Machine]) -> List<RestartResult> fails FleetError {
     @audit(wave)
     @restarted.push(wave)
-    @count_answer()
+    @count_answer(:restart)
     slowest = wave.map(machine => machine.estimate).max() else panic("an empty wave")
     @remaining -= slowest * @pace / 100
     @offline.append(wave.map(machine => machine.name).filter(name => @broken.has(name)))
     wave.map(machine => if @broken.has(machine.name) { :failed("no boot") } else { :back })
   }
 
-  fn announce(edit self, _waves: [List<Machine>]) fails FleetError { @count_answer() }
+  fn announce(edit self, _waves: [List<Machine>]) fails FleetError { @count_answer(:announcement) }
 }
 
 // Shows waves as "a b | c".

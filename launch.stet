@@ -8,11 +8,21 @@ import ./progress { Progress }
 // A wave that's turned away names one machine that stood in its way.
 pub type Launch = ran | turned_away(Text)
 
-pub fn launch(wave: [Machine], edit progress: Progress) -> Launch {
+pub fn launch(wave: [Machine], edit progress: Progress) -> Launch uses Fleet {
   require not wave.is_empty()
 
   // One set of checks starts one wave.
   claim before Fleet.restart(started) { started == wave and Fleet.restart.calls.size == 0 }
+
+  // Any call to the tool may be slow. So a restart directly follows one health check, one question
+  // and one look at the time, in that order.
+  claim never uses Fleet except [Fleet.down, Fleet.may_be_down, Fleet.time_left, Fleet.restart]
+  claim before Fleet.may_be_down(_) { Fleet.down returned _ and Fleet.time_left never called }
+  claim before Fleet.restart(_) {
+    Fleet.down.calls.size == 1
+      and Fleet.may_be_down.calls.size == 1
+      and Fleet.time_left.calls.size == 1
+  }
 
   // The judge's latest answer approved an outage that has the whole wave in it, with every machine
   // that the health check reported, and every one whose restart failed.
@@ -35,8 +45,6 @@ pub fn launch(wave: [Machine], edit progress: Progress) -> Launch {
   claim before Fleet.restart(_) {
     last Fleet.time_left returned left and wave.all(machine => machine.estimate <= left)
   }
-
-  claim before Fleet.may_be_down(_) { Fleet.time_left never called }
 
   // The rules about a whole run, in waves.stet, follow from these.
   claim before Fleet.restart(started) { (old progress).allows(started) }
