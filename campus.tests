@@ -17,19 +17,31 @@ pub data Campus {
   remaining: Duration = 8h,
   // The machines that won't come back from a restart.
   broken: List<Text> = [],
+  // Whether the health check goes on showing those as up.
+  health_lags: Bool = false,
   // Each health check uses up one of these.
   surprises: List<Surprise> = [],
+  checking_takes: Duration = 0s,
   judging_takes: Duration = 0s,
+  announcing_takes: Duration = 0s,
   // How long a restart takes, as a percentage of its estimate.
   pace: Int = 100,
   // The tool fails once it has answered this many calls.
   answers_left: Int? = none,
   restarted: List<List<Machine>> = [],
   answered: List<Call> = [],
+  last_question: List<Text> = [],
+  last_time_left: Duration = 0s,
 }
 
 pub fn Campus.is_available(self, outage: [Text]) -> Bool {
   @services.all(service => service.members.count(name => outage.has(name)) <= service.spare)
+}
+
+// A machine that failed its restart is down, whatever the health check shows.
+pub fn Campus.really_down(self) -> List<Text> {
+  restarted = @restarted.flat_map(wave => wave.map(machine => machine.name))
+  Set.of(@offline + restarted.filter(name => @broken.has(name))).keys()
 }
 
 fn Campus.count_answer(edit self, call: Call) {
@@ -42,8 +54,11 @@ fn Campus.count_answer(edit self, call: Call) {
 fn Campus.audit(self, wave: [Machine]) {
   if @answered.last_items(3) is not [:health_check, :question, :clock] { panic("stale checks") }
 
+  outage = @really_down() + wave.map(machine => machine.name)
+  if not @is_available(outage) { panic("a service is out") }
+  if @last_question.sorted() != outage.sorted() { panic("another outage was approved") }
+
   earlier = @restarted.flat_map(each_wave => each_wave)
-  if not @is_available(@offline + wave.map(machine => machine.name)) { panic("a service is out") }
   for machine in wave {
     if (earlier + wave).count(other => other.name == machine.name) > 1 { panic("restarted twice") }
     if @offline.has(machine.name) { panic("restarted while down") }
@@ -59,6 +74,7 @@ fn Campus.audit(self, wave: [Machine]) {
 pub Campus is Fleet {
   fn down(edit self) -> List<Text> fails FleetError {
     @count_answer(:health_check)
+    @remaining -= @checking_takes
     if not @surprises.is_empty() {
       match @surprises.remove(0) {
         :calm => {}
@@ -74,11 +90,13 @@ pub Campus is Fleet {
   fn may_be_down(edit self, outage: [Text]) -> Bool fails FleetError {
     @count_answer(:question)
     @remaining -= @judging_takes
+    @last_question = outage
     @is_available(outage)
   }
 
   fn time_left(edit self) -> Duration fails FleetError {
     @count_answer(:clock)
+    @last_time_left = @remaining
     @remaining
   }
 
@@ -88,11 +106,17 @@ pub Campus is Fleet {
     @count_answer(:restart)
     slowest = wave.map(machine => machine.estimate).max() else panic("an empty wave")
     @remaining -= slowest * @pace / 100
-    @offline.append(wave.map(machine => machine.name).filter(name => @broken.has(name)))
+    if not @health_lags {
+      @offline.append(wave.map(machine => machine.name).filter(name => @broken.has(name)))
+    }
+
     wave.map(machine => if @broken.has(machine.name) { :failed("no boot") } else { :back })
   }
 
-  fn announce(edit self, _waves: [List<Machine>]) fails FleetError { @count_answer(:announcement) }
+  fn announce(edit self, _waves: [List<Machine>]) fails FleetError {
+    @count_answer(:announcement)
+    @remaining -= @announcing_takes
+  }
 }
 
 // Shows waves as "a b | c".

@@ -33,6 +33,8 @@ fn any_surprise(edit rng: random.Rng) -> Surprise {
   }
 }
 
+fn any_delay(edit rng: random.Rng) -> Duration { [0s, 0s, 5s, 1m][rng.below(4)] }
+
 // Some of the campus's machines are never listed.
 fn any_machines(edit rng: random.Rng) -> List<Machine> {
   List.filled_by(rng.below(15), i => {
@@ -45,27 +47,29 @@ fn expect_truth(report: Report, machines: [Machine], campus: Campus) {
   expect report.waves == campus.restarted.map(wave => wave.map(machine => machine.name))
   expect report.outcomes.map(outcome => outcome.name) == machines.map(machine => machine.name)
 
+  down = campus.really_down()
   for position, machine in machines {
     status = report.outcomes[position].status
     trial = restarted.first_where(other => other.kind == machine.kind)?.name
-    is_held = campus.offline.any(name => name == machine.name or name == trial)
-    is_allowed = campus.is_available(campus.offline + [machine.name])
-    has_time = machine.estimate <= campus.remaining
+    is_held = down.any(name => name == machine.name or name == trial)
+    is_allowed = campus.is_available(down + [machine.name])
+
+    // The judge is still asked after the last look at the time, to give the report its reasons.
+    has_time = machine.estimate <= campus.last_time_left
 
     expect restarted.has(machine) == (status is :finished | :failed(_) | :unconfirmed)
     expect match status {
       :finished => not campus.broken.has(machine.name)
       :failed(_) => campus.broken.has(machine.name)
       :unconfirmed | :postponed(:interrupted) => report.interruption is not none
-      :postponed(:no_time) => not is_held and is_allowed and not has_time
+      :postponed(:no_time) =>
+        not is_held and is_allowed and not has_time and machine.estimate > campus.remaining
       :postponed(:unsettled) => not is_held and is_allowed and has_time
       :blocked(:already_down) => campus.offline.has(machine.name)
       :blocked(:trial_failed(name)) => name == trial and campus.broken.has(name)
       :blocked(:trial_down(name)) => name == trial and campus.offline.has(name)
-      :blocked(:refused(set)) => not campus.is_available(set) and set.all(name => {
-        has_failed = campus.broken.has(name) and restarted.any(other => other.name == name)
-        name == machine.name or campus.offline.has(name) or has_failed
-      })
+      :blocked(:refused(set)) =>
+        not campus.is_available(set) and set.all(name => name == machine.name or down.has(name))
     }
   }
 }
@@ -79,7 +83,11 @@ test "whatever happens, no rule is broken and the report is true" (seed: u64) {
       offline: any_names(edit rng, 2),
       remaining: 5m * rng.below(24),
       broken: any_names(edit rng, 3),
+      health_lags: rng.below(2) == 0,
       surprises: List.filled_by(rng.below(20), _ => any_surprise(edit rng)),
+      checking_takes: any_delay(edit rng),
+      judging_takes: any_delay(edit rng),
+      announcing_takes: any_delay(edit rng),
       pace: 50 * rng.below(5),
       answers_left: if rng.below(3) == 0 { rng.below(50) } else { none },
     }

@@ -47,6 +47,15 @@ test "the remaining waves are revised after a failure" {
   expect show(Fleet.restarted) == "w1 | w2 w3 | w4 | w5"
 }
 
+test "a failed machine blocks its partner, even while the health check shows it as up" {
+  Fleet.services = [service("db1 db2 db3", 1)]
+  Fleet.broken = names("db2")
+  Fleet.health_lags = true
+  report = run(servers("db1 db2 db3"))
+  expect show(Fleet.restarted) == "db1 | db2"
+  expect report.status("db3") == :blocked(:refused(names("db2 db3")))
+}
+
 test "a crash between the plan and the wave blocks the partner" {
   Fleet.services = [service("db1 db2", 1)]
   Fleet.surprises = [:calm, :crash("db2")]
@@ -69,6 +78,15 @@ test "a slow wave postpones the next, and a quick one makes room for it" {
   Fleet.pace = pace
   Fleet.remaining = window
   expect run(servers("a1 a2")).status("a2") == status
+}
+
+test "when a slow judge uses up a slow machine's time, a quick one still goes" {
+  Fleet.remaining = 31m
+  Fleet.judging_takes = 1m
+  report = run([server("tape1", 30m), server("web1")])
+  expect Fleet.announce.calls.map(call => show(call.args.waves)) == ["tape1 web1", "web1", ""]
+  expect show(Fleet.restarted) == "web1"
+  expect report.status("tape1") == :postponed(:no_time)
 }
 
 test "in a closed window, a machine that could never go is blocked and not postponed" {
