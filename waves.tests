@@ -105,6 +105,19 @@ test "a health check that flaps sets one machine aside, and the rest go on" {
   expect report.status("db1") == :postponed(:unsettled)
 }
 
+test "a machine that's turned away once keeps its place" {
+  Fleet.surprises = [:calm, :crash("db1"), :recovery("db1")]
+  _ = run(servers("db1 web1 web2"))
+  expect show(Fleet.restarted) == "db1 web1 | web2"
+}
+
+test "a machine that was set aside gets its turn again as soon as another wave has run" {
+  for _ in 0..2 { Fleet.surprises.append([:recovery("db1"), :crash("db1")]) }
+  Fleet.surprises.push(:recovery("db1"))
+  _ = run(servers("db1 web1 web2"))
+  expect show(Fleet.restarted) == "web1 | db1 web2"
+}
+
 test "a preview restarts nothing, and gives the report of a run that goes as estimated" {
   Fleet.services = [service("a1 a2 a3", 1), service("core1", 0)]
   Fleet.remaining = 25m
