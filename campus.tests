@@ -7,9 +7,17 @@ import ./machine { Machine }
 pub data Service { members: List<Text>, spare: Int }
 
 // Something that happens just before a health check.
-pub type Surprise = calm | crash(Text) | recovery(Text) | new_rules(List<Service>)
+pub type Surprise =
+  | calm
+  | crash(Text)
+  | recovery(Text)
+  | only_down(List<Text>)
+  | new_rules(List<Service>)
 
 pub type Call = health_check | question | clock | restart | announcement
+
+// How things stood at a health check.
+pub data Conditions { down: List<Text>, services: List<Service> }
 
 pub data Campus {
   services: List<Service> = [],
@@ -30,6 +38,7 @@ pub data Campus {
   answers_left: Int? = none,
   restarted: List<List<Machine>> = [],
   answered: List<Call> = [],
+  since_last_wave: List<Conditions> = [],
   last_question: List<Text> = [],
   last_time_left: Duration = 0s,
 }
@@ -80,10 +89,12 @@ pub Campus is Fleet {
         :calm => {}
         :crash(name) => @offline.push(name)
         :recovery(name) => @offline.retain(other => other != name)
+        :only_down(offline) => @offline = offline
         :new_rules(services) => @services = services
       }
     }
 
+    @since_last_wave.push(Conditions { down: @really_down(), services: @services })
     @offline
   }
 
@@ -103,6 +114,7 @@ pub Campus is Fleet {
   fn restart(edit self, wave: [Machine]) -> List<RestartResult> fails FleetError {
     @audit(wave)
     @restarted.push(wave)
+    @since_last_wave.clear()
     @count_answer(:restart)
     slowest = wave.map(machine => machine.estimate).max() else panic("an empty wave")
     @remaining -= slowest * @pace / 100

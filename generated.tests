@@ -2,7 +2,7 @@
 // compare the report with what the fake saw.
 
 import random
-import ./campus { Campus, Service, Surprise }
+import ./campus { Campus, Service, Surprise, names, servers, service }
 import ./fleet { Fleet }
 import ./machine { Machine }
 import ./report { Report }
@@ -35,6 +35,19 @@ fn any_surprise(edit rng: random.Rng) -> Surprise {
 
 fn any_delay(edit rng: random.Rng) -> Duration { [0s, 0s, 5s, 1m][rng.below(4)] }
 
+// A run checks health once for a plan and again for its first wave. So these alternate between two
+// states of the world, which can turn away several waves in a row.
+fn any_flapping(edit rng: random.Rng) -> List<Surprise> {
+  name = any_name(edit rng)
+  flap: List<Surprise> = match rng.below(3) {
+    0 => [:crash(name), :recovery(name)]
+    1 => [:new_rules(any_services(edit rng)), :new_rules([])]
+    else => [:calm]
+  }
+
+  List.filled(1 + rng.below(4), flap).flat_map(surprises => surprises)
+}
+
 // Some of the campus's machines are never listed.
 fn any_machines(edit rng: random.Rng) -> List<Machine> {
   List.filled_by(rng.below(15), i => {
@@ -54,6 +67,12 @@ fn expect_truth(report: Report, machines: [Machine], campus: Campus) {
     is_held = down.any(name => name == machine.name or name == trial)
     is_allowed = campus.is_available(down + [machine.name])
 
+    // Only a machine that couldn't have gone alone, at some time since the last wave, is unsettled.
+    was_ever_stopped = campus.since_last_wave.any(then => {
+      then.down.any(name => name == machine.name or name == trial)
+        or not Campus { services: then.services }.is_available(then.down + [machine.name])
+    })
+
     // The judge is still asked after the last look at the time, to give the report its reasons.
     has_time = machine.estimate <= campus.last_time_left
 
@@ -64,7 +83,7 @@ fn expect_truth(report: Report, machines: [Machine], campus: Campus) {
       :unconfirmed | :postponed(:interrupted) => report.interruption is not none
       :postponed(:no_time) =>
         not is_held and is_allowed and not has_time and machine.estimate > campus.remaining
-      :postponed(:unsettled) => not is_held and is_allowed and has_time
+      :postponed(:unsettled) => not is_held and is_allowed and has_time and was_ever_stopped
       :blocked(:already_down) => campus.offline.has(machine.name)
       :blocked(:trial_failed(name)) => name == trial and campus.broken.has(name)
       :blocked(:trial_down(name)) => name == trial and campus.offline.has(name)
@@ -95,6 +114,43 @@ test "whatever happens, no rule is broken and the report is true" (seed: u64) {
     report = with Fleet = edit campus { run(machines) }
     expect_truth(report, machines, campus)
     expect report.interruption is none or campus.answers_left == 0
+  }
+}
+
+test "when answers flap, no machine is left out that could have gone all along" (seed: u64) {
+  var rng = random.new(seed)
+  for _ in 0..20 {
+    machines = any_machines(edit rng)
+    var campus = Campus {
+      services: any_services(edit rng),
+      remaining: 5m * rng.below(24),
+      judging_takes: any_delay(edit rng),
+    }
+
+    for _ in 0..rng.below(6) {
+      campus.surprises.append(any_flapping(edit rng))
+      campus.surprises.push(any_surprise(edit rng))
+    }
+
+    report = with Fleet = edit campus { run(machines) }
+    expect_truth(report, machines, campus)
+    expect report.interruption is none
+  }
+}
+
+test "a small campus keeps the rules, whatever its first six health checks say" {
+  states = ["", "switch", "a1", "b1"]
+  machines = servers(each("a1 b1", "a1 b1 b2"))
+  for history in 0..states.size.pow(6) {
+    var campus = Campus { services: [service("a1 b1 switch", 2)] }
+    for check in 0..6 {
+      state = states[history / states.size.pow(check) % states.size]
+      campus.surprises.push(:only_down(names(state)))
+    }
+
+    report = with Fleet = edit campus { run(machines) }
+    expect_truth(report, machines, campus)
+    expect report.interruption is none
   }
 }
 

@@ -89,19 +89,18 @@ fn run_waves(machines: [Machine], edit progress: Progress, edit forbidden: Forbi
   claim progress.is_record_since(old progress)
   claim if succeeds { identical(result.progress, progress) }
 
-  // The machines that waves were turned away for, since one last ran. One that's named twice is set
-  // aside, or a tool that kept contradicting itself would hold up all the others.
+  // The machines that waves were turned away for, since one last ran.
   var setbacks = List<Text>()
 
   loop {
     invariant progress.is_record_since(old progress) and Fleet.restart never failed
 
-    eligible = machines.filter(machine => setbacks.count(name => name == machine.name) < 2)
-    plan = make_plan(eligible, observe(progress), edit forbidden)
+    plan = next_plan(machines, setbacks, observe(progress), edit forbidden)
     Fleet.announce(plan.waves)
     if plan.waves.is_empty() { return plan.ending }
 
-    is_partial = eligible.size < machines.size or is_short_of_time(plan, machines)
+    is_partial =
+      machines.any(machine => is_set_aside(machine, setbacks)) or is_short_of_time(plan, machines)
     for wave in plan.waves {
       invariant progress.is_record_since(old progress) and Fleet.restart never failed
 
@@ -123,6 +122,37 @@ fn run_waves(machines: [Machine], edit progress: Progress, edit forbidden: Forbi
       if is_partial or progress.counted_as_down(Fleet.down()) != plan.ending.down { break }
     }
   }
+}
+
+fn next_plan(
+  machines: [Machine],
+  setbacks: [Text],
+  now: Situation,
+  edit forbidden: Forbidden,
+) -> Plan {
+  eligible = machines.filter(machine => not is_set_aside(machine, setbacks))
+  plan = make_plan(eligible, now, edit forbidden)
+  if not plan.waves.is_empty() { return plan }
+
+  // A machine may only have been refused for the others in its waves, so it gets one try by itself.
+  for machine in machines {
+    if count_setbacks(machine, setbacks) != max_setbacks { continue }
+    last_try = make_plan([machine], now, edit forbidden)
+    if not last_try.waves.is_empty() { return last_try }
+  }
+
+  plan
+}
+
+// Without a limit, a tool that kept contradicting itself about one machine would hold up the rest.
+const max_setbacks = 2
+
+fn is_set_aside(machine: Machine, setbacks: [Text]) -> Bool {
+  count_setbacks(machine, setbacks) >= max_setbacks
+}
+
+fn count_setbacks(machine: Machine, setbacks: [Text]) -> Int {
+  setbacks.count(name => name == machine.name)
 }
 
 fn observe(progress: Progress) -> Situation {

@@ -118,6 +118,19 @@ test "a machine that was set aside gets its turn again as soon as another wave h
   expect show(Fleet.restarted) == "web1 | db1 web2"
 }
 
+test "a machine that was only ever refused beside another gets a last try by itself" {
+  Fleet.services = [service("app1 db1 switch", 2)]
+  for _ in 0..2 {
+    Fleet.surprises.append([:recovery("switch"), :crash("switch")])
+  }
+
+  Fleet.remaining = 64m
+  Fleet.checking_takes = 1m
+  report = run([server("app1", 1h), server("db1")])
+  expect report.status("app1") == :postponed(:no_time)
+  expect report.status("db1") == :finished
+}
+
 test "a preview restarts nothing, and gives the report of a run that goes as estimated" {
   Fleet.services = [service("a1 a2 a3", 1), service("core1", 0)]
   Fleet.remaining = 25m
