@@ -1,6 +1,6 @@
 // What the library asks of the caller's tool.
 
-import ./machine { Machine }
+import ./machine { Machine, are_names_of }
 
 // The tool couldn't answer, or wants the run to stop.
 pub data FleetError { message: Text }
@@ -37,6 +37,24 @@ pub spec fn was_answered(name: Text, answer: RestartResult) -> Bool {
     results.size == wave.size
       and any i in 0..wave.size { wave[i].name == name and results[i] == answer }
   }
+}
+
+// The machine was in a wave for which the tool failed, or gave the wrong number of results.
+pub spec fn went_unanswered(name: Text) -> Bool {
+  tool_failed = any Fleet.restart(wave) failed _ {
+    any machine in wave { machine.name == name }
+  }
+
+  tool_failed
+    or any Fleet.restart(wave) returned results {
+      results.size != wave.size and any machine in wave { machine.name == name }
+    }
+}
+
+// These are the names in each wave that the tool was asked to restart, in order.
+pub spec fn lists_restarts(waves: [List<Text>]) -> Bool {
+  waves.size == Fleet.restart.calls.size
+    and every i, call in Fleet.restart.calls { are_names_of(waves[i], call.args.wave) }
 }
 
 pub spec fn kind_was_started(kind: Text) -> Bool {

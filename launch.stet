@@ -1,6 +1,6 @@
 // Starts a wave, after the last checks. It doesn't trust the planner, or anything that was learned.
 
-import ./fleet { Fleet, FleetError }
+import ./fleet { Fleet, FleetError, lists_restarts }
 import ./forbidden { shortest_refused }
 import ./machine { Machine, names_of }
 import ./progress { Progress }
@@ -49,6 +49,8 @@ pub fn launch(wave: [Machine], edit progress: Progress) -> Launch uses Fleet {
   // The rules about a whole run, in waves.stet, follow from these.
   claim before Fleet.restart(started) { (old progress).allows(started) }
   claim progress.is_record_since(old progress)
+  claim (old progress).waves.is_prefix_of(progress.waves)
+    and lists_restarts(progress.waves[(old progress).waves.size..])
   claim if succeeds { Fleet.restart never failed }
 
   down = progress.counted_as_down(Fleet.down())

@@ -26,6 +26,7 @@ pub fn check_machines(machines: [Machine]) fails InvalidMachine {
 
 pub fn names_of(machines: [Machine]) -> List<Text> {
   claim result.size == machines.size
+  claim are_names_of(result, machines)
 
   machines.map(machine => machine.name)
 }
@@ -35,6 +36,10 @@ pub fn estimate_of(wave: [Machine]) -> Duration {
   var longest = 0s
   for machine in wave { longest = max(longest, machine.estimate) }
   longest
+}
+
+pub spec fn are_names_of(names: [Text], machines: [Machine]) -> Bool {
+  names.size == machines.size and every i, machine in machines { names[i] == machine.name }
 }
 
 pub spec fn has_distinct_names(machines: [Machine]) -> Bool {

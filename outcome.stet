@@ -1,6 +1,6 @@
 // What became of each machine.
 
-import ./fleet { was_answered }
+import ./fleet { was_answered, went_unanswered }
 
 pub data Outcome { name: Text, status: Status }
 
@@ -32,11 +32,12 @@ pub type Obstacle =
 
 pub spec fn Status.is_untouched(self) -> Bool { self is :postponed(_) | :blocked(_) }
 
-// A machine is only called finished or failed on the tool's word.
+// A machine is only called finished or failed on the tool's word, and unconfirmed for lack of it.
 pub spec fn is_attested(name: Text, status: Status) -> Bool {
   match status {
     :finished => was_answered(name, :back)
     :failed(message) => was_answered(name, :failed(message))
-    :unconfirmed | :postponed(_) | :blocked(_) => true
+    :unconfirmed => went_unanswered(name)
+    :postponed(_) | :blocked(_) => true
   }
 }

@@ -1,7 +1,7 @@
 // Remembers which machines have been restarted, and decides from that which may go next.
 
 import ./fleet { Fleet, RestartResult, kind_came_back }
-import ./machine { Machine, has_distinct_names, names_of }
+import ./machine { Machine, are_names_of, has_distinct_names, names_of }
 import ./outcome { Obstacle, Status, is_attested }
 
 pub type Progress {
@@ -31,6 +31,9 @@ pub fn Progress.begin(edit self, wave: [Machine]) {
     (old @trials).has(kind)
       or any machine in wave { machine.kind == kind and machine.name == trial }
   }
+
+  claim @waves.size == (old @waves).size + 1 and are_names_of(@waves[(old @waves).size], wave)
+  claim every i, names in old @waves { @waves[i] == names }
 
   @waves.push(names_of(wave))
   for machine in wave {

@@ -18,7 +18,7 @@ pub data Report {
 }
 
 pub spec fn Report.agrees_with(self, machines: [Machine], progress: Progress) -> Bool {
-  @outcomes.size == machines.size and every i, outcome in @outcomes {
+  @waves == progress.waves and @outcomes.size == machines.size and every i, outcome in @outcomes {
     outcome.name == machines[i].name and match progress.started.get(outcome.name) {
       some(status) => outcome.status == status
       none => outcome.status.is_untouched()

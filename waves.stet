@@ -3,7 +3,9 @@
 // A panic would lose the report of what has been restarted.
 must not panic
 
-import ./fleet { Fleet, kind_came_back, kind_was_started, respects_trials, was_started }
+import ./fleet {
+  Fleet, kind_came_back, kind_was_started, lists_restarts, respects_trials, was_started,
+}
 import ./forbidden { Forbidden }
 import ./launch { launch }
 import ./machine { InvalidMachine, Machine, check_machines }
@@ -55,6 +57,9 @@ export fn run(machines: [Machine]) -> Report fails InvalidMachine {
     }
   }
 
+  // The report lists exactly the waves that the tool was asked to restart.
+  claim if succeeds { lists_restarts(result.waves) }
+
   // Once anything has been restarted, there's a report.
   claim if fails { Fleet.restart never called }
 
@@ -85,8 +90,10 @@ export fn preview(machines: [Machine]) -> Report fails InvalidMachine {
 // Follows a plan until events overtake it, and then makes another, until one comes out empty.
 fn run_waves(machines: [Machine], edit progress: Progress, edit forbidden: Forbidden) -> Situation {
   proved require progress.started.is_empty() and progress.trials.is_empty()
+  proved require progress.waves.is_empty()
   claim before Fleet.restart(wave) { respects_trials(wave) }
   claim progress.is_record_since(old progress)
+  claim lists_restarts(progress.waves)
   claim if succeeds { identical(result.progress, progress) }
 
   // The machines that waves were turned away for, since one last ran.
@@ -94,6 +101,7 @@ fn run_waves(machines: [Machine], edit progress: Progress, edit forbidden: Forbi
 
   loop {
     invariant progress.is_record_since(old progress) and Fleet.restart never failed
+    invariant lists_restarts(progress.waves)
 
     plan = next_plan(machines, setbacks, observe(progress), edit forbidden)
     Fleet.announce(plan.waves)
@@ -103,6 +111,7 @@ fn run_waves(machines: [Machine], edit progress: Progress, edit forbidden: Forbi
       machines.any(machine => is_set_aside(machine, setbacks)) or is_short_of_time(plan, machines)
     for wave in plan.waves {
       invariant progress.is_record_since(old progress) and Fleet.restart never failed
+      invariant lists_restarts(progress.waves)
 
       prove every machine in wave {
         match progress.trials.get(machine.kind) {
