@@ -39,6 +39,19 @@ pub spec fn was_answered(name: Text, answer: RestartResult) -> Bool {
   }
 }
 
+pub spec fn has_failed(name: Text) -> Bool {
+  any Fleet.restart(wave) returned results {
+    results.size == wave.size
+      and any i in 0..wave.size { wave[i].name == name and results[i] is :failed(_) }
+  }
+}
+
+// The judge's latest answer allowed an outage with every machine whose restart has failed.
+pub spec fn approval_counts_failures() -> Bool {
+  last Fleet.may_be_down(outage) returned true
+    and every name: Text { not has_failed(name) or outage.has(name) }
+}
+
 // The machine was in a wave for which the tool failed, or gave the wrong number of results.
 pub spec fn went_unanswered(name: Text) -> Bool {
   tool_failed = any Fleet.restart(wave) failed _ {
@@ -49,6 +62,11 @@ pub spec fn went_unanswered(name: Text) -> Bool {
     or any Fleet.restart(wave) returned results {
       results.size != wave.size and any machine in wave { machine.name == name }
     }
+}
+
+pub spec fn all_were_answered() -> Bool {
+  Fleet.restart never failed
+    and every Fleet.restart(wave) returned results { results.size == wave.size }
 }
 
 // These are the names in each wave that the tool was asked to restart, in order.
@@ -75,5 +93,12 @@ pub spec fn respects_trials(wave: [Machine]) -> Bool {
   every i, machine in wave {
     kind_came_back(machine.kind)
       or (not kind_was_started(machine.kind) and every j in 0..i { wave[j].kind != machine.kind })
+  }
+}
+
+// No machine of the wave has been started before, or is in it twice.
+pub spec fn repeats_nothing(wave: [Machine]) -> Bool {
+  every i, machine in wave {
+    not was_started(machine.name) and every j in 0..i { wave[j].name != machine.name }
   }
 }

@@ -1,8 +1,8 @@
 // Starts a wave, after the last checks. It doesn't trust the planner, or anything that was learned.
 
-import ./fleet { Fleet, FleetError, lists_restarts }
+import ./fleet { Fleet, FleetError, all_were_answered, lists_restarts }
 import ./forbidden { shortest_refused }
-import ./machine { Machine, names_of }
+import ./machine { Machine, names_of, outage_during }
 import ./progress { Progress }
 
 // A wave that's turned away names one machine that stood in its way.
@@ -31,8 +31,19 @@ pub fn launch(wave: [Machine], edit progress: Progress) -> Launch uses Fleet {
       and last Fleet.may_be_down(outage) returned true
       and wave.all(machine => outage.has(machine.name))
       and reported.all(name => outage.has(name))
-      and every name, status in (old progress).started {
-        if status is :failed(_) { outage.has(name) }
+      and every name: Text {
+        if (old progress).started.get(name) is some(:failed(_)) { outage.has(name) }
+      }
+  }
+
+  // It has no others, since a judge needn't allow each part of an outage that it allows.
+  claim before Fleet.restart(_) {
+    last Fleet.down returned reported
+      and last Fleet.may_be_down(outage) returned true
+      and every name in outage {
+        reported.has(name)
+          or (old progress).started.get(name) is some(:failed(_))
+          or any machine in wave { machine.name == name }
       }
   }
 
@@ -51,14 +62,14 @@ pub fn launch(wave: [Machine], edit progress: Progress) -> Launch uses Fleet {
   claim progress.is_record_since(old progress)
   claim (old progress).waves.is_prefix_of(progress.waves)
     and lists_restarts(progress.waves[(old progress).waves.size..])
-  claim if succeeds { Fleet.restart never failed }
+  claim if succeeds { all_were_answered() }
 
   down = progress.counted_as_down(Fleet.down())
   for position, machine in wave {
     if not progress.may_join(machine, wave[..position], down) { return :turned_away(machine.name) }
   }
 
-  if not Fleet.may_be_down(down.keys() + names_of(wave)) {
+  if not Fleet.may_be_down(outage_during(wave, down)) {
     return :turned_away(wave[shortest_refused(names_of(wave), down.keys()) - 1].name)
   }
 

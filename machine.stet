@@ -31,6 +31,16 @@ pub fn names_of(machines: [Machine]) -> List<Text> {
   machines.map(machine => machine.name)
 }
 
+// Lists what would be down while the wave restarts.
+pub fn outage_during(wave: [Machine], down: Set<Text>) -> List<Text> {
+  claim result.size == down.size + wave.size
+  claim every name: Text {
+    result.has(name) == (down.has(name) or any machine in wave { machine.name == name })
+  }
+
+  down.keys() + names_of(wave)
+}
+
 // A wave's machines restart side by side, so it takes as long as its slowest.
 pub fn estimate_of(wave: [Machine]) -> Duration {
   var longest = 0s

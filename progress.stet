@@ -1,6 +1,6 @@
 // Remembers which machines have been restarted, and decides from that which may go next.
 
-import ./fleet { Fleet, RestartResult, kind_came_back }
+import ./fleet { Fleet, RestartResult, has_failed, kind_came_back }
 import ./machine { Machine, are_names_of, has_distinct_names, names_of }
 import ./outcome { Obstacle, Status, is_attested }
 
@@ -64,9 +64,8 @@ pub fn status_after(restart: RestartResult) -> Status {
 
 // A health check can lag, so a machine whose restart failed counts as down whatever it says.
 pub fn Progress.counted_as_down(self, reported: [Text]) -> Set<Text> {
-  claim reported.all(name => result.has(name))
-  claim every name, status in @started {
-    if status is :failed(_) { result.has(name) }
+  claim every name: Text {
+    result.has(name) == (reported.has(name) or @started.get(name) is some(:failed(_)))
   }
 
   var down = Set.of(reported)
@@ -119,6 +118,9 @@ pub spec fn Progress.is_record_since(self, earlier: Progress) -> Bool {
     and every kind, trial in earlier.trials { @trials.get(kind) == trial }
     and every Fleet.restart(wave) returned _ { @has_begun(wave) }
     and every Fleet.restart(wave) failed _ { @has_begun(wave) }
+    and every name: Text {
+      not has_failed(name) or @started.get(name) is some(:failed(_))
+    }
     and every name, status in @started {
       earlier.started.has(name) or (not status.is_untouched() and is_attested(name, status))
     }

@@ -4,7 +4,8 @@
 must not panic
 
 import ./fleet {
-  Fleet, kind_came_back, kind_was_started, lists_restarts, respects_trials, was_started,
+  Fleet, all_were_answered, approval_counts_failures, has_failed, kind_came_back, kind_was_started,
+  lists_restarts, repeats_nothing, respects_trials, was_started,
 }
 import ./forbidden { Forbidden }
 import ./launch { launch }
@@ -20,8 +21,11 @@ claim never uses Fleet.restart except [launch]
 // Restarts as many of the machines as it safely can. If the tool fails, the run stops, and the
 // report still says how far it got.
 export fn run(machines: [Machine]) -> Report fails InvalidMachine {
-  // Nothing more is restarted once the tool has failed in the middle of a wave.
-  claim before Fleet.restart(_) { Fleet.restart never failed }
+  // Nothing more is restarted once the tool has failed in a wave, or miscounted its results.
+  claim before Fleet.restart(_) { all_were_answered() }
+
+  // A machine that the tool said had failed counts as down for every later wave.
+  claim before Fleet.restart(_) { approval_counts_failures() }
 
   // Only the listed machines are restarted.
   claim before Fleet.restart(wave) {
@@ -29,11 +33,7 @@ export fn run(machines: [Machine]) -> Report fails InvalidMachine {
   }
 
   // No machine is restarted twice.
-  claim before Fleet.restart(wave) {
-    every i, machine in wave {
-      not was_started(machine.name) and every j in 0..i { wave[j].name != machine.name }
-    }
-  }
+  claim before Fleet.restart(wave) { repeats_nothing(wave) }
 
   // Each type starts with a single trial, and goes no further unless that comes back.
   claim before Fleet.restart(wave) { respects_trials(wave) }
@@ -92,6 +92,12 @@ fn run_waves(machines: [Machine], edit progress: Progress, edit forbidden: Forbi
   proved require progress.started.is_empty() and progress.trials.is_empty()
   proved require progress.waves.is_empty()
   claim before Fleet.restart(wave) { respects_trials(wave) }
+  claim before Fleet.restart(_) { approval_counts_failures() }
+  claim before Fleet.restart(wave) { repeats_nothing(wave) and all_were_answered() }
+  claim before Fleet.restart(wave) {
+    every machine in wave { machines.has(machine) }
+  }
+
   claim progress.is_record_since(old progress)
   claim lists_restarts(progress.waves)
   claim if succeeds { identical(result.progress, progress) }
@@ -100,7 +106,7 @@ fn run_waves(machines: [Machine], edit progress: Progress, edit forbidden: Forbi
   var setbacks = List<Text>()
 
   loop {
-    invariant progress.is_record_since(old progress) and Fleet.restart never failed
+    invariant progress.is_record_since(old progress) and all_were_answered()
     invariant lists_restarts(progress.waves)
 
     plan = next_plan(machines, setbacks, observe(progress), edit forbidden)
@@ -110,7 +116,7 @@ fn run_waves(machines: [Machine], edit progress: Progress, edit forbidden: Forbi
     is_partial =
       machines.any(machine => is_set_aside(machine, setbacks)) or is_short_of_time(plan, machines)
     for wave in plan.waves {
-      invariant progress.is_record_since(old progress) and Fleet.restart never failed
+      invariant progress.is_record_since(old progress) and all_were_answered()
       invariant lists_restarts(progress.waves)
 
       prove every machine in wave {
@@ -118,6 +124,10 @@ fn run_waves(machines: [Machine], edit progress: Progress, edit forbidden: Forbi
           some(trial) => progress.started.get(trial) != :finished or kind_came_back(machine.kind)
           none => not kind_was_started(machine.kind)
         }
+      }
+
+      prove every name: Text {
+        has_failed(name) == (progress.started.get(name) is some(:failed(_)))
       }
 
       prove if progress.allows(wave) { respects_trials(wave) }
@@ -139,6 +149,14 @@ fn next_plan(
   now: Situation,
   edit forbidden: Forbidden,
 ) -> Plan {
+  claim if succeeds {
+    every wave in result.waves {
+      not wave.is_empty() and every machine in wave { machines.has(machine) }
+    }
+  }
+
+  claim if succeeds and result.waves.is_empty() { identical(result.ending, now) }
+
   eligible = machines.filter(machine => not is_set_aside(machine, setbacks))
   plan = make_plan(eligible, now, edit forbidden)
   if not plan.waves.is_empty() { return plan }
