@@ -63,6 +63,13 @@ pub fn launch(wave: [Machine], edit progress: Progress) -> Launch uses Fleet {
   claim (old progress).waves.is_prefix_of(progress.waves)
     and lists_restarts(progress.waves[(old progress).waves.size..])
   claim if succeeds { all_were_answered() }
+  claim if succeeds {
+    match result {
+      :ran => (old progress).allows(wave) and progress.has_begun(wave)
+      :turned_away(name) => identical(progress, old progress)
+        and any machine in wave { machine.name == name }
+    }
+  }
 
   down = progress.counted_as_down(Fleet.down())
   for position, machine in wave {

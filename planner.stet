@@ -3,7 +3,7 @@
 import ./fleet { Fleet, RestartResult }
 import ./forbidden { Forbidden, Outage }
 import ./machine { Machine, estimate_of, names_of }
-import ./progress { Progress }
+import ./progress { Progress, fewer_are_waiting }
 
 // Learning a set can take 30 questions, where turning one machine down takes one. So while a wave
 // is packed, only this many refusals are looked into. A later plan goes on to the others.
@@ -28,12 +28,16 @@ pub fn make_plan(machines: [Machine], take start: Situation, edit forbidden: For
 
   var waves = List<List<Machine>>(), situation = start
   loop {
+    decreases situation.progress.count_waiting(machines)
+
     wave = pack_wave(candidates_for(machines, situation), situation, edit forbidden)
     if wave.is_empty() { return Plan { waves, ending: situation } }
 
+    spec earlier = situation.progress
     situation.progress.begin(wave)
     situation.progress.end(wave, List.filled(wave.size, RestartResult.back))
     situation.time_left -= estimate_of(wave)
+    proof fewer_are_waiting(machines, earlier, situation.progress, wave[0])
     waves.push(wave)
   }
 }
@@ -42,6 +46,10 @@ pub fn make_plan(machines: [Machine], take start: Situation, edit forbidden: For
 // trials come first, since others wait for them, and keep the caller's order. The rest go slowest
 // first, so that slow machines share their waves.
 fn candidates_for(machines: [Machine], situation: Situation) -> List<Machine> {
+  claim every machine in result {
+    machines.has(machine) and not situation.progress.started.has(machine.name)
+  }
+
   progress = situation.progress
   var candidates = machines.filter(machine => {
     not progress.started.has(machine.name) and machine.estimate <= situation.time_left

@@ -44,6 +44,7 @@ pub fn Progress.begin(edit self, wave: [Machine]) {
 
 pub fn Progress.end(edit self, wave: [Machine], results: [RestartResult]) {
   require results.size == wave.size
+  claim every machine in wave { @started.has(machine.name) }
   claim if has_distinct_names(wave) {
     every i, machine in wave { @started.get(machine.name) == status_after(results[i]) }
   }
@@ -114,8 +115,12 @@ pub spec fn Progress.has_begun(self, wave: [Machine]) -> Bool {
 
 // This has all that `earlier` had, and is a true record of the restarts that were asked for since.
 pub spec fn Progress.is_record_since(self, earlier: Progress) -> Bool {
-  every name, status in earlier.started { @started.get(name) == status }
-    and every kind, trial in earlier.trials { @trials.get(kind) == trial }
+  every name: Text {
+    not earlier.started.has(name) or @started.get(name) == earlier.started.get(name)
+  }
+    and every kind: Text {
+      not earlier.trials.has(kind) or @trials.get(kind) == earlier.trials.get(kind)
+    }
     and every Fleet.restart(wave) returned _ { @has_begun(wave) }
     and every Fleet.restart(wave) failed _ { @has_begun(wave) }
     and every name: Text {
@@ -128,4 +133,21 @@ pub spec fn Progress.is_record_since(self, earlier: Progress) -> Bool {
       earlier.trials.has(kind)
         or (@started.has(trial) and (@started.get(trial) != :finished or kind_came_back(kind)))
     }
+}
+
+pub spec fn Progress.count_waiting(self, machines: [Machine]) -> Int {
+  machines.count(machine => not @started.has(machine.name))
+}
+
+pub proof fn fewer_are_waiting(
+  machines: [Machine],
+  earlier: Progress,
+  later: Progress,
+  begun: Machine,
+) {
+  require every name, _ in earlier.started { later.started.has(name) }
+  require machines.has(begun)
+    and later.started.has(begun.name)
+    and not earlier.started.has(begun.name)
+  claim later.count_waiting(machines) < earlier.count_waiting(machines)
 }

@@ -3,6 +3,9 @@
 // A panic would lose the report of what has been restarted.
 must not panic
 
+// A run ends whatever the tool answers, even if its clock stands still.
+must terminate
+
 import ./fleet {
   Fleet, all_were_answered, approval_counts_failures, has_failed, kind_came_back, kind_was_started,
   lists_restarts, repeats_nothing, respects_trials, was_started,
@@ -12,7 +15,7 @@ import ./launch { launch }
 import ./machine { InvalidMachine, Machine, check_machines }
 import ./outcome { is_attested }
 import ./planner { Plan, Situation, make_plan }
-import ./progress { Progress }
+import ./progress { Progress, fewer_are_waiting }
 import ./report { Report, final_report, interrupted_report }
 
 // So every wave gets the checks that `launch` claims.
@@ -106,6 +109,7 @@ fn run_waves(machines: [Machine], edit progress: Progress, edit forbidden: Forbi
   var setbacks = List<Text>()
 
   loop {
+    decreases (progress.count_waiting(machines), tries_left(machines, setbacks))
     invariant progress.is_record_since(old progress) and all_were_answered()
     invariant lists_restarts(progress.waves)
 
@@ -115,7 +119,11 @@ fn run_waves(machines: [Machine], edit progress: Progress, edit forbidden: Forbi
 
     is_partial =
       machines.any(machine => is_set_aside(machine, setbacks)) or is_short_of_time(plan, machines)
-    for wave in plan.waves {
+    spec waiting = progress.count_waiting(machines)
+    spec first_setbacks = setbacks
+    for position, wave in plan.waves {
+      invariant progress.count_waiting(machines) <= waiting - position
+      invariant position > 0 or setbacks == first_setbacks
       invariant progress.is_record_since(old progress) and all_were_answered()
       invariant lists_restarts(progress.waves)
 
@@ -131,10 +139,14 @@ fn run_waves(machines: [Machine], edit progress: Progress, edit forbidden: Forbi
       }
 
       prove if progress.allows(wave) { respects_trials(wave) }
+      spec earlier = progress
       if launch(wave, edit progress) is :turned_away(name) {
+        proof setback_uses_a_try(machines, setbacks, name)
         setbacks.push(name)
         break
       }
+
+      proof fewer_are_waiting(machines, earlier, progress, wave[0])
 
       // A machine that was left out gets another chance after each wave, which may have been quick.
       setbacks.clear()
@@ -151,7 +163,9 @@ fn next_plan(
 ) -> Plan {
   claim if succeeds {
     every wave in result.waves {
-      not wave.is_empty() and every machine in wave { machines.has(machine) }
+      not wave.is_empty() and every machine in wave {
+        machines.has(machine) and count_setbacks(machine, setbacks) <= max_setbacks
+      }
     }
   }
 
@@ -180,6 +194,18 @@ fn is_set_aside(machine: Machine, setbacks: [Text]) -> Bool {
 
 fn count_setbacks(machine: Machine, setbacks: [Text]) -> Int {
   setbacks.count(name => name == machine.name)
+}
+
+spec fn tries_left(machines: [Machine], setbacks: [Text]) -> Int {
+  claim result >= 0
+
+  machines.sum(machine => max(0, max_setbacks + 1 - setbacks.count(name => name == machine.name)))
+}
+
+proof fn setback_uses_a_try(machines: [Machine], setbacks: [Text], blamed: Text) {
+  require any machine in machines { machine.name == blamed }
+  require setbacks.count(name => name == blamed) <= max_setbacks
+  claim tries_left(machines, setbacks + [blamed]) < tries_left(machines, setbacks)
 }
 
 fn observe(progress: Progress) -> Situation {
