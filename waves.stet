@@ -17,6 +17,7 @@ import ./outcome { is_attested }
 import ./planner { Plan, Situation, make_plan }
 import ./progress { Progress, fewer_are_waiting }
 import ./report { Report, final_report, interrupted_report }
+import ./retries
 
 // So every wave gets the checks that `launch` claims.
 claim never uses Fleet.restart except [launch]
@@ -109,16 +110,16 @@ fn run_waves(machines: [Machine], edit progress: Progress, edit forbidden: Forbi
   var setbacks = List<Text>()
 
   loop {
-    decreases (progress.count_waiting(machines), tries_left(machines, setbacks))
+    decreases (progress.count_waiting(machines), retries.tries_left(machines, setbacks))
     invariant progress.is_record_since(old progress) and all_were_answered()
     invariant lists_restarts(progress.waves)
 
-    plan = next_plan(machines, setbacks, observe(progress), edit forbidden)
+    plan = retries.next_plan(machines, setbacks, observe(progress), edit forbidden)
     Fleet.announce(plan.waves)
     if plan.waves.is_empty() { return plan.ending }
 
-    is_partial =
-      machines.any(machine => is_set_aside(machine, setbacks)) or is_short_of_time(plan, machines)
+    is_partial = machines.any(machine => retries.is_set_aside(machine, setbacks))
+      or is_short_of_time(plan, machines)
     spec waiting = progress.count_waiting(machines)
     spec first_setbacks = setbacks
     for position, wave in plan.waves {
@@ -141,7 +142,7 @@ fn run_waves(machines: [Machine], edit progress: Progress, edit forbidden: Forbi
       prove if progress.allows(wave) { respects_trials(wave) }
       spec earlier = progress
       if launch(wave, edit progress) is :turned_away(name) {
-        proof setback_uses_a_try(machines, setbacks, name)
+        proof retries.setback_uses_a_try(machines, setbacks, name)
         setbacks.push(name)
         break
       }
@@ -153,59 +154,6 @@ fn run_waves(machines: [Machine], edit progress: Progress, edit forbidden: Forbi
       if is_partial or progress.counted_as_down(Fleet.down()) != plan.ending.down { break }
     }
   }
-}
-
-fn next_plan(
-  machines: [Machine],
-  setbacks: [Text],
-  now: Situation,
-  edit forbidden: Forbidden,
-) -> Plan {
-  claim if succeeds {
-    every wave in result.waves {
-      not wave.is_empty() and every machine in wave {
-        machines.has(machine) and count_setbacks(machine, setbacks) <= max_setbacks
-      }
-    }
-  }
-
-  claim if succeeds and result.waves.is_empty() { identical(result.ending, now) }
-
-  eligible = machines.filter(machine => not is_set_aside(machine, setbacks))
-  plan = make_plan(eligible, now, edit forbidden)
-  if not plan.waves.is_empty() { return plan }
-
-  // A machine may only have been refused for the others in its waves, so it gets one try by itself.
-  for machine in machines {
-    if count_setbacks(machine, setbacks) != max_setbacks { continue }
-    last_try = make_plan([machine], now, edit forbidden)
-    if not last_try.waves.is_empty() { return last_try }
-  }
-
-  plan
-}
-
-// Without a limit, a tool that kept contradicting itself about one machine would hold up the rest.
-const max_setbacks = 2
-
-fn is_set_aside(machine: Machine, setbacks: [Text]) -> Bool {
-  count_setbacks(machine, setbacks) >= max_setbacks
-}
-
-fn count_setbacks(machine: Machine, setbacks: [Text]) -> Int {
-  setbacks.count(name => name == machine.name)
-}
-
-spec fn tries_left(machines: [Machine], setbacks: [Text]) -> Int {
-  claim result >= 0
-
-  machines.sum(machine => max(0, max_setbacks + 1 - setbacks.count(name => name == machine.name)))
-}
-
-proof fn setback_uses_a_try(machines: [Machine], setbacks: [Text], blamed: Text) {
-  require any machine in machines { machine.name == blamed }
-  require setbacks.count(name => name == blamed) <= max_setbacks
-  claim tries_left(machines, setbacks + [blamed]) < tries_left(machines, setbacks)
 }
 
 fn observe(progress: Progress) -> Situation {

@@ -1,0 +1,59 @@
+// Plans around the machines that keep getting waves turned away. Each such wave is a setback, which
+// is listed by the name of the machine that stood in its way.
+
+import ./forbidden { Forbidden }
+import ./machine { Machine }
+import ./planner { Plan, Situation, make_plan }
+
+// Without a limit, a tool that kept contradicting itself about one machine would hold up the rest.
+const max_setbacks = 2
+
+pub fn next_plan(
+  machines: [Machine],
+  setbacks: [Text],
+  now: Situation,
+  edit forbidden: Forbidden,
+) -> Plan {
+  claim if succeeds {
+    every wave in result.waves {
+      not wave.is_empty() and every machine in wave {
+        machines.has(machine) and count_setbacks(machine, setbacks) <= max_setbacks
+      }
+    }
+  }
+
+  claim if succeeds and result.waves.is_empty() { identical(result.ending, now) }
+
+  eligible = machines.filter(machine => not is_set_aside(machine, setbacks))
+  plan = make_plan(eligible, now, edit forbidden)
+  if not plan.waves.is_empty() { return plan }
+
+  // A machine may only have been refused for the others in its waves, so it gets one try by itself.
+  for machine in machines {
+    if count_setbacks(machine, setbacks) != max_setbacks { continue }
+    last_try = make_plan([machine], now, edit forbidden)
+    if not last_try.waves.is_empty() { return last_try }
+  }
+
+  plan
+}
+
+pub fn is_set_aside(machine: Machine, setbacks: [Text]) -> Bool {
+  count_setbacks(machine, setbacks) >= max_setbacks
+}
+
+fn count_setbacks(machine: Machine, setbacks: [Text]) -> Int {
+  setbacks.count(name => name == machine.name)
+}
+
+pub spec fn tries_left(machines: [Machine], setbacks: [Text]) -> Int {
+  claim result >= 0
+
+  machines.sum(machine => max(0, max_setbacks + 1 - setbacks.count(name => name == machine.name)))
+}
+
+pub proof fn setback_uses_a_try(machines: [Machine], setbacks: [Text], blamed: Text) {
+  require any machine in machines { machine.name == blamed }
+  require setbacks.count(name => name == blamed) <= max_setbacks
+  claim tries_left(machines, setbacks + [blamed]) < tries_left(machines, setbacks)
+}
