@@ -52,6 +52,13 @@ pub spec fn approval_counts_failures() -> Bool {
     and every name: Text { not has_failed(name) or outage.has(name) }
 }
 
+// The judge refused an outage of just this machine and those that are down.
+pub spec fn was_refused_alone(name: Text, down: Set<Text>) -> Bool {
+  any Fleet.may_be_down(outage) returned false {
+    every member: Text { outage.has(member) == (member == name or down.has(member)) }
+  }
+}
+
 // The machine was in a wave for which the tool failed, or gave the wrong number of results.
 pub spec fn went_unanswered(name: Text) -> Bool {
   tool_failed = any Fleet.restart(wave) failed _ {

@@ -19,7 +19,7 @@ pub type Forbidden {
 }
 
 // An outage that's being put together, and the machines that are known not to fit in it.
-pub type Outage { members: Set<Text> = Set(), pub readonly barred: Set<Text> }
+pub type Outage { pub readonly members: Set<Text> = Set(), pub readonly barred: Set<Text> }
 
 pub fn Forbidden.new() -> Forbidden { Forbidden {} }
 
@@ -38,6 +38,8 @@ pub fn Forbidden.learn(edit self, refused: [Text]) -> List<Text>? {
 }
 
 pub fn Outage.new(down: Set<Text>, forbidden: Forbidden) -> Outage {
+  claim every name: Text { result.members.has(name) == down.has(name) }
+
   var outage = Outage { barred: forbidden.essential }
   for name in down { outage.add(name, forbidden) }
   outage
@@ -56,6 +58,9 @@ pub fn Outage.add(edit self, name: Str, forbidden: Forbidden) {
 // Lists the outage's machines, followed by one more.
 pub fn Outage.plus(self, name: Str) -> List<Text> {
   claim not result.is_empty()
+  claim every member: Text {
+    result.has(member) == (member == name or @members.has(member))
+  }
 
   var names = @members.keys()
   names.push(name)

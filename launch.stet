@@ -52,9 +52,27 @@ pub fn launch(wave: [Machine], edit progress: Progress) -> Launch uses Fleet {
     last Fleet.down returned reported and wave.all(machine => not reported.has(machine.name))
   }
 
+  // Nor is it while its type's trial is.
+  claim before Fleet.restart(_) {
+    last Fleet.down returned reported and every machine in wave {
+      if (old progress).trials.get(machine.kind) is some(trial) { not reported.has(trial) }
+    }
+  }
+
   // Each machine's estimate fits in the time that was left after the judge had answered.
   claim before Fleet.restart(_) {
     last Fleet.time_left returned left and wave.all(machine => machine.estimate <= left)
+  }
+
+  // A wave is only turned away if one of the checks failed.
+  claim if succeeds and result is :turned_away(_) {
+    not (old progress).allows(wave)
+      or Fleet.may_be_down returned false
+      or (last Fleet.time_left returned left and any machine in wave { machine.estimate > left })
+      or (last Fleet.down returned reported and any machine in wave {
+        reported.has(machine.name)
+          or ((old progress).trials.get(machine.kind) is some(trial) and reported.has(trial))
+      })
   }
 
   // The rules about a whole run, in waves.stet, follow from these.

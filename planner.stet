@@ -1,6 +1,6 @@
 // Packs the machines that are still waiting into waves. A plan is only a proposal.
 
-import ./fleet { Fleet, RestartResult }
+import ./fleet { Fleet, RestartResult, was_refused_alone }
 import ./forbidden { Forbidden, Outage }
 import ./machine { Machine, estimate_of, names_of }
 import ./progress { Progress, fewer_are_waiting }
@@ -17,6 +17,13 @@ pub data Plan {
   ending: Situation,
 }
 
+// The machine can't go even in a wave of its own.
+pub spec fn Situation.rules_out(self, machine: Machine) -> Bool {
+  @progress.holds_back(machine, @down)
+    or machine.estimate > @time_left
+    or was_refused_alone(machine.name, @down)
+}
+
 pub fn make_plan(machines: [Machine], take start: Situation, edit forbidden: Forbidden) -> Plan {
   claim if succeeds {
     every wave in result.waves {
@@ -26,11 +33,21 @@ pub fn make_plan(machines: [Machine], take start: Situation, edit forbidden: For
 
   claim if succeeds and result.waves.is_empty() { identical(result.ending, start) }
 
+  // A plan is only empty if no machine can go, by the judge's answers now and not what was learned.
+  claim if succeeds and result.waves.is_empty() {
+    every machine in machines { start.rules_out(machine) }
+  }
+
   var waves = List<List<Machine>>(), situation = start
   loop {
     decreases situation.progress.count_waiting(machines)
+    invariant if waves.is_empty() { identical(situation, old start) }
 
     wave = pack_wave(candidates_for(machines, situation), situation, edit forbidden)
+    prove if wave.is_empty() {
+      every machine in machines { situation.rules_out(machine) }
+    }
+
     if wave.is_empty() { return Plan { waves, ending: situation } }
 
     spec earlier = situation.progress
@@ -50,6 +67,12 @@ fn candidates_for(machines: [Machine], situation: Situation) -> List<Machine> {
     machines.has(machine) and not situation.progress.started.has(machine.name)
   }
 
+  claim every machine in machines {
+    result.has(machine)
+      or situation.progress.started.has(machine.name)
+      or machine.estimate > situation.time_left
+  }
+
   progress = situation.progress
   var candidates = machines.filter(machine => {
     not progress.started.has(machine.name) and machine.estimate <= situation.time_left
@@ -67,6 +90,10 @@ fn pack_wave(
   situation: Situation,
   edit forbidden: Forbidden,
 ) -> List<Machine> {
+  claim if succeeds and result.is_empty() {
+    every machine in candidates { situation.rules_out(machine) }
+  }
+
   guess = pack_from_memory(candidates, situation, forbidden)
   if not guess.is_empty() and Fleet.may_be_down(situation.down.keys() + names_of(guess)) {
     return guess
@@ -104,13 +131,22 @@ fn pack_by_asking(
     every machine in result { candidates.has(machine) }
   }
 
+  claim if succeeds and result.is_empty() {
+    every machine in candidates { situation.rules_out(machine) }
+  }
+
   var wave = List<Machine>(), outage = Outage(situation.down, forbidden)
 
   // When a large pool has no more to spare, its machines are refused one after another. So after
   // one refusal that taught nothing, those that directly follow it aren't looked into.
   var is_learning = true, lessons = 0
 
-  for machine in candidates {
+  for position, machine in candidates {
+    invariant if wave.is_empty() {
+      every name: Text { outage.members.has(name) == situation.down.has(name) }
+        and every i in 0..position { situation.rules_out(candidates[i]) }
+    }
+
     // A judge can change its mind, so memory alone never leaves a wave empty.
     is_barred = outage.barred.has(machine.name)
     if is_barred and not wave.is_empty() { continue }

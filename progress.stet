@@ -97,6 +97,14 @@ pub fn Progress.may_join(self, machine: Machine, wave: [Machine], down: Set<Text
   }
 }
 
+// The machine has had its turn or is down, or its type's trial didn't come back or is down.
+pub spec fn Progress.holds_back(self, machine: Machine, down: Set<Text>) -> Bool {
+  @started.has(machine.name)
+    or down.has(machine.name)
+    or (@trials.get(machine.kind) is some(trial)
+      and (@started.get(trial) != :finished or down.has(trial)))
+}
+
 // No machine of the wave has been started, and each follows a good trial or is its type's only one.
 pub spec fn Progress.allows(self, wave: [Machine]) -> Bool {
   has_distinct_names(wave)

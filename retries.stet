@@ -23,13 +23,23 @@ pub fn next_plan(
   }
 
   claim if succeeds and result.waves.is_empty() { identical(result.ending, now) }
+  claim if succeeds and result.waves.is_empty() {
+    every machine in machines {
+      now.rules_out(machine) or count_setbacks(machine, setbacks) > max_setbacks
+    }
+  }
 
   eligible = machines.filter(machine => not is_set_aside(machine, setbacks))
   plan = make_plan(eligible, now, edit forbidden)
   if not plan.waves.is_empty() { return plan }
 
   // A machine may only have been refused for the others in its waves, so it gets one try by itself.
-  for machine in machines {
+  for position, machine in machines {
+    invariant every other in eligible { now.rules_out(other) }
+    invariant every i in 0..position {
+      now.rules_out(machines[i]) or count_setbacks(machines[i], setbacks) != max_setbacks
+    }
+
     if count_setbacks(machine, setbacks) != max_setbacks { continue }
     last_try = make_plan([machine], now, edit forbidden)
     if not last_try.waves.is_empty() { return last_try }
