@@ -46,6 +46,10 @@ pub spec fn has_failed(name: Text) -> Bool {
   }
 }
 
+pub spec fn counts_as_down(name: Text) -> Bool {
+  has_failed(name) or (last Fleet.down returned reported and reported.has(name))
+}
+
 // The judge's latest answer allowed an outage with every machine whose restart has failed.
 pub spec fn approval_counts_failures() -> Bool {
   last Fleet.may_be_down(outage) returned true

@@ -1,12 +1,21 @@
 // Starts a wave, after the last checks. It doesn't trust the planner, or anything that was learned.
 
-import ./fleet { Fleet, FleetError, all_were_answered, lists_restarts }
+import ./fleet { Fleet, FleetError, all_were_answered }
 import ./forbidden { shortest_refused }
-import ./machine { Machine, names_of, outage_during }
+import ./machine { Machine, are_names_of, names_of, outage_during }
 import ./progress { Progress }
 
 // A wave that's turned away names one machine that stood in its way.
 pub type Launch = ran | turned_away(Text)
+
+// Since a wave last ran, a wave of just this machine has been turned away.
+pub spec fn was_turned_away_alone(name: Text) -> Bool {
+  has_lone_setback(name) and after launch(_, _) returned :ran { has_lone_setback(name) }
+}
+
+spec fn has_lone_setback(name: Text) -> Bool {
+  any launch(wave, _) returned :turned_away(_) { wave.size == 1 and wave[0].name == name }
+}
 
 pub fn launch(wave: [Machine], edit progress: Progress) -> Launch uses Fleet {
   require not wave.is_empty()
@@ -78,12 +87,17 @@ pub fn launch(wave: [Machine], edit progress: Progress) -> Launch uses Fleet {
   // The rules about a whole run, in waves.stet, follow from these.
   claim before Fleet.restart(started) { (old progress).allows(started) }
   claim progress.is_record_since(old progress)
-  claim (old progress).waves.is_prefix_of(progress.waves)
-    and lists_restarts(progress.waves[(old progress).waves.size..])
+  claim progress.waves.size == (old progress).waves.size + Fleet.restart.calls.size
+  claim every i, names in (old progress).waves { progress.waves[i] == names }
+  claim Fleet.restart.calls.size <= 1 and every call in Fleet.restart.calls {
+    are_names_of(progress.waves[(old progress).waves.size], call.args.wave)
+  }
+
   claim if succeeds { all_were_answered() }
   claim if succeeds {
     match result {
-      :ran => (old progress).allows(wave) and progress.has_begun(wave)
+      :ran =>
+        Fleet.restart.calls.size == 1 and (old progress).allows(wave) and progress.has_begun(wave)
       :turned_away(name) => identical(progress, old progress)
         and any machine in wave { machine.name == name }
     }

@@ -49,6 +49,7 @@ pub fn estimate_of(wave: [Machine]) -> Duration {
 }
 
 pub spec fn are_names_of(names: [Text], machines: [Machine]) -> Bool {
+  opaque
   names.size == machines.size and every i, machine in machines { names[i] == machine.name }
 }
 

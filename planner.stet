@@ -1,6 +1,6 @@
 // Packs the machines that are still waiting into waves. A plan is only a proposal.
 
-import ./fleet { Fleet, RestartResult, was_refused_alone }
+import ./fleet { Fleet, RestartResult, counts_as_down, was_refused_alone }
 import ./forbidden { Forbidden, Outage }
 import ./machine { Machine, estimate_of, names_of }
 import ./progress { Progress, fewer_are_waiting }
@@ -17,6 +17,13 @@ pub data Plan {
   ending: Situation,
 }
 
+// It's what the tool has last said.
+pub spec fn Situation.is_current(self) -> Bool {
+  last Fleet.time_left returned left
+    and left == @time_left
+    and every name: Text { @down.has(name) == counts_as_down(name) }
+}
+
 // The machine can't go even in a wave of its own.
 pub spec fn Situation.rules_out(self, machine: Machine) -> Bool {
   @progress.holds_back(machine, @down)
@@ -27,7 +34,7 @@ pub spec fn Situation.rules_out(self, machine: Machine) -> Bool {
 pub fn make_plan(machines: [Machine], take start: Situation, edit forbidden: Forbidden) -> Plan {
   claim if succeeds {
     every wave in result.waves {
-      not wave.is_empty() and every machine in wave { machines.has(machine) }
+      0 < wave.size <= machines.size and every machine in wave { machines.has(machine) }
     }
   }
 

@@ -22,11 +22,15 @@ pub fn next_plan(
     }
   }
 
+  claim if succeeds {
+    every wave in result.waves {
+      wave.size == 1 or every machine in wave { not is_set_aside(machine, setbacks) }
+    }
+  }
+
   claim if succeeds and result.waves.is_empty() { identical(result.ending, now) }
   claim if succeeds and result.waves.is_empty() {
-    every machine in machines {
-      now.rules_out(machine) or count_setbacks(machine, setbacks) > max_setbacks
-    }
+    every machine in machines { now.rules_out(machine) or is_out_of_tries(machine, setbacks) }
   }
 
   eligible = machines.filter(machine => not is_set_aside(machine, setbacks))
@@ -56,6 +60,10 @@ fn count_setbacks(machine: Machine, setbacks: [Text]) -> Int {
   setbacks.count(name => name == machine.name)
 }
 
+pub spec fn is_out_of_tries(machine: Machine, setbacks: [Text]) -> Bool {
+  setbacks.count(name => name == machine.name) > max_setbacks
+}
+
 pub spec fn tries_left(machines: [Machine], setbacks: [Text]) -> Int {
   claim result >= 0
 
@@ -66,4 +74,12 @@ pub proof fn setback_uses_a_try(machines: [Machine], setbacks: [Text], blamed: T
   require any machine in machines { machine.name == blamed }
   require setbacks.count(name => name == blamed) <= max_setbacks
   claim tries_left(machines, setbacks + [blamed]) < tries_left(machines, setbacks)
+  claim every machine in machines {
+    is_out_of_tries(machine, setbacks + [blamed])
+      == if machine.name == blamed {
+        setbacks.count(name => name == blamed) == max_setbacks
+      } else {
+        is_out_of_tries(machine, setbacks)
+      }
+  }
 }

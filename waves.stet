@@ -11,7 +11,7 @@ import ./fleet {
   lists_restarts, repeats_nothing, respects_trials, was_started,
 }
 import ./forbidden { Forbidden }
-import ./launch { launch }
+import ./launch { launch, was_turned_away_alone }
 import ./machine { InvalidMachine, Machine, check_machines }
 import ./outcome { is_attested }
 import ./planner { Plan, Situation, make_plan }
@@ -105,6 +105,14 @@ fn run_waves(machines: [Machine], edit progress: Progress, edit forbidden: Forbi
   claim progress.is_record_since(old progress)
   claim lists_restarts(progress.waves)
   claim if succeeds { identical(result.progress, progress) }
+  claim if succeeds { result.is_current() }
+
+  // The run doesn't end while there's a machine that could go.
+  claim if succeeds {
+    every machine in machines {
+      result.rules_out(machine) or was_turned_away_alone(machine.name)
+    }
+  }
 
   // The machines that waves were turned away for, since one last ran.
   var setbacks = List<Text>()
@@ -113,6 +121,9 @@ fn run_waves(machines: [Machine], edit progress: Progress, edit forbidden: Forbi
     decreases (progress.count_waiting(machines), retries.tries_left(machines, setbacks))
     invariant progress.is_record_since(old progress) and all_were_answered()
     invariant lists_restarts(progress.waves)
+    invariant every machine in machines {
+      not retries.is_out_of_tries(machine, setbacks) or was_turned_away_alone(machine.name)
+    }
 
     plan = retries.next_plan(machines, setbacks, observe(progress), edit forbidden)
     Fleet.announce(plan.waves)
@@ -127,6 +138,9 @@ fn run_waves(machines: [Machine], edit progress: Progress, edit forbidden: Forbi
       invariant position > 0 or setbacks == first_setbacks
       invariant progress.is_record_since(old progress) and all_were_answered()
       invariant lists_restarts(progress.waves)
+      invariant every machine in machines {
+        not retries.is_out_of_tries(machine, setbacks) or was_turned_away_alone(machine.name)
+      }
 
       prove every machine in wave {
         match progress.trials.get(machine.kind) {
@@ -143,10 +157,22 @@ fn run_waves(machines: [Machine], edit progress: Progress, edit forbidden: Forbi
       spec earlier = progress
       if launch(wave, edit progress) is :turned_away(name) {
         proof retries.setback_uses_a_try(machines, setbacks, name)
+        prove if wave.size == 1 { was_turned_away_alone(name) }
+        prove wave.size == 1 or setbacks.count(other => other == name) < 2
+        prove every machine in machines {
+          not retries.is_out_of_tries(machine, setbacks) or was_turned_away_alone(machine.name)
+        }
+
         setbacks.push(name)
+        prove every machine in machines {
+          not retries.is_out_of_tries(machine, setbacks) or was_turned_away_alone(machine.name)
+        }
+
         break
       }
 
+      prove progress.waves.size == earlier.waves.size + 1
+      prove lists_restarts(progress.waves)
       proof fewer_are_waiting(machines, earlier, progress, wave[0])
 
       // A machine that was left out gets another chance after each wave, which may have been quick.
