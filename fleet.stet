@@ -80,6 +80,14 @@ pub spec fn all_were_answered() -> Bool {
     and every Fleet.restart(wave) returned results { results.size == wave.size }
 }
 
+pub spec fn tool_never_failed() -> Bool {
+  all_were_answered()
+    and Fleet.down never failed
+    and Fleet.may_be_down never failed
+    and Fleet.time_left never failed
+    and Fleet.announce never failed
+}
+
 // These are the names in each wave that the tool was asked to restart, in order.
 pub spec fn lists_restarts(waves: [List<Text>]) -> Bool {
   waves.size == Fleet.restart.calls.size

@@ -71,6 +71,7 @@ pub fn Outage.plus(self, name: Str) -> List<Text> {
 // It's at least 1, and all of them together are taken to be refused.
 pub fn shortest_refused(suspects: [Text], culprits: [Text]) -> Size {
   require not suspects.is_empty()
+  claim succeeds == (Fleet.may_be_down never failed)
   claim if succeeds { 1 <= result <= suspects.size }
 
   // The machines of a service tend to be listed together, so this starts near the end, and takes
@@ -88,6 +89,7 @@ pub fn shortest_refused(suspects: [Text], culprits: [Text]) -> Size {
 // Finds a refused part of the outage that needs every one of its machines to be refused.
 fn narrow_down(refused: [Text]) -> List<Text>? {
   require not refused.is_empty()
+  claim succeeds == (Fleet.may_be_down never failed)
 
   var suspects = refused, culprits = List<Text>()
   while culprits.size < max_set_size {

@@ -1,6 +1,6 @@
 // Starts a wave, after the last checks. It doesn't trust the planner, or anything that was learned.
 
-import ./fleet { Fleet, FleetError, all_were_answered }
+import ./fleet { Fleet, FleetError, tool_never_failed }
 import ./forbidden { shortest_refused }
 import ./machine { Machine, are_names_of, names_of, outage_during }
 import ./progress { Progress }
@@ -93,7 +93,12 @@ pub fn launch(wave: [Machine], edit progress: Progress) -> Launch uses Fleet {
     are_names_of(progress.waves[(old progress).waves.size], call.args.wave)
   }
 
-  claim if succeeds { all_were_answered() }
+  claim every kind, trial in progress.trials {
+    (old progress).trials.has(kind)
+      or any machine in wave { machine.kind == kind and machine.name == trial }
+  }
+
+  claim succeeds == tool_never_failed()
   claim if succeeds {
     match result {
       :ran =>

@@ -2,7 +2,7 @@
 
 import ./fleet { Fleet, RestartResult, counts_as_down, was_refused_alone }
 import ./forbidden { Forbidden, Outage }
-import ./machine { Machine, estimate_of, names_of }
+import ./machine { Machine, estimate_of, outage_during }
 import ./progress { Progress, fewer_are_waiting }
 
 // Learning a set can take 30 questions, where turning one machine down takes one. So while a wave
@@ -32,6 +32,7 @@ pub spec fn Situation.rules_out(self, machine: Machine) -> Bool {
 }
 
 pub fn make_plan(machines: [Machine], take start: Situation, edit forbidden: Forbidden) -> Plan {
+  claim succeeds == (Fleet.may_be_down never failed)
   claim if succeeds {
     every wave in result.waves {
       0 < wave.size <= machines.size and every machine in wave { machines.has(machine) }
@@ -102,7 +103,7 @@ fn pack_wave(
   }
 
   guess = pack_from_memory(candidates, situation, forbidden)
-  if not guess.is_empty() and Fleet.may_be_down(situation.down.keys() + names_of(guess)) {
+  if not guess.is_empty() and Fleet.may_be_down(outage_during(guess, situation.down)) {
     return guess
   }
 
@@ -134,6 +135,7 @@ fn pack_by_asking(
   situation: Situation,
   edit forbidden: Forbidden,
 ) -> List<Machine> {
+  claim succeeds == (Fleet.may_be_down never failed)
   claim if succeeds {
     every machine in result { candidates.has(machine) }
   }

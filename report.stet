@@ -1,8 +1,8 @@
 // Says what a run did, and why it left any machine out.
 
-import ./fleet { Fleet, FleetError }
+import ./fleet { Fleet, FleetError, was_refused_alone }
 import ./forbidden { Forbidden }
-import ./machine { Machine, names_of }
+import ./machine { Machine, outage_during }
 import ./outcome { Outcome, Status }
 import ./planner { Situation }
 import ./progress { Progress }
@@ -26,12 +26,42 @@ pub spec fn Report.agrees_with(self, machines: [Machine], progress: Progress) ->
   }
 }
 
+// The status gives a true reason to leave the machine out of a run that wasn't cut short.
+pub spec fn is_true_reason(status: Status, machine: Machine, ending: Situation) -> Bool {
+  trial = ending.progress.trials.get(machine.kind)
+  match status {
+    :blocked(:already_down) => ending.down.has(machine.name)
+    :blocked(:trial_failed(name)) =>
+      trial == name and ending.progress.started.get(name) is some(:failed(_))
+    :blocked(:trial_down(name)) => trial == name and ending.down.has(name)
+    :blocked(:refused(_)) => was_refused_alone(machine.name, ending.down)
+    :postponed(:no_time) => machine.estimate > ending.time_left
+    :postponed(:unsettled) => machine.estimate <= ending.time_left
+    :postponed(:interrupted) | :finished | :failed(_) | :unconfirmed => false
+  }
+}
+
 // Reports on a run that has no wave left to start.
 pub fn final_report(machines: [Machine], ending: Situation, edit forbidden: Forbidden) -> Report {
-  claim if succeeds { result.agrees_with(machines, ending.progress) }
+  claim succeeds == (Fleet.may_be_down never failed)
+  claim if succeeds {
+    result.agrees_with(machines, ending.progress) and result.interruption is none
+  }
+
+  claim if succeeds {
+    every i, machine in machines {
+      ending.progress.started.has(machine.name)
+        or is_true_reason(result.outcomes[i].status, machine, ending)
+    }
+  }
 
   var outcomes = List<Outcome>()
-  for machine in machines {
+  for position, machine in machines {
+    invariant outcomes.size == position and every i, outcome in outcomes {
+      ending.progress.started.has(machines[i].name)
+        or is_true_reason(outcome.status, machines[i], ending)
+    }
+
     status =
       ending.progress.started.get(machine.name) else why_left_out(machine, ending, edit forbidden)
     outcomes.push(Outcome { name: machine.name, status })
@@ -65,9 +95,11 @@ pub fn interrupted_report(
 // This asks the judge again, so that no machine is called blocked on an old answer. The time comes
 // last, since another window wouldn't help a machine that's blocked.
 fn why_left_out(machine: Machine, ending: Situation, edit forbidden: Forbidden) -> Status {
+  claim if succeeds { is_true_reason(result, machine, ending) }
+
   if ending.progress.obstacle(machine, ending.down) is some(obstacle) { return :blocked(obstacle) }
 
-  outage = ending.down.keys() + names_of([machine])
+  outage = outage_during([machine], ending.down)
   if not Fleet.may_be_down(outage) {
     return :blocked(:refused(forbidden.learn(outage) else outage.sorted()))
   }

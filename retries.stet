@@ -4,6 +4,7 @@
 import ./forbidden { Forbidden }
 import ./machine { Machine }
 import ./planner { Plan, Situation, make_plan }
+import ./fleet { Fleet }
 
 // Without a limit, a tool that kept contradicting itself about one machine would hold up the rest.
 const max_setbacks = 2
@@ -14,6 +15,7 @@ pub fn next_plan(
   now: Situation,
   edit forbidden: Forbidden,
 ) -> Plan {
+  claim succeeds == (Fleet.may_be_down never failed)
   claim if succeeds {
     every wave in result.waves {
       not wave.is_empty() and every machine in wave {
@@ -24,7 +26,7 @@ pub fn next_plan(
 
   claim if succeeds {
     every wave in result.waves {
-      wave.size == 1 or every machine in wave { not is_set_aside(machine, setbacks) }
+      wave.size == 1 or every machine in wave { not is_on_last_try(machine.name, setbacks) }
     }
   }
 
@@ -60,6 +62,10 @@ fn count_setbacks(machine: Machine, setbacks: [Text]) -> Int {
   setbacks.count(name => name == machine.name)
 }
 
+pub spec fn is_on_last_try(name: Text, setbacks: [Text]) -> Bool {
+  setbacks.count(other => other == name) == max_setbacks
+}
+
 pub spec fn is_out_of_tries(machine: Machine, setbacks: [Text]) -> Bool {
   setbacks.count(name => name == machine.name) > max_setbacks
 }
@@ -77,7 +83,7 @@ pub proof fn setback_uses_a_try(machines: [Machine], setbacks: [Text], blamed: T
   claim every machine in machines {
     is_out_of_tries(machine, setbacks + [blamed])
       == if machine.name == blamed {
-        setbacks.count(name => name == blamed) == max_setbacks
+        is_on_last_try(blamed, setbacks)
       } else {
         is_out_of_tries(machine, setbacks)
       }

@@ -8,7 +8,7 @@ must terminate
 
 import ./fleet {
   Fleet, all_were_answered, approval_counts_failures, has_failed, kind_came_back, kind_was_started,
-  lists_restarts, repeats_nothing, respects_trials, was_started,
+  lists_restarts, repeats_nothing, respects_trials, tool_never_failed, was_started,
 }
 import ./forbidden { Forbidden }
 import ./launch { launch, was_turned_away_alone }
@@ -16,7 +16,7 @@ import ./machine { InvalidMachine, Machine, check_machines }
 import ./outcome { is_attested }
 import ./planner { Plan, Situation, make_plan }
 import ./progress { Progress, fewer_are_waiting }
-import ./report { Report, final_report, interrupted_report }
+import ./report { Report, final_report, interrupted_report, is_true_reason }
 import ./retries
 
 // So every wave gets the checks that `launch` claims.
@@ -64,6 +64,21 @@ export fn run(machines: [Machine]) -> Report fails InvalidMachine {
   // The report lists exactly the waves that the tool was asked to restart.
   claim if succeeds { lists_restarts(result.waves) }
 
+  // It says that the run was cut short if the tool failed, and only then.
+  claim if succeeds { (result.interruption is none) == tool_never_failed() }
+
+  // Otherwise, by the tool's last answers, no machine that was left out could go, and the report
+  // gives a true reason for each.
+  claim if succeeds and result.interruption is none {
+    last run_waves returned ending and ending.is_current() and every i, machine in machines {
+      status = result.outcomes[i].status
+      if status.is_untouched() {
+        is_true_reason(status, machine, ending)
+          and (ending.rules_out(machine) or was_turned_away_alone(machine.name))
+      }
+    }
+  }
+
   // Once anything has been restarted, there's a report.
   claim if fails { Fleet.restart never called }
 
@@ -104,6 +119,7 @@ fn run_waves(machines: [Machine], edit progress: Progress, edit forbidden: Forbi
 
   claim progress.is_record_since(old progress)
   claim lists_restarts(progress.waves)
+  claim succeeds == tool_never_failed()
   claim if succeeds { identical(result.progress, progress) }
   claim if succeeds { result.is_current() }
 
@@ -119,7 +135,7 @@ fn run_waves(machines: [Machine], edit progress: Progress, edit forbidden: Forbi
 
   loop {
     decreases (progress.count_waiting(machines), retries.tries_left(machines, setbacks))
-    invariant progress.is_record_since(old progress) and all_were_answered()
+    invariant progress.is_record_since(old progress) and tool_never_failed()
     invariant lists_restarts(progress.waves)
     invariant every machine in machines {
       not retries.is_out_of_tries(machine, setbacks) or was_turned_away_alone(machine.name)
@@ -136,7 +152,7 @@ fn run_waves(machines: [Machine], edit progress: Progress, edit forbidden: Forbi
     for position, wave in plan.waves {
       invariant progress.count_waiting(machines) <= waiting - position
       invariant position > 0 or setbacks == first_setbacks
-      invariant progress.is_record_since(old progress) and all_were_answered()
+      invariant progress.is_record_since(old progress) and tool_never_failed()
       invariant lists_restarts(progress.waves)
       invariant every machine in machines {
         not retries.is_out_of_tries(machine, setbacks) or was_turned_away_alone(machine.name)
@@ -158,7 +174,7 @@ fn run_waves(machines: [Machine], edit progress: Progress, edit forbidden: Forbi
       if launch(wave, edit progress) is :turned_away(name) {
         proof retries.setback_uses_a_try(machines, setbacks, name)
         prove if wave.size == 1 { was_turned_away_alone(name) }
-        prove wave.size == 1 or setbacks.count(other => other == name) < 2
+        prove wave.size == 1 or not retries.is_on_last_try(name, setbacks)
         prove every machine in machines {
           not retries.is_out_of_tries(machine, setbacks) or was_turned_away_alone(machine.name)
         }
