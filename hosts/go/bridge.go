@@ -146,7 +146,7 @@ func wavesMayBeDown(handle C.uintptr_t, outage C.waves_TextSlice, answer *C.bool
 func wavesTimeLeft(handle C.uintptr_t, answer *C.waves_Duration, failure *C.waves_FleetError) C.bool {
 	return respondUnlessCanceled(handle, failure, func(s *session) error {
 		*answer = C.waves_Duration(s.job.WindowEnd.Sub(s.job.Now()).Microseconds())
-		return nil
+		return s.ctx.Err() // The caller's clock may be slow, and this is the last call before a restart.
 	})
 }
 

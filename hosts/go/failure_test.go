@@ -94,6 +94,26 @@ func TestNoWaveStartsAfterACancel(t *testing.T) {
 	}
 }
 
+func TestNoWaveStartsAfterACancelWhileTheTimeIsRead(t *testing.T) {
+	ctx, cancel := context.WithCancel(t.Context())
+	defer cancel()
+	job := jobOf("a1")
+	isPlanned := false
+	job.OnPlan = func([][]waves.Machine) { isPlanned = true }
+	job.Now = func() time.Time {
+		if isPlanned {
+			cancel()
+		}
+		return time.Now()
+	}
+
+	f := &fleet{}
+	report, err := waves.Run(ctx, f, job)
+	expectEqual(t, errors.Is(err, context.Canceled), true)
+	expectEqual(t, f.restarted, nil)
+	expectEqual(t, report.Names(waves.Postponed), []string{"a1"})
+}
+
 type silentFleet struct{ fleet }
 
 func (*silentFleet) Restart(context.Context, []waves.Machine) ([]error, error) { return nil, nil }

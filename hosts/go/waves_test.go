@@ -107,3 +107,57 @@ func TestPreviewRestartsNothing(t *testing.T) {
 	expectEqual(t, report.Waves, [][]string{{"büro1"}, {"büro2", "büro3"}})
 	expectEqual(t, f.restarted, nil)
 }
+
+func TestEachRestartDirectlyFollowsItsChecks(t *testing.T) {
+	var calls []string
+	f := &fleet{
+		down:     []string{"switch", "switch"},
+		failures: map[string]error{"b1": errors.New("no boot")},
+		judge: func(outage []string) bool {
+			calls = append(calls, strings.Join(slices.Sorted(slices.Values(outage)), " "))
+			return true
+		},
+	}
+	var checks [][]string
+	f.before = func(method string) error {
+		if method == "Restart" {
+			checks = append(checks, calls[len(calls)-4:])
+		}
+		calls = append(calls, method)
+		return nil
+	}
+	job := jobOf("a1", "a2", "b1")
+	job.OnPlan = func([][]waves.Machine) { calls = append(calls, "OnPlan") }
+	job.Now = func() time.Time { calls = append(calls, "Now"); return time.Now() }
+
+	_, err := waves.Run(t.Context(), f, job)
+	expectEqual(t, err, nil)
+	expectEqual(t, checks, [][]string{
+		{"Down", "a1 b1 switch", "MayBeDown", "Now"},
+		{"Down", "a2 b1 switch", "MayBeDown", "Now"},
+	})
+}
+
+func TestASlowJudgeUsesUpTheRealWindow(t *testing.T) {
+	job := jobOf("a1")
+	latestStart := time.Now().Add(50 * time.Millisecond)
+	job.WindowEnd = latestStart.Add(job.Machines[0].Estimate)
+	f := &fleet{judge: func([]string) bool {
+		time.Sleep(time.Until(latestStart) + time.Millisecond)
+		return true
+	}}
+
+	report, err := waves.Run(t.Context(), f, job)
+	expectEqual(t, err, nil)
+	expectEqual(t, report.Outcomes, []waves.Outcome{{Name: "a1", Status: waves.Postponed, Reason: waves.NoTime}})
+}
+
+func TestAWindowEndThatIsCenturiesAway(t *testing.T) {
+	for year, status := range map[int]waves.Status{1000: waves.Postponed, 9999: waves.Finished} {
+		job := jobOf("a1", "a2")
+		job.WindowEnd = time.Date(year, 1, 1, 0, 0, 0, 0, time.UTC)
+		report, err := waves.Run(t.Context(), &fleet{}, job)
+		expectEqual(t, err, nil)
+		expectEqual(t, report.Names(status), []string{"a1", "a2"})
+	}
+}
