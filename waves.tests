@@ -1,5 +1,5 @@
 import ./campus { Campus, names, server, servers, service, show }
-import ./fleet { FleetError }
+import ./fleet { FleetError, RestartResult }
 import ./outcome { Status }
 
 with Fleet = Campus {}
@@ -19,6 +19,7 @@ test "everything is restarted, trials first" {
 
 test "an empty list is fine, and a bad one is refused before anything happens" {
   expect run(servers("a1 a1")) fails InvalidMachine { position: 1, flaw: :listed_twice }
+  expect preview(servers("a1 a1")) fails InvalidMachine { position: 1, flaw: :listed_twice }
   expect Fleet.down never called
   expect run([]).outcomes.is_empty()
 }
@@ -129,6 +130,30 @@ test "a machine that was only ever refused beside another gets a last try by its
   report = run([server("app1", 1h), server("db1")])
   expect report.status("app1") == :postponed(:no_time)
   expect report.status("db1") == :finished
+}
+
+test "a machine that can't have its last try doesn't use up another's" {
+  Fleet.surprises =
+    ["", "a1", "", "a1", "", "b1", "", "b1", "a1"].map(down => :only_down(names(down)))
+  report = run(servers("a1 b1"))
+  expect report.status("a1") == :blocked(:already_down)
+  expect report.status("b1") == :finished
+}
+
+test "a run that's cut short in a wave still reports its failed trials and what it learned" {
+  Fleet.services = [service("a2 a3", 1)]
+  Fleet.restart.answer_next([:back, :failed("no boot")])
+  Fleet.restart.answer_next(List.filled(each(0, 2), RestartResult.back))
+  report = run(servers("a1 a2 a3 b1 b2"))
+  expect report.outcomes.map(outcome => outcome.status) == [
+    :finished,
+    :unconfirmed,
+    :postponed(:interrupted),
+    :failed("no boot"),
+    :blocked(:trial_failed("b1")),
+  ]
+  expect report.waves == [names("a1 b1"), names("a2")]
+  expect report.forbidden == [names("a2 a3")] and report.interruption is not none
 }
 
 test "a preview restarts nothing, and gives the report of a run that goes as estimated" {
