@@ -1,10 +1,10 @@
 // Plans around the machines that keep getting waves turned away. Each such wave is a setback, which
 // is listed by the name of the machine that stood in its way.
 
+import ./fleet { Fleet }
 import ./forbidden { Forbidden }
 import ./machine { Machine }
 import ./planner { Plan, Situation, make_plan }
-import ./fleet { Fleet }
 
 // Without a limit, a tool that kept contradicting itself about one machine would hold up the rest.
 const max_setbacks = 2

@@ -110,6 +110,8 @@ export fn preview(machines: [Machine]) -> Report fails InvalidMachine {
 fn run_waves(machines: [Machine], edit progress: Progress, edit forbidden: Forbidden) -> Situation {
   proved require progress.started.is_empty() and progress.trials.is_empty()
   proved require progress.waves.is_empty()
+
+  // The claims of `run` follow from these.
   claim before Fleet.restart(wave) { respects_trials(wave) }
   claim before Fleet.restart(_) { approval_counts_failures() }
   claim before Fleet.restart(wave) { repeats_nothing(wave) and all_were_answered() }
@@ -134,6 +136,7 @@ fn run_waves(machines: [Machine], edit progress: Progress, edit forbidden: Forbi
   var setbacks = List<Text>()
 
   loop {
+    // Each pass either starts a machine, or uses up one of a machine's tries.
     decreases (progress.count_waiting(machines), retries.tries_left(machines, setbacks))
     invariant progress.is_record_since(old progress) and tool_never_failed()
     invariant lists_restarts(progress.waves)
@@ -151,12 +154,9 @@ fn run_waves(machines: [Machine], edit progress: Progress, edit forbidden: Forbi
     spec first_setbacks = setbacks
     for position, wave in plan.waves {
       invariant progress.count_waiting(machines) <= waiting - position
-      invariant position > 0 or setbacks == first_setbacks
+      invariant if position == 0 { setbacks == first_setbacks } else { setbacks.is_empty() }
       invariant progress.is_record_since(old progress) and tool_never_failed()
       invariant lists_restarts(progress.waves)
-      invariant every machine in machines {
-        not retries.is_out_of_tries(machine, setbacks) or was_turned_away_alone(machine.name)
-      }
 
       prove every machine in wave {
         match progress.trials.get(machine.kind) {
@@ -170,11 +170,12 @@ fn run_waves(machines: [Machine], edit progress: Progress, edit forbidden: Forbi
       }
 
       prove if progress.allows(wave) { respects_trials(wave) }
+      prove wave.size == 1
+        or every machine in wave { not retries.is_on_last_try(machine.name, setbacks) }
       spec earlier = progress
       if launch(wave, edit progress) is :turned_away(name) {
         proof retries.setback_uses_a_try(machines, setbacks, name)
         prove if wave.size == 1 { was_turned_away_alone(name) }
-        prove wave.size == 1 or not retries.is_on_last_try(name, setbacks)
         prove every machine in machines {
           not retries.is_out_of_tries(machine, setbacks) or was_turned_away_alone(machine.name)
         }
