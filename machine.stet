@@ -14,8 +14,15 @@ pub type Flaw = no_name | no_kind | no_estimate | listed_twice
 
 // A forgotten type would skip a trial, and a forgotten estimate would fit any window.
 pub fn check_machines(machines: [Machine]) fails InvalidMachine {
+  claim succeeds == is_valid_list(machines)
+
   var seen = Set<Text>()
   for position, machine in machines {
+    invariant is_valid_list(machines[..position])
+    invariant every name: Text {
+      seen.has(name) == any i in 0..position { machines[i].name == name }
+    }
+
     if machine.name.is_empty() { fail InvalidMachine { position, flaw: :no_name } }
     if machine.kind.is_empty() { fail InvalidMachine { position, flaw: :no_kind } }
     if machine.estimate <= 0s { fail InvalidMachine { position, flaw: :no_estimate } }
@@ -51,6 +58,12 @@ pub fn estimate_of(wave: [Machine]) -> Duration {
 pub spec fn are_names_of(names: [Text], machines: [Machine]) -> Bool {
   opaque
   names.size == machines.size and every i, machine in machines { names[i] == machine.name }
+}
+
+pub spec fn is_valid_list(machines: [Machine]) -> Bool {
+  has_distinct_names(machines) and every machine in machines {
+    machine.name != "" and machine.kind != "" and machine.estimate > 0s
+  }
 }
 
 pub spec fn has_distinct_names(machines: [Machine]) -> Bool {

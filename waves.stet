@@ -12,7 +12,7 @@ import ./fleet {
 }
 import ./forbidden { Forbidden }
 import ./launch { launch, was_turned_away_alone }
-import ./machine { InvalidMachine, Machine, check_machines }
+import ./machine { InvalidMachine, Machine, check_machines, is_valid_list }
 import ./outcome { is_attested }
 import ./planner { Plan, Situation, make_plan }
 import ./progress { Progress, fewer_are_waiting }
@@ -81,6 +81,7 @@ export fn run(machines: [Machine]) -> Report fails InvalidMachine {
 
   // Once anything has been restarted, there's a report.
   claim if fails { Fleet.restart never called }
+  claim succeeds == is_valid_list(machines)
 
   check_machines(machines)
   var progress = Progress(), forbidden = Forbidden()
@@ -95,6 +96,7 @@ export fn run(machines: [Machine]) -> Report fails InvalidMachine {
 // Gives the report that `run` would if all went as estimated, and restarts nothing.
 export fn preview(machines: [Machine]) -> Report fails InvalidMachine {
   claim never uses Fleet.restart
+  claim succeeds == is_valid_list(machines)
 
   check_machines(machines)
   var forbidden = Forbidden()
