@@ -5,6 +5,7 @@
 - **Does "twice" reach across windows?** The library saves nothing, so the rules below are about one run. In the next window, the caller lists only the machines that still need a restart, and each type gets a new trial.
 - **Is a machine whose restart failed still down if the health check says it's up?** Here it counts as down for the rest of the run, since a health check can lag. That can block its partners needlessly.
 - **Has a trial failed if it comes back and later goes down?** Here it's reported as finished, but the rest of its type is held back for as long as it's down.
+- **Does rule 6 cover a machine whose answers keep flapping?** A run has to end, so here it's left out once its last try, in a wave of its own, has been turned away, even if it then looks free again.
 
 ## Rules that must always hold
 1. No wave starts unless our tool has just approved it, together with every machine that's already down.
@@ -21,7 +22,7 @@
 - If the judge refuses the machines that are already down, by themselves, everything is blocked, even in other services. A judge that wants work to go on has to allow that.
 - A machine that's both blocked and out of time is reported as blocked.
 - If waves are turned away twice for one machine, with no wave run in between, it's set aside until another wave has run. If no other wave can start, it gets a last try by itself. If that's turned away too, and nothing then stands in its way, it's postponed as unsettled.
-- If the judge approves an outage with a learned set in it, every learned set is forgotten. Until then, a set that's out of date can make waves smaller.
+- If the judge lets a machine into a plan although a learned set ruled it out, every learned set is forgotten. Until then, a set that's out of date can make waves smaller.
 - If `Restart` gives the wrong number of results, its whole wave is unconfirmed, and the run stops.
 - Only `WindowEnd` sets the window. A context's deadline just cancels the run, and a wave that overruns the window isn't interrupted.
 - Names and types are UTF-8 and are compared exactly. A name that's listed twice is an error.

@@ -89,20 +89,30 @@ Keep `MayBeDown` quick, since a plan can ask about each waiting machine for each
 | 500 that have to go one at a time | 500 | 156,629 |
 
 ## What's proved
-These hold for one run, whatever your tool answers. The first four are checked before each wave, and it's proved that no wave starts unless they hold.
-- Each wave has its own health check and approval. The approved outage includes the wave, the machines reported down, and those whose restart failed.
-- The time is read after that approval, and each machine's estimate fits in what's left.
-- No machine is restarted twice, or while it's reported down.
-- Each type starts with a single machine, and no other of that type starts unless it came back.
-- Only listed machines are restarted, and a preview restarts none.
-- A run's report covers every machine. It calls one finished or failed only if `Restart` said so, and postponed or blocked only if it wasn't touched.
-- The Stet code doesn't panic, though it could run out of memory.
+These hold for the Stet code, in one run, whatever your tool answers. A machine counts as down if the latest health check reported it, or if `Restart` said that it failed.
+
+The first four are checked before each wave, and it's proved that no wave starts unless they hold.
+- A wave directly follows its own health check, approval and look at the time, in that order, with no other call to your tool among them. The outage that's approved is exactly the wave and the machines that are down.
+- Each machine's estimate fits in the time that's left.
+- No machine is restarted twice, or while it's down.
+- Each type starts with a single trial. No other machine of that type starts unless the trial came back and is still up.
+- Only listed machines are restarted, and none after a wave that's unconfirmed. A preview restarts none.
+
+About the end of a run:
+- A run or a preview always ends, as long as each of your tool's methods returns. It doesn't panic, though it could run out of memory.
+- Unless a run is cut short, it leaves a machine out only if it's down, its trial didn't come back or is down, there's no time for it, the judge refused it with just what's down, or a wave of that machine alone failed the checks above and none has run since. The time and the health check are those from just before the last plan.
+
+About a run's report:
+- Every valid list gets one, which covers each machine, and lists exactly the waves that `Restart` was given, in order.
+- A machine is finished or failed only if `Restart` said so. It's unconfirmed only if `Restart` gave an error or the wrong number of results for its wave, and postponed or blocked only if it wasn't touched.
+- The run is reported as cut short if your tool failed or miscounted its results, and only then.
+- If it wasn't cut short, each reason for a blocked machine, and each "no time", agrees with what your tool answered.
 
 ## What's only tested
-- That a run ends, and leaves out no machine that could have gone.
-- The packing, the learned sets, the revising of plans, and that a preview matches a run.
-- That a trial which goes down later holds back its type.
-- The rest of the report: its reasons, its list of waves, and which machines are unconfirmed.
+- The packing, the learned sets, the revising of plans, and how many questions a run takes.
+- That a machine which was set aside rejoins the very next plan after a wave has run.
+- In the report: the forbidden sets, the machines that are named for a refusal, which reason is given when several apply, that an unsettled machine could go at the very end, and the reasons in a run that was cut short.
+- A preview's report, and that it matches a run's.
 - All of the Go and C code, including the clock, cancellation and panics in your tool.
 
 A machine can still crash just after its wave's health check, and a wave can take longer than its estimate.
