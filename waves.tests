@@ -140,6 +140,15 @@ test "a machine that can't have its last try doesn't use up another's" {
   expect report.status("b1") == :finished
 }
 
+test "a judge that relents as the run is about to end still gets its machines restarted" {
+  // It refuses so many questions and then allows everything, as it might when a backup ends.
+  refusals = each(0..8)
+  for _ in 0..refusals { Fleet.may_be_down.answer_next(false) }
+  report = run(servers("a1 a2"))
+  has_relented = Fleet.may_be_down.calls.size > refusals
+  expect report.outcomes.all(outcome => (outcome.status == :finished) == has_relented)
+}
+
 test "a run that's cut short in a wave still reports its failed trials and what it learned" {
   Fleet.services = [service("a2 a3", 1)]
   Fleet.restart.answer_next([:back, :failed("no boot")])
