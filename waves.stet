@@ -79,6 +79,13 @@ export fn run(machines: [Machine]) -> Report fails InvalidMachine {
     }
   }
 
+  // A machine is only given up on, with nothing in its way, after a try in a wave of its own.
+  claim if succeeds and result.interruption is none {
+    every outcome in result.outcomes {
+      if outcome.status is :postponed(:unsettled) { was_turned_away_alone(outcome.name) }
+    }
+  }
+
   // Once anything has been restarted, there's a report.
   claim if fails { Fleet.restart never called }
   claim succeeds == is_valid_list(machines)
