@@ -106,7 +106,7 @@ About a run's report:
 - Every valid list gets one, which covers each machine, and lists exactly the waves that `Restart` was given, in order.
 - A machine is finished or failed only if `Restart` said so. It's unconfirmed only if `Restart` gave an error or the wrong number of results for its wave, and postponed or blocked only if it wasn't touched.
 - The run is reported as cut short if your tool failed or miscounted its results, and only then.
-- If it wasn't cut short, each reason for a blocked machine, and each "no time", agrees with what your tool answered.
+- If it wasn't cut short, each reason for a blocked machine, and each "no time", agrees with what your tool answered. A machine is only unsettled if a wave of that machine alone was turned away, and none has run since.
 
 ## What's only tested
 - The packing, the learned sets, the revising of plans, and how many questions a run takes.

@@ -59,12 +59,26 @@ pub fn make_plan(machines: [Machine], take start: Situation, edit forbidden: For
     if wave.is_empty() { return Plan { waves, ending: situation } }
 
     spec earlier = situation.progress
-    situation.progress.begin(wave)
-    situation.progress.end(wave, List.filled(wave.size, RestartResult.back))
-    situation.time_left -= estimate_of(wave)
+    situation.suppose_done(wave)
     proof fewer_are_waiting(machines, earlier, situation.progress, wave[0])
     waves.push(wave)
   }
+}
+
+// Plans a wave of one machine, which the judge has just allowed with those that are down.
+pub fn plan_alone(machine: Machine, take start: Situation, edit forbidden: Forbidden) -> Plan {
+  claim result.waves == [[machine]]
+
+  // As in `pack_by_asking`, one set that's out of date casts doubt on the others.
+  if Outage(start.down, forbidden).barred.has(machine.name) { forbidden = Forbidden() }
+  start.suppose_done([machine])
+  Plan { waves: [[machine]], ending: start }
+}
+
+fn Situation.suppose_done(edit self, wave: [Machine]) {
+  @progress.begin(wave)
+  @progress.end(wave, List.filled(wave.size, RestartResult.back))
+  @time_left -= estimate_of(wave)
 }
 
 // Lists the waiting machines that there's time for, in the order to offer them a place. Possible

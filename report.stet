@@ -41,19 +41,20 @@ pub spec fn is_true_reason(status: Status, machine: Machine, ending: Situation) 
   }
 }
 
-// Reports on a run that has no wave left to start.
+// This is a true report of a run that wasn't cut short.
+pub spec fn Report.is_final(self, machines: [Machine], ending: Situation) -> Bool {
+  @agrees_with(machines, ending.progress)
+    and @interruption is none
+    and every i, machine in machines {
+      ending.progress.started.has(machine.name)
+        or is_true_reason(@outcomes[i].status, machine, ending)
+    }
+}
+
+// Reports on a run as if it ended now.
 pub fn final_report(machines: [Machine], ending: Situation, edit forbidden: Forbidden) -> Report {
   claim succeeds == (Fleet.may_be_down never failed)
-  claim if succeeds {
-    result.agrees_with(machines, ending.progress) and result.interruption is none
-  }
-
-  claim if succeeds {
-    every i, machine in machines {
-      ending.progress.started.has(machine.name)
-        or is_true_reason(result.outcomes[i].status, machine, ending)
-    }
-  }
+  claim if succeeds { result.is_final(machines, ending) }
 
   var outcomes = List<Outcome>()
   for position, machine in machines {

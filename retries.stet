@@ -4,54 +4,56 @@
 import ./fleet { Fleet }
 import ./forbidden { Forbidden }
 import ./machine { Machine }
-import ./planner { Plan, Situation, make_plan }
+import ./planner { Plan, Situation, make_plan, plan_alone }
+import ./report { Report, final_report }
 
 // Without a limit, a tool that kept contradicting itself about one machine would hold up the rest.
 const max_setbacks = 2
 
-pub fn next_plan(
+pub type Step = follow(Plan) | stop(Report)
+
+pub fn next_step(
   machines: [Machine],
   setbacks: [Text],
   now: Situation,
   edit forbidden: Forbidden,
-) -> Plan {
+) -> Step {
   claim succeeds == (Fleet.may_be_down never failed)
-  claim if succeeds {
-    every wave in result.waves {
+  claim if succeeds and result is :follow(plan) {
+    not plan.waves.is_empty() and every wave in plan.waves {
       not wave.is_empty() and every machine in wave {
         machines.has(machine) and count_setbacks(machine, setbacks) <= max_setbacks
       }
     }
   }
 
-  claim if succeeds {
-    every wave in result.waves {
+  claim if succeeds and result is :follow(plan) {
+    every wave in plan.waves {
       wave.size == 1 or every machine in wave { not is_on_last_try(machine.name, setbacks) }
     }
   }
 
-  claim if succeeds and result.waves.is_empty() { identical(result.ending, now) }
-  claim if succeeds and result.waves.is_empty() {
-    every machine in machines { now.rules_out(machine) or is_out_of_tries(machine, setbacks) }
+  claim if succeeds and result is :stop(report) {
+    report.is_final(machines, now) and every i, machine in machines {
+      report.outcomes[i].status != :postponed(:unsettled) or is_out_of_tries(machine, setbacks)
+    }
   }
 
   eligible = machines.filter(machine => not is_set_aside(machine, setbacks))
   plan = make_plan(eligible, now, edit forbidden)
-  if not plan.waves.is_empty() { return plan }
+  if not plan.waves.is_empty() { return :follow(plan) }
 
-  // A machine may only have been refused for the others in its waves, so it gets one try by itself.
+  // The report may find nothing in a machine's way, since it was set aside or the judge has just
+  // relented. It then gets a try by itself, where it can't be refused on account of others.
+  report = final_report(machines, now, edit forbidden)
   for position, machine in machines {
-    invariant every other in eligible { now.rules_out(other) }
-    invariant every i in 0..position {
-      now.rules_out(machines[i]) or count_setbacks(machines[i], setbacks) != max_setbacks
+    is_free = report.outcomes[position].status is :postponed(:unsettled)
+    if is_free and count_setbacks(machine, setbacks) <= max_setbacks {
+      return :follow(plan_alone(machine, now, edit forbidden))
     }
-
-    if count_setbacks(machine, setbacks) != max_setbacks { continue }
-    last_try = make_plan([machine], now, edit forbidden)
-    if not last_try.waves.is_empty() { return last_try }
   }
 
-  plan
+  :stop(report)
 }
 
 pub fn is_set_aside(machine: Machine, setbacks: [Text]) -> Bool {

@@ -70,7 +70,7 @@ export fn run(machines: [Machine]) -> Report fails InvalidMachine {
   // Otherwise, by the tool's last answers, no machine that was left out could go, and the report
   // gives a true reason for each.
   claim if succeeds and result.interruption is none {
-    last run_waves returned ending and ending.is_current() and every i, machine in machines {
+    last observe returned ending and ending.is_current() and every i, machine in machines {
       status = result.outcomes[i].status
       if status.is_untouched() {
         is_true_reason(status, machine, ending)
@@ -92,10 +92,7 @@ export fn run(machines: [Machine]) -> Report fails InvalidMachine {
 
   check_machines(machines)
   var progress = Progress(), forbidden = Forbidden()
-  {
-    ending = run_waves(machines, edit progress, edit forbidden)
-    final_report(machines, ending, edit forbidden)
-  } catch error {
+  run_waves(machines, edit progress, edit forbidden) catch error {
     interrupted_report(machines, progress, forbidden, error)
   }
 }
@@ -115,8 +112,8 @@ export fn preview(machines: [Machine]) -> Report fails InvalidMachine {
   }
 }
 
-// Follows a plan until events overtake it, and then makes another, until one comes out empty.
-fn run_waves(machines: [Machine], edit progress: Progress, edit forbidden: Forbidden) -> Situation {
+// Follows a plan until events overtake it, and then makes another, until no machine can go.
+fn run_waves(machines: [Machine], edit progress: Progress, edit forbidden: Forbidden) -> Report {
   proved require progress.started.is_empty() and progress.trials.is_empty()
   proved require progress.waves.is_empty()
 
@@ -131,13 +128,17 @@ fn run_waves(machines: [Machine], edit progress: Progress, edit forbidden: Forbi
   claim progress.is_record_since(old progress)
   claim lists_restarts(progress.waves)
   claim succeeds == tool_never_failed()
-  claim if succeeds { identical(result.progress, progress) }
-  claim if succeeds { result.is_current() }
+  claim if succeeds {
+    last observe returned ending
+      and ending.is_current()
+      and identical(ending.progress, progress)
+      and result.is_final(machines, ending)
+  }
 
   // The run doesn't end while there's a machine that could go.
   claim if succeeds {
-    every machine in machines {
-      result.rules_out(machine) or was_turned_away_alone(machine.name)
+    every outcome in result.outcomes {
+      if outcome.status is :postponed(:unsettled) { was_turned_away_alone(outcome.name) }
     }
   }
 
@@ -153,10 +154,15 @@ fn run_waves(machines: [Machine], edit progress: Progress, edit forbidden: Forbi
       not retries.is_out_of_tries(machine, setbacks) or was_turned_away_alone(machine.name)
     }
 
-    plan = retries.next_plan(machines, setbacks, observe(progress), edit forbidden)
-    Fleet.announce(plan.waves)
-    if plan.waves.is_empty() { return plan.ending }
+    plan = match take retries.next_step(machines, setbacks, observe(progress), edit forbidden) {
+      :follow(plan) => plan
+      :stop(report) => {
+        Fleet.announce([])
+        return report
+      }
+    }
 
+    Fleet.announce(plan.waves)
     is_partial = machines.any(machine => retries.is_set_aside(machine, setbacks))
       or is_short_of_time(plan, machines)
     spec waiting = progress.count_waiting(machines)

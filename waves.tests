@@ -149,6 +149,12 @@ test "a judge that relents as the run is about to end still gets its machines re
   expect report.outcomes.all(outcome => (outcome.status == :finished) == has_relented)
 }
 
+test "what was learned is dropped when the judge relents at the end" {
+  for _ in 0..2 { Fleet.may_be_down.answer_next(false) }
+  report = run(servers("a1"))
+  expect report.status("a1") == :finished and report.forbidden.is_empty()
+}
+
 test "a run that's cut short in a wave still reports its failed trials and what it learned" {
   Fleet.services = [service("a2 a3", 1)]
   Fleet.restart.answer_next([:back, :failed("no boot")])
