@@ -90,6 +90,15 @@ test "when a slow judge uses up a slow machine's time, a quick one still goes" {
   expect report.status("tape1") == :postponed(:no_time)
 }
 
+test "slow checks don't use up the window on one machine after another that only just fits" {
+  // Each of these estimates runs out of time between a plan and its first wave.
+  machines = List.filled_by(51, i => server("lab{i}", 10m + 1m * i))
+  Fleet.remaining = 1h
+  Fleet.checking_takes = 1m
+  report = run(machines)
+  expect machines.all(machine => machine.estimate > 35m or report.status(machine.name) == :finished)
+}
+
 test "in a closed window, a machine that could never go is blocked and not postponed" {
   Fleet.services = [service("core1", 0)]
   Fleet.remaining = -1h
