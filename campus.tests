@@ -39,6 +39,8 @@ pub data Campus {
   restarted: List<List<Machine>> = [],
   answered: List<Call> = [],
   since_last_wave: List<Conditions> = [],
+  // The time that was left as the last wave ended, and at each announcement since.
+  idle_times: List<Duration> = [],
   last_question: List<Text> = [],
   last_time_left: Duration = 0s,
 }
@@ -118,6 +120,7 @@ pub Campus is Fleet {
     @count_answer(:restart)
     slowest = wave.map(machine => machine.estimate).max() else panic("an empty wave")
     @remaining -= slowest * @pace / 100
+    @idle_times = [@remaining]
     if not @health_lags {
       @offline.append(wave.map(machine => machine.name).filter(name => @broken.has(name)))
     }
@@ -128,6 +131,7 @@ pub Campus is Fleet {
   fn announce(edit self, _waves: [List<Machine>]) fails FleetError {
     @count_answer(:announcement)
     @remaining -= @announcing_takes
+    @idle_times.push(@remaining)
   }
 }
 

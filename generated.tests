@@ -138,6 +138,38 @@ test "when answers flap, no machine is left out that could have gone all along" 
   }
 }
 
+test "a machine only runs out of time while no wave runs if it had little to spare" (seed: u64) {
+  var rng = random.new(seed)
+  for _ in 0..5 {
+    machines = List.filled_by(rng.below(60), i => {
+      Machine { name: "m{i}", kind: "k{rng.below(3)}", estimate: 5m + 1s * rng.below(1200) }
+    })
+
+    window = 1m * rng.below(90)
+    var campus = Campus {
+      services: any_services(edit rng),
+      remaining: window,
+      idle_times: [window],
+      checking_takes: any_delay(edit rng),
+      judging_takes: 100ms * rng.below(10),
+      announcing_takes: any_delay(edit rng),
+      pace: 50 * (1 + rng.below(3)),
+    }
+
+    report = with Fleet = edit campus { run(machines) }
+    expect_truth(report, machines, campus)
+
+    // It can take a few rounds of planning and checking to find out how long one takes.
+    times = campus.idle_times
+    round = List.filled_by(times.size - 1, i => times[i] - times[i + 1]).max() else panic("no plan")
+    for position, machine in machines {
+      if report.outcomes[position].status is :postponed(_) {
+        expect times[0] - machine.estimate < round * 6
+      }
+    }
+  }
+}
+
 test "a small campus keeps the rules, whatever its first six health checks say" {
   states = ["", "switch", "a1", "b1"]
   machines = servers(each("a1 b1", "a1 b1 b2"))
