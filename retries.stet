@@ -12,9 +12,11 @@ const max_setbacks = 2
 
 pub type Step = follow(Plan) | stop(Report)
 
+// `delay` is how much of the window has gone on plans and checks since the first setback.
 pub fn next_step(
   machines: [Machine],
   setbacks: [Text],
+  delay: Duration,
   now: Situation,
   edit forbidden: Forbidden,
 ) -> Step {
@@ -40,6 +42,15 @@ pub fn next_step(
   }
 
   eligible = machines.filter(machine => not is_set_aside(machine, setbacks))
+
+  // A machine that only just fits can run out of time before its wave starts, and then so can the
+  // next slowest, until the window has closed. So once that happens, a plan allows for the delay.
+  if delay > 0s and any_ran_out_of_time(machines, setbacks, now.time_left) {
+    later = Situation { ..now, time_left: now.time_left - delay }
+    cautious_plan = make_plan(eligible, later, edit forbidden)
+    if not cautious_plan.waves.is_empty() { return :follow(cautious_plan) }
+  }
+
   plan = make_plan(eligible, now, edit forbidden)
   if not plan.waves.is_empty() { return :follow(plan) }
 
@@ -58,6 +69,10 @@ pub fn next_step(
 
 pub fn is_set_aside(machine: Machine, setbacks: [Text]) -> Bool {
   count_setbacks(machine, setbacks) >= max_setbacks
+}
+
+fn any_ran_out_of_time(machines: [Machine], setbacks: [Text], time_left: Duration) -> Bool {
+  machines.any(machine => machine.estimate > time_left and setbacks.has(machine.name))
 }
 
 fn count_setbacks(machine: Machine, setbacks: [Text]) -> Int {

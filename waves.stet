@@ -145,6 +145,10 @@ fn run_waves(machines: [Machine], edit progress: Progress, edit forbidden: Forbi
   // The machines that waves were turned away for, since one last ran.
   var setbacks = List<Text>()
 
+  // The time that was left after the first of those. A first plan is often much the slowest, since
+  // it has the most to learn, so it isn't taken as a guide to the others.
+  var left_at_first_retry = 0s
+
   loop {
     // Each pass either starts a machine, or uses up one of a machine's tries.
     decreases (progress.count_waiting(machines), retries.tries_left(machines, setbacks))
@@ -154,7 +158,10 @@ fn run_waves(machines: [Machine], edit progress: Progress, edit forbidden: Forbi
       not retries.is_out_of_tries(machine, setbacks) or was_turned_away_alone(machine.name)
     }
 
-    plan = match take retries.next_step(machines, setbacks, observe(progress), edit forbidden) {
+    now = observe(progress)
+    if setbacks.size <= 1 { left_at_first_retry = now.time_left }
+    delay = left_at_first_retry - now.time_left
+    plan = match take retries.next_step(machines, setbacks, delay, now, edit forbidden) {
       :follow(plan) => plan
       :stop(report) => {
         Fleet.announce([])

@@ -99,6 +99,14 @@ test "slow checks don't use up the window on one machine after another that only
   expect machines.all(machine => machine.estimate > 35m or report.status(machine.name) == :finished)
 }
 
+test "machines that only just fit still go together when no other could go in their place" {
+  // Two waves are turned away for time, and the last two machines then have no time to spare.
+  Fleet.remaining = 1h
+  Fleet.checking_takes = 1m
+  _ = run([server("a3", 59m), server("a2", 57m), server("a1", 54m), server("b1", 54m)])
+  expect show(Fleet.restarted) == "a1 b1"
+}
+
 test "in a closed window, a machine that could never go is blocked and not postponed" {
   Fleet.services = [service("core1", 0)]
   Fleet.remaining = -1h
