@@ -1,4 +1,4 @@
-import ./campus { Campus, names, server, servers, service, show }
+import ./campus { Campus, Service, names, server, servers, service, show }
 import ./fleet { FleetError, RestartResult }
 import ./outcome { Status }
 
@@ -105,6 +105,15 @@ test "machines that only just fit still go together when no other could go in th
   Fleet.checking_takes = 1m
   _ = run([server("a3", 59m), server("a2", 57m), server("a1", 54m), server("b1", 54m)])
   expect show(Fleet.restarted) == "a1 b1"
+}
+
+test "a machine that's too slow for the window doesn't cost the others their turns" {
+  pool = List.filled_by(40, i => server("web{i}", 1m))
+  Fleet.services = [Service { members: machine.names_of(pool), spare: 5 }]
+  Fleet.remaining = 20m
+  Fleet.judging_takes = 1s
+  report = run(if each(false, true) { pool + [server("tape1", 9h)] } else { pool })
+  expect pool.all(machine => report.status(machine.name) == :finished)
 }
 
 test "in a closed window, a machine that could never go is blocked and not postponed" {
