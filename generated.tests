@@ -4,7 +4,11 @@
 import random
 import ./campus { Campus, Service, Surprise, names, servers, service }
 import ./fleet { Fleet }
+import ./forbidden { Forbidden }
+import ./launch { launch }
 import ./machine { Machine }
+import ./planner { Situation, make_plan }
+import ./progress { Progress }
 import ./report { Report }
 import ./waves { preview, run }
 
@@ -203,5 +207,39 @@ test "on a calm campus, the run matches its preview and leaves out nothing that 
     expect report.waves == forecast.waves and report.outcomes == forecast.outcomes
     expect report.outcomes.all(outcome => outcome.status != :postponed(:unsettled))
     expect report.forbidden.all(set => not campus.is_available(set))
+
+    // Plans cost many questions. With nothing to revise, there's one and then the empty one.
+    expect campus.answered.count(call => call == :announcement) == min(report.waves.size, 1) + 1
+  }
+}
+
+// A slow model of a run, which makes a new plan for every wave.
+fn run_with_fresh_plans(machines: [Machine]) {
+  var progress = Progress()
+  loop {
+    var forbidden = Forbidden()
+    down = progress.counted_as_down(Fleet.down())
+    start = Situation { progress, down, time_left: Fleet.time_left() }
+    plan = make_plan(machines, start, edit forbidden)
+    wave = plan.waves.first() else return
+    expect launch(wave, edit progress) == :ran
+  }
+}
+
+test "at any pace, a run starts the same waves as if it planned afresh for each" (seed: u64) {
+  var rng = random.new(seed)
+  for _ in 0..20 {
+    machines = any_machines(edit rng)
+    var campus = Campus {
+      services: any_services(edit rng),
+      remaining: 5m * rng.below(24),
+      broken: any_names(edit rng, 2),
+      pace: 25 * rng.below(8),
+    }
+
+    var twin = copy campus
+    _ = with Fleet = edit campus { run(machines) }
+    with Fleet = edit twin { run_with_fresh_plans(machines) }
+    expect campus.restarted == twin.restarted
   }
 }
