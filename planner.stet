@@ -31,6 +31,20 @@ pub spec fn Situation.rules_out(self, machine: Machine) -> Bool {
     or was_refused_alone(machine.name, @down)
 }
 
+// Whether the wave that follows the first `done` was packed for other conditions than there are
+// now. A plan costs many questions, so a gain or loss of time only counts if it changes what fits.
+pub fn Plan.is_overtaken(self, done: Size, machines: [Machine], now: Situation) -> Bool {
+  require done <= @waves.size
+
+  var expected = @ending.time_left
+  for wave in @waves[done..] { expected += estimate_of(wave) }
+
+  now.down != @ending.down or machines.any(machine => {
+    (machine.estimate <= expected) != (machine.estimate <= now.time_left)
+      and now.progress.may_join(machine, [], now.down)
+  })
+}
+
 pub fn make_plan(machines: [Machine], take start: Situation, edit forbidden: Forbidden) -> Plan {
   claim succeeds == (Fleet.may_be_down never failed)
   claim if succeeds {

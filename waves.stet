@@ -171,7 +171,6 @@ fn run_waves(machines: [Machine], edit progress: Progress, edit forbidden: Forbi
 
     Fleet.announce(plan.waves)
     is_partial = machines.any(machine => retries.is_set_aside(machine, setbacks))
-      or is_short_of_time(plan, machines)
     spec waiting = progress.count_waiting(machines)
     spec first_setbacks = setbacks
     for position, wave in plan.waves {
@@ -214,19 +213,13 @@ fn run_waves(machines: [Machine], edit progress: Progress, edit forbidden: Forbi
       prove lists_restarts(progress.waves)
       proof fewer_are_waiting(machines, earlier, progress, wave[0])
 
-      // A machine that was left out gets another chance after each wave, which may have been quick.
+      // A machine that was set aside gets another chance in the next plan.
       setbacks.clear()
-      if is_partial or progress.counted_as_down(Fleet.down()) != plan.ending.down { break }
+      if is_partial or plan.is_overtaken(position + 1, machines, observe(progress)) { break }
     }
   }
 }
 
 fn observe(progress: Progress) -> Situation {
   Situation { progress, down: progress.counted_as_down(Fleet.down()), time_left: Fleet.time_left() }
-}
-
-fn is_short_of_time(plan: Plan, machines: [Machine]) -> Bool {
-  machines.any(machine => {
-    not plan.ending.progress.started.has(machine.name) and machine.estimate > plan.ending.time_left
-  })
 }

@@ -20,12 +20,7 @@ func Example_badNight() {
 	// Output:
 	// 01:00 waves to go: [6 267 27 26 25 24 22]
 	// 01:15 waves to go: [265 26 26 25 24 22]
-	// 01:30 waves to go: [26 26 25 24 22]
 	// 01:45 waves to go: [25 24 23 22 3]
-	// 02:00 waves to go: [24 23 22 3]
-	// 02:15 waves to go: [23 22 3]
-	// 02:30 waves to go: [22 3]
-	// 02:45 waves to go: [3]
 	// 03:00 waves to go: []
 	// finished: 392 of 400
 	// smtp1 failed: didn't boot
