@@ -6,7 +6,7 @@ import ./machine { Machine }
 // A service stays available with up to `spare` of its members down.
 pub data Service { members: List<Text>, spare: Int }
 
-// Something that happens just before a health check.
+// Something that happens just before a health check, or during a wave.
 pub type Surprise =
   | calm
   | crash(Text)
@@ -29,6 +29,8 @@ pub data Campus {
   health_lags: Bool = false,
   // Each health check uses up one of these.
   surprises: List<Surprise> = [],
+  // And each wave uses up one of these, as it ends.
+  surprises_in_waves: List<Surprise> = [],
   checking_takes: Duration = 0s,
   judging_takes: Duration = 0s,
   announcing_takes: Duration = 0s,
@@ -61,6 +63,16 @@ fn Campus.count_answer(edit self, call: Call) {
   @answered.push(call)
 }
 
+fn Campus.undergo(edit self, surprise: Surprise) {
+  match surprise {
+    :calm => {}
+    :crash(name) => @offline.push(name)
+    :recovery(name) => @offline.retain(other => other != name)
+    :only_down(offline) => @offline = offline
+    :new_rules(services) => @services = services
+  }
+}
+
 // Panics if the wave breaks a rule of SPEC.md. This calls none of the library's code.
 fn Campus.audit(self, wave: [Machine]) {
   if @answered.last_items(3) is not [:health_check, :question, :clock] { panic("stale checks") }
@@ -86,16 +98,7 @@ pub Campus is Fleet {
   fn down(edit self) -> List<Text> fails FleetError {
     @count_answer(:health_check)
     @remaining -= @checking_takes
-    if not @surprises.is_empty() {
-      match @surprises.remove(0) {
-        :calm => {}
-        :crash(name) => @offline.push(name)
-        :recovery(name) => @offline.retain(other => other != name)
-        :only_down(offline) => @offline = offline
-        :new_rules(services) => @services = services
-      }
-    }
-
+    if not @surprises.is_empty() { @undergo(@surprises.remove(0)) }
     @since_last_wave.push(Conditions { down: @really_down(), services: @services })
     @offline
   }
@@ -121,6 +124,7 @@ pub Campus is Fleet {
     slowest = wave.map(machine => machine.estimate).max() else panic("an empty wave")
     @remaining -= slowest * @pace / 100
     @idle_times = [@remaining]
+    if not @surprises_in_waves.is_empty() { @undergo(@surprises_in_waves.remove(0)) }
     if not @health_lags {
       @offline.append(wave.map(machine => machine.name).filter(name => @broken.has(name)))
     }

@@ -107,11 +107,16 @@ test "machines that only just fit still go together when no other could go in th
   expect show(Fleet.restarted) == "a1 b1"
 }
 
-test "a machine that's too slow for the window doesn't cost the others their turns" {
+test "neither a slow machine nor an outage elsewhere costs a pool its turns" {
+  // The window has room for the pool's nine waves and about two plans.
   pool = List.filled_by(40, i => server("web{i}", 1m))
   Fleet.services = [Service { members: machine.names_of(pool), spare: 5 }]
   Fleet.remaining = 20m
   Fleet.judging_takes = 1s
+  if each(false, true) {
+    Fleet.surprises_in_waves = List.filled_by(9, i => :only_down(names("printer{i}")))
+  }
+
   report = run(if each(false, true) { pool + [server("tape1", 9h)] } else { pool })
   expect pool.all(machine => report.status(machine.name) == :finished)
 }
