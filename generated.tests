@@ -202,6 +202,12 @@ test "on a calm campus, the run matches its preview and leaves out nothing that 
       remaining: 5m * rng.below(24),
     }
 
+    // No service needs a printer, so the campus is still calm as they come and go.
+    campus.surprises_in_waves = List.filled_by(rng.below(8), _ => {
+      printer = "printer{rng.below(2)}"
+      if rng.below(2) == 0 { :crash(printer) } else { :recovery(printer) }
+    })
+
     (forecast, report) = with Fleet = edit campus { (preview(machines), run(machines)) }
     expect_truth(report, machines, campus)
     expect report.waves == forecast.waves and report.outcomes == forecast.outcomes
@@ -226,7 +232,7 @@ fn run_with_fresh_plans(machines: [Machine]) {
   }
 }
 
-test "at any pace, a run starts the same waves as if it planned afresh for each" (seed: u64) {
+test "a run starts the same waves as if it planned afresh for each" (seed: u64) {
   var rng = random.new(seed)
   for _ in 0..20 {
     machines = any_machines(edit rng)
@@ -234,8 +240,13 @@ test "at any pace, a run starts the same waves as if it planned afresh for each"
       services: any_services(edit rng),
       remaining: 5m * rng.below(24),
       broken: any_names(edit rng, 2),
+      offline: any_names(edit rng, 2),
       pace: 25 * rng.below(8),
     }
+
+    campus.surprises_in_waves = List.filled_by(rng.below(8), _ => {
+      if rng.below(2) == 0 { :calm } else { :only_down(any_names(edit rng, 3)) }
+    })
 
     var twin = copy campus
     _ = with Fleet = edit campus { run(machines) }
