@@ -31,18 +31,34 @@ pub spec fn Situation.rules_out(self, machine: Machine) -> Bool {
     or was_refused_alone(machine.name, @down)
 }
 
-// Whether the wave that follows the first `done` was packed for other conditions than there are
-// now. A plan costs many questions, so a gain or loss of time only counts if it changes what fits.
-pub fn Plan.is_overtaken(self, done: Size, machines: [Machine], now: Situation) -> Bool {
-  require done <= @waves.size
+// Whether it's time for a new plan, once the wave at `position` has run. A plan costs many
+// questions, so unless a restart failed, it stands for as long as its next wave would be the same.
+pub fn Plan.is_overtaken(
+  self,
+  position: Size,
+  machines: [Machine],
+  now: Situation,
+  edit forbidden: Forbidden,
+) -> Bool {
+  require position < @waves.size
+  claim succeeds == (Fleet.may_be_down never failed)
 
-  var expected = @ending.time_left
-  for wave in @waves[done..] { expected += estimate_of(wave) }
+  if @waves[position].any(machine => now.progress.started.get(machine.name) != :finished) {
+    return true
+  }
 
-  now.down != @ending.down or machines.any(machine => {
-    (machine.estimate <= expected) != (machine.estimate <= now.time_left)
-      and now.progress.may_join(machine, [], now.down)
+  remaining = @waves[position + 1..]
+  next_wave = remaining.first() else return true
+
+  var expected_time_left = @ending.time_left
+  for wave in remaining { expected_time_left += estimate_of(wave) }
+  same_machines_fit = machines.all(machine => {
+    now.progress.started.has(machine.name)
+      or (machine.estimate <= expected_time_left) == (machine.estimate <= now.time_left)
   })
+
+  if same_machines_fit and now.down == @ending.down { return false }
+  pack_wave(candidates_for(machines, now), now, edit forbidden) != next_wave
 }
 
 pub fn make_plan(machines: [Machine], take start: Situation, edit forbidden: Forbidden) -> Plan {

@@ -215,7 +215,8 @@ fn run_waves(machines: [Machine], edit progress: Progress, edit forbidden: Forbi
 
       // A machine that was set aside gets another chance in the next plan.
       setbacks.clear()
-      if is_partial or plan.is_overtaken(position + 1, machines, observe(progress)) { break }
+      if is_partial { break }
+      if plan.is_overtaken(position, machines, observe(progress), edit forbidden) { break }
     }
   }
 }
