@@ -161,3 +161,22 @@ func TestAWindowEndThatIsCenturiesAway(t *testing.T) {
 		expectEqual(t, report.Names(status), []string{"a1", "a2"})
 	}
 }
+
+type recordingFleet struct {
+	fleet
+	given []waves.Machine
+}
+
+func (f *recordingFleet) Restart(ctx context.Context, wave []waves.Machine) ([]error, error) {
+	f.given = append(f.given, wave...)
+	return f.fleet.Restart(ctx, wave)
+}
+
+func TestRestartGetsTheMachineThatWasListed(t *testing.T) {
+	job := jobOf("a1")
+	job.Machines[0].Estimate = 10 * time.Minute / 7 // An average is seldom a whole microsecond.
+	f := &recordingFleet{}
+	_, err := waves.Run(t.Context(), f, job)
+	expectEqual(t, err, nil)
+	expectEqual(t, f.given, job.Machines)
+}
