@@ -3,6 +3,8 @@ package waves_test
 import (
 	"context"
 	"errors"
+	"fmt"
+	"math/rand/v2"
 	"reflect"
 	"slices"
 	"strings"
@@ -170,6 +172,29 @@ type recordingFleet struct {
 func (f *recordingFleet) Restart(ctx context.Context, wave []waves.Machine) ([]error, error) {
 	f.given = append(f.given, wave...)
 	return f.fleet.Restart(ctx, wave)
+}
+
+func TestEveryMachineIsHandedBackAsItWasListed(t *testing.T) {
+	rng := rand.New(rand.NewPCG(1, 2))
+	anyText := func() string { return string([]rune{rng.Int32N(3), rng.Int32N(0xD800)}) }
+	job := waves.Job{WindowEnd: time.Date(9999, 1, 1, 0, 0, 0, 0, time.UTC)}
+	want := map[waves.Machine]int{}
+	for i := range 200 {
+		estimate := 1 + time.Duration(rng.Int64N(1<<rng.IntN(56)))
+		machine := waves.Machine{Name: fmt.Sprint(i, " ", anyText()), Type: anyText(), Estimate: estimate}
+		job.Machines = append(job.Machines, machine)
+		want[machine] = 2 // Once in the plan, and once in a wave.
+	}
+
+	f := &recordingFleet{}
+	job.OnPlan = func(plan [][]waves.Machine) { f.given = append(f.given, slices.Concat(plan...)...) }
+	_, err := waves.Run(t.Context(), f, job)
+	expectEqual(t, err, nil)
+	got := map[waves.Machine]int{}
+	for _, machine := range f.given {
+		got[machine]++
+	}
+	expectEqual(t, got, want)
 }
 
 func TestRestartGetsTheMachineThatWasListed(t *testing.T) {
