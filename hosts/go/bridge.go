@@ -32,6 +32,7 @@ type session struct {
 	ctx       context.Context
 	fleet     Fleet
 	job       Job
+	listed    map[string]Machine // The job's machines, by name.
 	isPreview bool
 	answer    arena // It holds the latest callback's answer, which the library copies at once.
 	err       error // What stopped the run, kept here so that errors.Is works on it.
@@ -41,7 +42,9 @@ func (s *session) call() (Report, error) {
 	if s.job.WindowEnd.IsZero() {
 		return Report{}, errors.New("waves: the job has no WindowEnd")
 	}
+	s.listed = make(map[string]Machine, len(s.job.Machines))
 	for i, machine := range s.job.Machines {
+		s.listed[machine.Name] = machine
 		if !utf8.ValidString(machine.Name) || !utf8.ValidString(machine.Type) {
 			return Report{}, s.invalidMachine(i, "has a name or type that isn't UTF-8")
 		}
@@ -154,7 +157,7 @@ func wavesTimeLeft(handle C.uintptr_t, answer *C.waves_Duration, failure *C.wave
 func wavesRestart(handle C.uintptr_t, wave C.waves_MachineSlice, answer *C.waves_RestartResultList, failure *C.waves_FleetError) C.bool {
 	// The wave is already on record as started, and ctx was checked as the time was read.
 	return respond(handle, failure, func(s *session) error {
-		results, err := s.fleet.Restart(s.ctx, goSlice(wave.data, wave.size, goMachine))
+		results, err := s.fleet.Restart(s.ctx, goSlice(wave.data, wave.size, s.goMachine))
 		*answer = s.answer.results(results)
 		return err
 	})
@@ -164,7 +167,7 @@ func wavesRestart(handle C.uintptr_t, wave C.waves_MachineSlice, answer *C.waves
 func wavesAnnounce(handle C.uintptr_t, waves C.waves_MachineListSlice, failure *C.waves_FleetError) C.bool {
 	return respondUnlessCanceled(handle, failure, func(s *session) error {
 		if s.job.OnPlan != nil {
-			s.job.OnPlan(goSlice(waves.data, waves.size, goMachines))
+			s.job.OnPlan(goSlice(waves.data, waves.size, s.goMachines))
 		}
 		return nil
 	})
@@ -263,11 +266,14 @@ func goString(text C.waves_Text) string {
 
 func goNames(names C.waves_TextList) []string { return goSlice(names.data, names.size, goString) }
 
-func goMachine(machine C.waves_Machine) Machine {
-	return Machine{goString(machine.name), goString(machine.kind), time.Duration(machine.estimate) * time.Microsecond}
+// The library's copy has a rounded estimate, so the caller gets its own back.
+func (s *session) goMachine(machine C.waves_Machine) Machine {
+	return s.listed[goString(machine.name)]
 }
 
-func goMachines(wave C.waves_MachineList) []Machine { return goSlice(wave.data, wave.size, goMachine) }
+func (s *session) goMachines(wave C.waves_MachineList) []Machine {
+	return goSlice(wave.data, wave.size, s.goMachine)
+}
 
 var flaws = map[C.waves_Flaw]string{
 	C.waves_Flaw_no_name:      "has no name",
