@@ -84,7 +84,7 @@ fn expect_truth(report: Report, machines: [Machine], campus: Campus) {
     expect match status {
       :finished => not campus.broken.has(machine.name)
       :failed(_) => campus.broken.has(machine.name)
-      :unconfirmed | :postponed(:interrupted) => report.interruption is not none
+      :unconfirmed | :postponed(:interrupted) => report.conclusion is :cut_short(_)
       :postponed(:no_time) =>
         not is_held and is_allowed and not has_time and machine.estimate > campus.remaining
       :postponed(:unsettled) => not is_held and is_allowed and has_time and was_ever_stopped
@@ -117,7 +117,7 @@ test "whatever happens, no rule is broken and the report is true" (seed: u64) {
 
     report = with Fleet = edit campus { run(machines) }
     expect_truth(report, machines, campus)
-    expect report.interruption is none or campus.answers_left == 0
+    expect report.conclusion is :ran_its_course or campus.answers_left == 0
   }
 }
 
@@ -138,7 +138,7 @@ test "when answers flap, no machine is left out that could have gone all along" 
 
     report = with Fleet = edit campus { run(machines) }
     expect_truth(report, machines, campus)
-    expect report.interruption is none
+    expect report.conclusion is :ran_its_course
   }
 }
 
@@ -186,7 +186,7 @@ test "a small campus keeps the rules, whatever its first six health checks say" 
 
     report = with Fleet = edit campus { run(machines) }
     expect_truth(report, machines, campus)
-    expect report.interruption is none
+    expect report.conclusion is :ran_its_course
   }
 }
 

@@ -13,9 +13,10 @@ pub data Report {
   // The waves that were started.
   waves: List<List<Text>>,
   forbidden: List<List<Text>>,
-  // What cut the run short, if anything did.
-  interruption: FleetError?,
+  conclusion: Conclusion,
 }
+
+pub type Conclusion = ran_its_course | cut_short(FleetError)
 
 pub spec fn Report.agrees_with(self, machines: [Machine], progress: Progress) -> Bool {
   @waves == progress.waves and @outcomes.size == machines.size and every i, outcome in @outcomes {
@@ -44,7 +45,7 @@ pub spec fn is_true_reason(status: Status, machine: Machine, ending: Situation) 
 // This is a true report of a run that wasn't cut short.
 pub spec fn Report.is_final(self, machines: [Machine], ending: Situation) -> Bool {
   @agrees_with(machines, ending.progress)
-    and @interruption is none
+    and @conclusion is :ran_its_course
     and every i, machine in machines {
       ending.progress.started.has(machine.name)
         or is_true_reason(@outcomes[i].status, machine, ending)
@@ -72,7 +73,7 @@ pub fn final_report(machines: [Machine], ending: Situation, edit forbidden: Forb
     outcomes,
     waves: ending.progress.waves,
     forbidden: forbidden.sets.keys(),
-    interruption: none,
+    conclusion: :ran_its_course,
   }
 }
 
@@ -90,7 +91,12 @@ pub fn interrupted_report(
     status: progress.started.get(machine.name) else why_not_reached(machine, progress),
   })
 
-  Report { outcomes, waves: progress.waves, forbidden: forbidden.sets.keys(), interruption: error }
+  Report {
+    outcomes,
+    waves: progress.waves,
+    forbidden: forbidden.sets.keys(),
+    conclusion: :cut_short(error),
+  }
 }
 
 // This asks the judge again, so that no machine is called blocked on an old answer. The time comes

@@ -65,11 +65,13 @@ export fn run(machines: [Machine]) -> Report fails InvalidMachine {
   claim if succeeds { lists_restarts(result.waves) }
 
   // It says that the run was cut short if the tool failed, and only then.
-  claim if succeeds { (result.interruption is none) == tool_never_failed() }
+  claim if succeeds {
+    (result.conclusion is :ran_its_course) == tool_never_failed()
+  }
 
   // Otherwise, by the tool's last answers, no machine that was left out could go, and the report
   // gives a true reason for each.
-  claim if succeeds and result.interruption is none {
+  claim if succeeds and result.conclusion is :ran_its_course {
     last observe returned ending and ending.is_current() and every i, machine in machines {
       status = result.outcomes[i].status
       if status.is_untouched() {
@@ -80,7 +82,7 @@ export fn run(machines: [Machine]) -> Report fails InvalidMachine {
   }
 
   // A machine is only given up on, with nothing in its way, after a try in a wave of its own.
-  claim if succeeds and result.interruption is none {
+  claim if succeeds and result.conclusion is :ran_its_course {
     every outcome in result.outcomes {
       if outcome.status is :postponed(:unsettled) { was_turned_away_alone(outcome.name) }
     }

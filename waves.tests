@@ -14,7 +14,7 @@ test "everything is restarted, trials first" {
   expect show(Fleet.restarted) == "auth1 lab1 | auth2 lab2 lab3 | auth3"
   expect report.waves == [names("auth1 lab1"), names("auth2 lab2 lab3"), names("auth3")]
   expect report.outcomes.all(outcome => outcome.status == :finished)
-  expect report.forbidden == [names("auth2 auth3")] and report.interruption is none
+  expect report.forbidden == [names("auth2 auth3")] and report.conclusion is :ran_its_course
 }
 
 test "an empty list is fine, and a bad one is refused before anything happens" {
@@ -199,7 +199,7 @@ test "a run that's cut short in a wave still reports its failed trials and what 
     :blocked(:trial_failed("b1")),
   ]
   expect report.waves == [names("a1 b1"), names("a2")]
-  expect report.forbidden == [names("a2 a3")] and report.interruption is not none
+  expect report.forbidden == [names("a2 a3")] and report.conclusion is :cut_short(_)
 }
 
 test "a preview restarts nothing, and gives the report of a run that goes as estimated" {
@@ -215,6 +215,6 @@ test "a preview restarts nothing, and gives the report of a run that goes as est
 test "a preview that's cut short says so" {
   Fleet.answers_left = 2
   report = preview(servers("a1"))
-  expect report.interruption == FleetError { message: "link lost" }
+  expect report.conclusion == :cut_short(FleetError { message: "link lost" })
   expect report.status("a1") == :postponed(:interrupted)
 }

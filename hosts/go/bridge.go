@@ -75,11 +75,11 @@ func (s *session) call() (Report, error) {
 	}
 
 	report := payload[C.waves_Report](result.anon0[:])
-	if !report.interruption.is_some {
+	if report.conclusion.kind == C.waves_Conclusion_ran_its_course {
 		return goReport(report), nil
 	}
 	if s.err == nil { // No callback failed, but the library couldn't use an answer.
-		s.err = errors.New(goString(report.interruption.value.message))
+		s.err = errors.New(goString(payload[C.waves_FleetError](report.conclusion.anon0[:]).message))
 	}
 	return goReport(report), fmt.Errorf("waves: interrupted: %w", s.err)
 }
@@ -90,6 +90,9 @@ func (s *session) invalidMachine(i int, flaw string) error {
 
 // respond runs a callback, and says whether it succeeded. A panic mustn't unwind the library's
 // frames, so it becomes a failure too.
+//
+// The answer shares its memory with failure, whose old contents the collector may read as a pointer.
+// So a callback only stores its answer if it succeeds.
 func respond(handle C.uintptr_t, failure *C.waves_FleetError, callback func(*session) error) (ok C.bool) {
 	s := cgo.Handle(handle).Value().(*session)
 	s.answer.free()
@@ -140,16 +143,24 @@ func wavesDown(handle C.uintptr_t, answer *C.waves_TextList, failure *C.waves_Fl
 func wavesMayBeDown(handle C.uintptr_t, outage C.waves_TextSlice, answer *C.bool, failure *C.waves_FleetError) C.bool {
 	return respondUnlessCanceled(handle, failure, func(s *session) error {
 		isAllowed, err := s.fleet.MayBeDown(s.ctx, goSlice(outage.data, outage.size, goString))
+		if err != nil {
+			return err
+		}
 		*answer = C.bool(isAllowed)
-		return err
+		return nil
 	})
 }
 
 //export wavesTimeLeft
 func wavesTimeLeft(handle C.uintptr_t, answer *C.waves_Duration, failure *C.waves_FleetError) C.bool {
 	return respondUnlessCanceled(handle, failure, func(s *session) error {
-		*answer = C.waves_Duration(s.job.WindowEnd.Sub(s.job.Now()).Microseconds())
-		return s.ctx.Err() // The caller's clock may be slow, and this is the last call before a restart.
+		left := s.job.WindowEnd.Sub(s.job.Now())
+		// The caller's clock may be slow, and this is the last call before a restart.
+		if err := s.ctx.Err(); err != nil {
+			return err
+		}
+		*answer = C.waves_Duration(left.Microseconds())
+		return nil
 	})
 }
 
@@ -158,8 +169,11 @@ func wavesRestart(handle C.uintptr_t, wave C.waves_MachineSlice, answer *C.waves
 	// The wave is already on record as started, and ctx was checked as the time was read.
 	return respond(handle, failure, func(s *session) error {
 		results, err := s.fleet.Restart(s.ctx, goSlice(wave.data, wave.size, s.goMachine))
+		if err != nil {
+			return err
+		}
 		*answer = s.answer.results(results)
-		return err
+		return nil
 	})
 }
 
