@@ -5,7 +5,10 @@
 - **Does "twice" reach across windows?** The library saves nothing, so the rules below are about one run. In the next window, the caller lists only the machines that still need a restart, and each type gets a new trial.
 - **Is a machine whose restart failed still down if the health check says it's up?** Here it counts as down for the rest of the run, since a health check can lag. That can block its partners needlessly.
 - **Has a trial failed if it comes back and later goes down?** Here it's reported as finished, but the rest of its type is held back for as long as it's down.
-- **Does rule 6 cover a machine whose answers keep flapping?** A run has to end, so here it's left out once its last try, in a wave of its own, has been turned away, even if it then looks free again.
+- **Should a run wait for a health check that's slow to show a recovery?** It doesn't here. If `Down` still lists the trials just after `Restart` said that they came back, the run ends at once, with the rest of their types blocked. So `Restart` has to wait until `Down` agrees.
+- **Does rule 6 cover a machine whose answers keep flapping?** A run has to end, so here it's left out once its last try, in a wave of its own, has been turned away, even if it then looks free again. That takes three waves turned away in a row. The alternative is to keep trying until the window closes.
+- **Does rule 6 cover machines that may only be down together?** Not here. A machine that the judge refuses by itself can be blocked, though it would be allowed with a partner. Finding such groups could take a question for every combination.
+- **Should a run notice when the judge relaxes a limit?** Here it can go on with the smaller waves that it planned or learned, and `Report.Forbidden` can list sets that are now allowed. The alternative is to ask again before each wave, which costs many more questions.
 
 ## Rules that must always hold
 1. No wave starts unless our tool has just approved it, together with every machine that's already down.

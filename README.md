@@ -80,7 +80,7 @@ A type's trial is the first machine listed that can go, and it may share its wav
 
 Refusals are narrowed down to forbidden sets of up to four machines, which later plans avoid without asking. Larger limits, such as 20 of 120 web servers, are respected but not learned, and `Report.Forbidden` isn't a complete list.
 
-Keep `MayBeDown` quick, since a plan can ask about each waiting machine for each wave.
+Keep `MayBeDown` quick, since a plan can ask about each waiting machine for each wave, and that time comes out of the window. These runs need one plan. A failed restart or a wave that's turned away costs another, and so does a change in health or time that alters the next wave.
 
 | Fleet | Waves | Questions |
 |-|-:|-:|
@@ -110,9 +110,11 @@ About a run's report:
 
 ## What's only tested
 - The packing, the learned sets, the revising of plans, and how many questions a run takes.
+- That a run doesn't waste the window on plans, or on waves that are turned away. The proofs only look at the time that's left at the end.
+- That a refusal which leaves a machine out is the judge's latest word on it.
 - That a machine which was set aside rejoins the very next plan after a wave has run.
 - In the report: the forbidden sets, the machines that are named for a refusal, which reason is given when several apply, that an unsettled machine could go at the very end, and the reasons in a run that was cut short.
 - A preview's report, and that it matches a run's.
-- All of the Go and C code, including the clock, cancellation and panics in your tool.
+- All of the Go and C code, including its memory, the clock, cancellation and panics in your tool.
 
 A machine can still crash just after its wave's health check, and a wave can take longer than its estimate.

@@ -29,7 +29,8 @@ type Fleet interface {
 	MayBeDown(ctx context.Context, outage []string) (bool, error)
 
 	// Restart restarts the machines side by side, and waits until each is healthy or has failed.
-	// It returns a result for each, in order, which is nil if the machine came back.
+	// It returns a result for each, in order, which is nil if the machine came back. By then Down
+	// has to show that machine as up, since a run doesn't wait for it to.
 	// It returns err only if it can't tell what happened.
 	Restart(ctx context.Context, wave []Machine) (results []error, err error)
 }
