@@ -39,6 +39,9 @@ pub data Campus {
   // The tool fails once it has answered this many calls.
   answers_left: Int? = none,
   restarted: List<List<Machine>> = [],
+  // The machines that a restart's result said were back, and those of them since reported down.
+  came_back: List<Text> = [],
+  relapsed: Set<Text> = Set(),
   answered: List<Call> = [],
   since_last_wave: List<Conditions> = [],
   // The time that was left as the last wave ended, and at each announcement since.
@@ -100,6 +103,7 @@ pub Campus is Fleet {
     @remaining -= @checking_takes
     if not @surprises.is_empty() { @undergo(@surprises.remove(0)) }
     @since_last_wave.push(Conditions { down: @really_down(), services: @services })
+    @relapsed.extend(@offline.filter(name => @came_back.has(name)))
     @offline
   }
 
@@ -129,6 +133,7 @@ pub Campus is Fleet {
       @offline.append(wave.map(machine => machine.name).filter(name => @broken.has(name)))
     }
 
+    @came_back.append(wave.map(machine => machine.name).filter(name => not @broken.has(name)))
     wave.map(machine => if @broken.has(machine.name) { :failed("no boot") } else { :back })
   }
 

@@ -63,6 +63,8 @@ fn expect_truth(report: Report, machines: [Machine], campus: Campus) {
   restarted = campus.restarted.flat_map(wave => wave)
   expect report.waves == campus.restarted.map(wave => wave.map(machine => machine.name))
   expect report.outcomes.map(outcome => outcome.name) == machines.map(machine => machine.name)
+  expect report.relapsed
+    == machines.map(machine => machine.name).filter(name => campus.relapsed.has(name))
 
   down = campus.really_down()
   for position, machine in machines {
@@ -224,7 +226,7 @@ fn run_with_fresh_plans(machines: [Machine]) {
   var progress = Progress()
   loop {
     var forbidden = Forbidden()
-    down = progress.counted_as_down(Fleet.down())
+    down = progress.check_health()
     start = Situation { progress, down, time_left: Fleet.time_left() }
     plan = make_plan(machines, start, edit forbidden)
     wave = plan.waves.first() else return

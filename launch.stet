@@ -108,7 +108,7 @@ pub fn launch(wave: [Machine], edit progress: Progress) -> Launch uses Fleet {
     }
   }
 
-  down = progress.counted_as_down(Fleet.down())
+  down = progress.check_health()
   for position, machine in wave {
     if not progress.may_join(machine, wave[..position], down) { return :turned_away(machine.name) }
   }

@@ -1,5 +1,6 @@
 // Remembers which machines have been restarted, and decides from that which may go next.
 
+import ./containment { Containment }
 import ./fleet { Fleet, RestartResult, has_failed, kind_came_back }
 import ./machine { Machine, are_names_of, has_distinct_names, names_of }
 import ./outcome { Obstacle, Status, is_attested }
@@ -10,9 +11,10 @@ pub type Progress {
   // For each type, the name of the first machine that was started.
   pub readonly trials: Map<Text, Text> = Map(),
   pub readonly waves: List<List<Text>> = [],
+  pub readonly containment: Containment,
 }
 
-pub fn Progress.new() -> Progress { Progress {} }
+pub fn Progress.new() -> Progress { Progress { containment: Containment() } }
 
 pub fn Progress.begin(edit self, wave: [Machine]) {
   claim every name: Text {
@@ -54,6 +56,14 @@ pub fn Progress.end(edit self, wave: [Machine], results: [RestartResult]) {
   }
 
   for position, machine in wave { @started[machine.name] = status_after(results[position]) }
+  @containment.hear_results(wave, results)
+}
+
+// Every health check goes through here, so that no relapse is missed. Returns what counts as down.
+pub fn Progress.check_health(edit self) -> Set<Text> {
+  reported = Fleet.down()
+  @containment.hear_health(reported)
+  @counted_as_down(reported)
 }
 
 pub fn status_after(restart: RestartResult) -> Status {

@@ -13,6 +13,8 @@ pub data Report {
   // The waves that were started.
   waves: List<List<Text>>,
   forbidden: List<List<Text>>,
+  // The machines that came back and were later reported down, in the caller's order.
+  relapsed: List<Text>,
   conclusion: Conclusion,
 }
 
@@ -73,6 +75,7 @@ pub fn final_report(machines: [Machine], ending: Situation, edit forbidden: Forb
     outcomes,
     waves: ending.progress.waves,
     forbidden: forbidden.sets.keys(),
+    relapsed: ending.progress.containment.relapsed(machines),
     conclusion: :ran_its_course,
   }
 }
@@ -95,6 +98,7 @@ pub fn interrupted_report(
     outcomes,
     waves: progress.waves,
     forbidden: forbidden.sets.keys(),
+    relapsed: progress.containment.relapsed(machines),
     conclusion: :cut_short(error),
   }
 }

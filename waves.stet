@@ -105,12 +105,12 @@ export fn preview(machines: [Machine]) -> Report fails InvalidMachine {
   claim succeeds == is_valid_list(machines)
 
   check_machines(machines)
-  var forbidden = Forbidden()
+  var progress = Progress(), forbidden = Forbidden()
   {
-    plan = make_plan(machines, observe(Progress()), edit forbidden)
+    plan = make_plan(machines, observe(edit progress), edit forbidden)
     final_report(machines, plan.ending, edit forbidden)
   } catch error {
-    interrupted_report(machines, Progress(), forbidden, error)
+    interrupted_report(machines, progress, forbidden, error)
   }
 }
 
@@ -160,7 +160,7 @@ fn run_waves(machines: [Machine], edit progress: Progress, edit forbidden: Forbi
       not retries.is_out_of_tries(machine, setbacks) or was_turned_away_alone(machine.name)
     }
 
-    now = observe(progress)
+    now = observe(edit progress)
     if setbacks.size <= 1 { left_at_first_retry = now.time_left }
     delay = left_at_first_retry - now.time_left
     plan = match take retries.next_step(machines, setbacks, delay, now, edit forbidden) {
@@ -218,11 +218,12 @@ fn run_waves(machines: [Machine], edit progress: Progress, edit forbidden: Forbi
       // A machine that was set aside gets another chance in the next plan.
       setbacks.clear()
       if is_partial { break }
-      if plan.is_overtaken(position, machines, observe(progress), edit forbidden) { break }
+      if plan.is_overtaken(position, machines, observe(edit progress), edit forbidden) { break }
     }
   }
 }
 
-fn observe(progress: Progress) -> Situation {
-  Situation { progress, down: progress.counted_as_down(Fleet.down()), time_left: Fleet.time_left() }
+fn observe(edit progress: Progress) -> Situation {
+  down = progress.check_health()
+  Situation { progress, down, time_left: Fleet.time_left() }
 }

@@ -343,5 +343,6 @@ func goReport(report C.waves_Report) Report {
 		Outcomes:  goSlice(report.outcomes.data, report.outcomes.size, goOutcome),
 		Waves:     goSlice(report.waves.data, report.waves.size, goNames),
 		Forbidden: goSlice(report.forbidden.data, report.forbidden.size, goNames),
+		Relapsed:  append([]string(nil), goNames(report.relapsed)...), // It's nil if there are none.
 	}
 }

@@ -30,7 +30,7 @@ type Fleet interface {
 
 	// Restart restarts the machines side by side, and waits until each is healthy or has failed.
 	// It returns a result for each, in order, which is nil if the machine came back. By then Down
-	// has to show that machine as up, since a run doesn't wait for it to.
+	// has to show that machine as up, or it counts as relapsed, since a run doesn't wait for it.
 	// It returns err only if it can't tell what happened.
 	Restart(ctx context.Context, wave []Machine) (results []error, err error)
 }
@@ -95,6 +95,9 @@ type Report struct {
 	Waves [][]string
 	// Forbidden has the small sets of machines that were found not to be allowed down together.
 	Forbidden [][]string
+	// Relapsed has the machines that came back and were later listed by Down, in the job's order,
+	// even if they recovered. They're still Finished, since they mustn't be restarted again.
+	Relapsed []string
 }
 
 // Names lists the machines that have the status.

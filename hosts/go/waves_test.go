@@ -97,6 +97,7 @@ func TestTheWholeReportReachesGo(t *testing.T) {
 		},
 		Waves:     [][]string{{"web1", "mail1", "dns1"}, {"web2"}},
 		Forbidden: [][]string{{"db1", "db2"}},
+		Relapsed:  []string{"dns1"},
 	})
 	expectEqual(t, report.Names(waves.Finished), []string{"web1", "web2", "dns1"})
 	expectEqual(t, plans[1:], [][][]waves.Machine{{{job.Machines[1]}}, {}})
