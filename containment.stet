@@ -1,16 +1,25 @@
-// Keeps what a run has heard about the machines that it restarted.
+// Keeps what a run has heard about the machines that it restarted, and limits its waves by that.
 
 import ./fleet { RestartResult }
 import ./machine { Machine, names_of }
+import ./settings { Settings }
 
 pub type Fate = sound | failed | relapsed
 
 pub type Containment {
+  pub readonly machines: Frozen<List<Machine>>,
+  pub readonly settings: Settings,
   // Each machine whose restart has a result, by its name.
   pub readonly fates: Map<Text, Fate> = Map(),
+  tally: Tally,
 }
 
-pub fn Containment.new() -> Containment { Containment {} }
+// A plan asks about each waiting machine for each wave, so the fates are added up beforehand.
+type Tally { sound_by_kind: Map<Text, Int> = Map() }
+
+pub fn Containment.new(machines: [Machine], settings: Settings) -> Containment {
+  Containment { machines: Frozen.of(copy machines), settings, tally: Tally {} }
+}
 
 pub fn Containment.hear_results(edit self, wave: [Machine], results: [RestartResult]) {
   require results.size == wave.size
@@ -18,14 +27,44 @@ pub fn Containment.hear_results(edit self, wave: [Machine], results: [RestartRes
   for position, machine in wave {
     @fates[machine.name] = if results[position] is :back { :sound } else { :failed }
   }
+
+  @tally = tally_up(@machines.value, @fates)
 }
 
 pub fn Containment.hear_health(edit self, reported: [Text]) {
   for name in reported {
     if @fates.get(name) == :sound { @fates[name] = :relapsed }
   }
+
+  @tally = tally_up(@machines.value, @fates)
 }
 
-pub fn Containment.relapsed(self, machines: [Machine]) -> List<Text> {
-  names_of(machines.filter(machine => @fates.get(machine.name) == :relapsed))
+// Whether the type's growth lets one more of its machines into the wave.
+pub fn Containment.has_room(self, kind: Text, wave: [Machine]) -> Bool {
+  growth = @settings.policy_for(kind).growth
+  if growth == 0 { return true }
+
+  sound = @tally.sound_by_kind.get(kind) else 0
+  wave.count(machine => machine.kind == kind) < max(1, i128(growth) * sound)
+}
+
+pub fn Containment.admits(self, wave: [Machine]) -> Bool {
+  for position, machine in wave {
+    if not @has_room(machine.kind, wave[..position]) { return false }
+  }
+
+  true
+}
+
+pub fn Containment.relapsed(self) -> List<Text> {
+  names_of(@machines.value.filter(machine => @fates.get(machine.name) == :relapsed))
+}
+
+fn tally_up(machines: [Machine], fates: Map<Text, Fate>) -> Tally {
+  var tally = Tally {}
+  for machine in machines {
+    if fates.get(machine.name) == :sound { tally.sound_by_kind.increment(machine.kind) }
+  }
+
+  tally
 }

@@ -1,10 +1,28 @@
 // Whole runs, in which machines fail or relapse.
 
-import ./campus { Campus, Surprise, names, servers, show }
+import ./campus { Campus, Service, Surprise, names, server, servers, service, show }
 import ./fleet { Fleet }
-import ./waves { run }
+import ./machine { Machine, names_of }
+import ./outcome { Status }
+import ./report { Report }
+import ./settings { KindPolicy, Limit, Policy, Settings }
+import ./waves { preview, run }
 
 with Fleet = Campus {}
+
+fn pool(kind: Str, size: Size) -> List<Machine> {
+  List.filled_by(size, i => server("{kind}{i + 1}", 5m))
+}
+
+fn by_default(growth: Limit) -> Settings { Settings { default_policy: Policy { growth } } }
+
+fn Report.wave_sizes(self, kind: Str) -> List<Int> {
+  @waves.map(wave => Int(wave.count(name => server(name).kind == kind)))
+}
+
+fn Report.having(self, status: Status) -> List<Text> {
+  @outcomes.filter(outcome => outcome.status == status).map(outcome => outcome.name)
+}
 
 // Health checks count from 1. A calm run has two for each wave, and the second is the wave's own.
 fn down_at_one_check(check: Size, down: Str) -> List<Surprise> {
@@ -32,4 +50,63 @@ test "a relapse is listed wherever the run is then cut short" {
   report = run(servers("a1 b1 b2"))
   was_heard = Fleet.answered.count(call => call == :health_check) >= check
   expect report.relapsed == names(if was_heard { "a1" } else { "" })
+}
+
+test "waves grow with the sound machines, in one plan, and the preview agrees" {
+  forecast = preview(pool("lab", 240), by_default(growth: 2))
+  report = run(pool("lab", 240), by_default(growth: 2))
+  expect report.wave_sizes("lab") == [1, 2, 6, 18, 54, 159]
+  expect forecast == report
+  expect Fleet.announce.calls.map(call => show(call.args.waves)) == [show(Fleet.restarted), ""]
+}
+
+test "growing waves stop at the end of the window" {
+  Fleet.remaining = 20m
+  report = run(pool("lab", 240), by_default(growth: 2))
+  expect report.having(:finished).size == 27
+  expect report.having(:postponed(:no_time)).size == 213
+}
+
+test "the judge can keep a wave below what its growth allows" {
+  webs = pool("web", 30)
+  Fleet.services = [Service { members: names_of(webs), spare: 5 }]
+  expect run(webs, by_default(growth: 2)).wave_sizes("web") == [1, 2, 5, 5, 5, 5, 5, 2]
+}
+
+test "the largest growth doesn't overflow" {
+  webs = pool("web", 8)
+  Fleet.services = [Service { members: names_of(webs), spare: 3 }]
+  expect run(webs, by_default(growth: Int.max_value())).wave_sizes("web") == [1, 3, 3, 1]
+}
+
+test "a relapse that only a wave's own health check shows makes that wave smaller" {
+  Fleet.surprises = down_at_one_check(6, "web2")
+  report = run(pool("web", 10), by_default(growth: 1))
+  expect report.wave_sizes("web") == [1, 1, 1, 2, 4, 1]
+  expect report.having(:finished).size == 10 and report.relapsed == names("web2")
+}
+
+test "a type with no sound machine goes on with one, once its trial has recovered" {
+  Fleet.surprises = down_at_one_check(4, "web1")
+  expect run(pool("web", 5), by_default(growth: 3)).wave_sizes("web") == [1, 1, 3]
+}
+
+test "a plan is revised for a relapse that left room for one wave, but not for the next" {
+  Fleet.services = names("web4 web5 web6").map(name => service("web3 {name}", 1))
+  Fleet.surprises = down_at_one_check(6, "web2")
+  report = run(pool("web", 6), by_default(growth: 1))
+  expect show(Fleet.restarted) == "web1 | web2 | web3 | web4 web5 | web6"
+
+  // A wave that was turned away would have cost another health check.
+  expect Fleet.down.calls.size == 2 * report.waves.size + 3
+}
+
+test "a type's own policy replaces the default, and one for another type is ignored" {
+  var settings = by_default(growth: 1)
+  settings.kind_policies = [
+    KindPolicy { kind: "db", policy: Policy { growth: 2 } },
+    KindPolicy { kind: "lab", policy: Policy {} },
+  ]
+  report = run(pool("lab", 4) + pool("web", 4), settings)
+  expect report.wave_sizes("lab") == [1, 3, 0] and report.wave_sizes("web") == [1, 1, 2]
 }

@@ -50,6 +50,9 @@ pub fn Plan.is_overtaken(
   remaining = @waves[position + 1..]
   next_wave = remaining.first() else return true
 
+  // A relapse can rule the wave out, even if that machine is up again by now.
+  if not now.progress.containment.admits(next_wave) { return true }
+
   var expected_time_left = @ending.time_left
   for wave in remaining { expected_time_left += estimate_of(wave) }
   same_machines_fit = machines.all(machine => {

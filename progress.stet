@@ -4,6 +4,7 @@ import ./containment { Containment }
 import ./fleet { Fleet, RestartResult, has_failed, kind_came_back }
 import ./machine { Machine, are_names_of, has_distinct_names, names_of }
 import ./outcome { Obstacle, Status, is_attested }
+import ./settings { Settings }
 
 pub type Progress {
   // Each machine whose restart has begun, by its name.
@@ -14,7 +15,9 @@ pub type Progress {
   pub readonly containment: Containment,
 }
 
-pub fn Progress.new() -> Progress { Progress { containment: Containment() } }
+pub fn Progress.new(machines: [Machine] = [], settings: Settings = Settings {}) -> Progress {
+  Progress { containment: Containment(machines, settings) }
+}
 
 pub fn Progress.begin(edit self, wave: [Machine]) {
   claim every name: Text {
@@ -100,6 +103,7 @@ pub fn Progress.obstacle(self, machine: Machine, down: Set<Text>) -> Obstacle? {
 pub fn Progress.may_join(self, machine: Machine, wave: [Machine], down: Set<Text>) -> Bool {
   if @started.has(machine.name) or @obstacle(machine, down) is not none { return false }
   if wave.any(other => other.name == machine.name) { return false }
+  if not @containment.has_room(machine.kind, wave) { return false }
 
   match @trials.get(machine.kind) {
     some(trial) => @started.get(trial) is some(:finished)

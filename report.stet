@@ -75,7 +75,7 @@ pub fn final_report(machines: [Machine], ending: Situation, edit forbidden: Forb
     outcomes,
     waves: ending.progress.waves,
     forbidden: forbidden.sets.keys(),
-    relapsed: ending.progress.containment.relapsed(machines),
+    relapsed: ending.progress.containment.relapsed(),
     conclusion: :ran_its_course,
   }
 }
@@ -98,7 +98,7 @@ pub fn interrupted_report(
     outcomes,
     waves: progress.waves,
     forbidden: forbidden.sets.keys(),
-    relapsed: progress.containment.relapsed(machines),
+    relapsed: progress.containment.relapsed(),
     conclusion: :cut_short(error),
   }
 }

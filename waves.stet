@@ -18,13 +18,15 @@ import ./planner { Plan, Situation, make_plan }
 import ./progress { Progress, fewer_are_waiting }
 import ./report { Report, final_report, interrupted_report, is_true_reason }
 import ./retries
+import ./settings { Settings }
 
 // So every wave gets the checks that `launch` claims.
 claim never uses Fleet.restart except [launch]
 
 // Restarts as many of the machines as it safely can. If the tool fails, the run stops, and the
 // report still says how far it got.
-export fn run(machines: [Machine]) -> Report fails InvalidMachine {
+export fn run(machines: [Machine], settings: Settings = Settings {}) -> Report
+    fails InvalidMachine {
   // Nothing more is restarted once the tool has failed in a wave, or miscounted its results.
   claim before Fleet.restart(_) { all_were_answered() }
 
@@ -93,19 +95,20 @@ export fn run(machines: [Machine]) -> Report fails InvalidMachine {
   claim succeeds == is_valid_list(machines)
 
   check_machines(machines)
-  var progress = Progress(), forbidden = Forbidden()
+  var progress = Progress(machines, settings), forbidden = Forbidden()
   run_waves(machines, edit progress, edit forbidden) catch error {
     interrupted_report(machines, progress, forbidden, error)
   }
 }
 
 // Gives the report that `run` would if all went as estimated, and restarts nothing.
-export fn preview(machines: [Machine]) -> Report fails InvalidMachine {
+export fn preview(machines: [Machine], settings: Settings = Settings {}) -> Report
+    fails InvalidMachine {
   claim never uses Fleet.restart
   claim succeeds == is_valid_list(machines)
 
   check_machines(machines)
-  var progress = Progress(), forbidden = Forbidden()
+  var progress = Progress(machines, settings), forbidden = Forbidden()
   {
     plan = make_plan(machines, observe(edit progress), edit forbidden)
     final_report(machines, plan.ending, edit forbidden)

@@ -6,11 +6,12 @@ static _Thread_local uintptr_t session;
 
 // Returns NULL, or why the library stopped.
 const char *call_library(uintptr_t handle, bool is_preview, waves_Heap *heap,
-                         waves_MachineSlice machines, waves_ReportOrInvalidMachine *result) {
+                         waves_MachineSlice machines, const waves_Settings *settings,
+                         waves_ReportOrInvalidMachine *result) {
   uintptr_t outer = session;  // A callback may make a call of its own.
   session = handle;
-  int status = is_preview ? waves_try_preview(heap, machines, result)
-                          : waves_try_run(heap, machines, result);
+  int status = is_preview ? waves_try_preview(heap, machines, settings, result)
+                          : waves_try_run(heap, machines, settings, result);
   session = outer;
   return status == waves_RETURNED ? NULL : waves_stopped();
 }

@@ -5,7 +5,7 @@ package waves
 // #cgo LDFLAGS: ${SRCDIR}/lib/libwaves.a
 // #include <stdlib.h>
 // #include "lib/waves.h"
-// const char *call_library(uintptr_t, bool, waves_Heap *, waves_MachineSlice, waves_ReportOrInvalidMachine *);
+// const char *call_library(uintptr_t, bool, waves_Heap *, waves_MachineSlice, const waves_Settings *, waves_ReportOrInvalidMachine *);
 import "C"
 
 import (
@@ -13,9 +13,11 @@ import (
 	_ "embed"
 	"errors"
 	"fmt"
+	"maps"
 	"runtime"
 	"runtime/cgo"
 	"runtime/debug"
+	"slices"
 	"strings"
 	"time"
 	"unicode/utf8"
@@ -49,6 +51,9 @@ func (s *session) call() (Report, error) {
 			return Report{}, s.invalidMachine(i, "has a name or type that isn't UTF-8")
 		}
 	}
+	if err := s.job.checkSettings(); err != nil {
+		return Report{}, err
+	}
 	if s.job.Now == nil {
 		s.job.Now = time.Now
 	}
@@ -66,7 +71,8 @@ func (s *session) call() (Report, error) {
 
 	result := allocate[C.waves_ReportOrInvalidMachine](&memory, 1)
 	machines := memory.machines(s.job.Machines)
-	if why := C.call_library(C.uintptr_t(handle), C.bool(s.isPreview), heap, machines, result); why != nil {
+	settings := memory.settings(s.job)
+	if why := C.call_library(C.uintptr_t(handle), C.bool(s.isPreview), heap, machines, &settings, result); why != nil {
 		return Report{}, fmt.Errorf("waves: the library stopped, and its report is lost: %s", C.GoString(why))
 	}
 	if result.kind == C.waves_ReportOrInvalidMachine_failed {
@@ -86,6 +92,25 @@ func (s *session) call() (Report, error) {
 
 func (s *session) invalidMachine(i int, flaw string) error {
 	return fmt.Errorf("waves: Machines[%d] (%q) %s", i, s.job.Machines[i].Name, flaw)
+}
+
+// checkSettings names each setting that's negative, even in a policy that the job won't use.
+func (job Job) checkSettings() error {
+	var errs []error
+	check := func(name string, value int) {
+		if value < 0 {
+			errs = append(errs, fmt.Errorf("waves: %s is %d, and can't be negative", name, value))
+		}
+	}
+	checkPolicy := func(name string, policy Policy) {
+		check(name+".Growth", policy.Growth)
+	}
+
+	checkPolicy("DefaultPolicy", job.DefaultPolicy)
+	for _, kind := range slices.Sorted(maps.Keys(job.TypePolicies)) {
+		checkPolicy(fmt.Sprintf("TypePolicies[%q]", kind), job.TypePolicies[kind])
+	}
+	return errors.Join(errs...)
 }
 
 // respond runs a callback, and says whether it succeeded. A panic mustn't unwind the library's
@@ -258,6 +283,26 @@ func (a *arena) machine(machine Machine) C.waves_Machine {
 
 func (a *arena) machines(machines []Machine) C.waves_MachineSlice {
 	return C.waves_MachineSlice{data: cSlice(a, machines, a.machine), size: C.size_t(len(machines))}
+}
+
+func cPolicy(policy Policy) C.waves_Policy {
+	return C.waves_Policy{growth: C.int64_t(policy.Growth)}
+}
+
+func (a *arena) settings(job Job) C.waves_Settings {
+	var kinds []string
+	for kind := range job.TypePolicies {
+		if utf8.ValidString(kind) { // The library takes no other text, and no machine has such a type.
+			kinds = append(kinds, kind)
+		}
+	}
+	policies := cSlice(a, kinds, func(kind string) C.waves_KindPolicy {
+		return C.waves_KindPolicy{kind: a.text(kind), policy: cPolicy(job.TypePolicies[kind])}
+	})
+	return C.waves_Settings{
+		default_policy: cPolicy(job.DefaultPolicy),
+		kind_policies:  C.waves_KindPolicyList{data: policies, size: C.size_t(len(kinds))},
+	}
 }
 
 func (a *arena) result(err error) C.waves_RestartResult {

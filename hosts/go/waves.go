@@ -35,6 +35,14 @@ type Fleet interface {
 	Restart(ctx context.Context, wave []Machine) (results []error, err error)
 }
 
+// A Policy limits the harm that a bad patch can do to one type. Zero means no limit, and a negative
+// number is an error.
+type Policy struct {
+	// Growth lets a wave hold that many times as many machines of the type as it has sound ones, and
+	// always one. A machine is sound if it came back in this run and hasn't relapsed.
+	Growth int
+}
+
 // A Job is the work for one maintenance window.
 type Job struct {
 	// Machines are tried as their type's trial in this order.
@@ -45,6 +53,10 @@ type Job struct {
 	// OnPlan, if it's set, hears each of a run's plans for its remaining waves.
 	// An empty plan means that the run is ending.
 	OnPlan func(waves [][]Machine)
+	// DefaultPolicy applies to each type that has no policy of its own.
+	DefaultPolicy Policy
+	// TypePolicies has policies by [Machine.Type]. Each replaces the default whole.
+	TypePolicies map[string]Policy
 }
 
 // A Status says what became of a machine.

@@ -1,0 +1,66 @@
+package waves_test
+
+import (
+	"fmt"
+	"math"
+	"slices"
+	"testing"
+
+	"waves"
+)
+
+func numbered(kind string, first, last int) (names []string) {
+	for i := first; i <= last; i++ {
+		names = append(names, fmt.Sprint(kind, i))
+	}
+	return names
+}
+
+func waveSizes(report waves.Report) (sizes []int) {
+	for _, wave := range report.Waves {
+		sizes = append(sizes, len(wave))
+	}
+	return sizes
+}
+
+func TestWavesGrowInARunAndItsPreview(t *testing.T) {
+	job := jobOf(numbered("lab", 1, 240)...)
+	job.DefaultPolicy.Growth = 2
+	forecast, err := waves.Preview(t.Context(), &fleet{}, job)
+	expectEqual(t, err, nil)
+	report, err := waves.Run(t.Context(), &fleet{}, job)
+	expectEqual(t, err, nil)
+	expectEqual(t, waveSizes(report), []int{1, 2, 6, 18, 54, 159})
+	expectEqual(t, report.Relapsed, nil)
+	expectEqual(t, forecast, report)
+}
+
+func TestEachTypeGetsItsOwnPolicy(t *testing.T) {
+	job := jobOf(slices.Concat(numbered("a", 1, 4), numbered("b", 1, 4), numbered("c", 1, 4))...)
+	job.DefaultPolicy.Growth = 1
+	job.TypePolicies = map[string]waves.Policy{
+		"b": {Growth: 2}, "c": {Growth: math.MaxInt}, "absent": {}, "": {}, "\xff": {},
+	}
+	report, err := waves.Run(t.Context(), &fleet{}, job)
+	expectEqual(t, err, nil)
+	expectEqual(t, report.Waves, [][]string{
+		{"a1", "b1", "c1"}, {"a2", "b2", "b3", "c2", "c3", "c4"}, {"a3", "a4", "b4"},
+	})
+}
+
+func TestANegativeSettingIsNamedBeforeTheFleetIsAsked(t *testing.T) {
+	for name, spoil := range map[string]func(*waves.Job){
+		"DefaultPolicy.Growth":          func(job *waves.Job) { job.DefaultPolicy.Growth = -1 },
+		`TypePolicies["web"].Growth`:    func(job *waves.Job) { job.TypePolicies["web"] = waves.Policy{Growth: -1} },
+		`TypePolicies["absent"].Growth`: func(job *waves.Job) { job.TypePolicies["absent"] = waves.Policy{Growth: -1} },
+	} {
+		job := jobOf(numbered("web", 1, 30)...)
+		job.TypePolicies = map[string]waves.Policy{}
+		spoil(&job)
+		f := &fleet{before: func(method string) error { t.Errorf("%s was called", method); return nil }}
+		_, err := waves.Run(t.Context(), f, job)
+		expectError(t, err, "waves: "+name+" is -1")
+		_, err = waves.Preview(t.Context(), f, job)
+		expectError(t, err, "waves: "+name+" is -1")
+	}
+}

@@ -1,0 +1,21 @@
+// How cautious a job is about a bad patch.
+
+// Zero means no limit.
+pub type Limit = Int where it >= 0
+
+pub data Policy {
+  // How many machines of a type a wave may hold for each of its sound ones.
+  growth: Limit = 0,
+}
+
+pub data KindPolicy { kind: Text, policy: Policy }
+
+pub data Settings {
+  default_policy: Policy = Policy {},
+  // This is a list since Go can't build a Map.
+  kind_policies: List<KindPolicy> = [],
+}
+
+pub fn Settings.policy_for(self, kind: Text) -> Policy {
+  @kind_policies.first_where(own => own.kind == kind)?.policy else @default_policy
+}
