@@ -2,6 +2,7 @@
 
 import ./fleet { Fleet, FleetError, RestartResult }
 import ./machine { Machine }
+import ./settings { Policy, Settings }
 
 // A service stays available with up to `spare` of its members down.
 pub data Service { members: List<Text>, spare: Int }
@@ -20,6 +21,8 @@ pub type Call = health_check | question | clock | restart | announcement
 pub data Conditions { down: List<Text>, services: List<Service> }
 
 pub data Campus {
+  // Each wave is audited against these.
+  settings: Settings = Settings {},
   services: List<Service> = [],
   offline: List<Text> = [],
   remaining: Duration = 8h,
@@ -42,6 +45,8 @@ pub data Campus {
   // The machines that a restart's result said were back, and those of them since reported down.
   came_back: List<Text> = [],
   relapsed: Set<Text> = Set(),
+  // And those that it said had failed.
+  failed: List<Text> = [],
   answered: List<Call> = [],
   since_last_wave: List<Conditions> = [],
   // The time that was left as the last wave ended, and at each announcement since.
@@ -60,6 +65,27 @@ pub fn Campus.really_down(self) -> List<Text> {
   Set.of(@offline + restarted.filter(name => @broken.has(name))).keys()
 }
 
+pub fn Campus.is_casualty(self, name: Text) -> Bool { @failed.has(name) or @relapsed.has(name) }
+
+fn Campus.policy(self, kind: Text) -> Policy {
+  for own in @settings.kind_policies {
+    if own.kind == kind { return own.policy }
+  }
+
+  @settings.default_policy
+}
+
+pub fn Campus.is_type_halted(self, kind: Text) -> Bool {
+  limit = @policy(kind).casualty_limit
+  restarted = @restarted.flat_map(wave => wave)
+  limit != 0
+    and restarted.count(machine => machine.kind == kind and @is_casualty(machine.name)) >= limit
+}
+
+pub fn Campus.is_job_halted(self) -> Bool {
+  @settings.casualty_limit != 0 and @failed.size + @relapsed.size >= @settings.casualty_limit
+}
+
 fn Campus.count_answer(edit self, call: Call) {
   if @answers_left == 0 { fail FleetError { message: "link lost" } }
   @answers_left = @answers_left.map(left => left - 1)
@@ -76,7 +102,7 @@ fn Campus.undergo(edit self, surprise: Surprise) {
   }
 }
 
-// Panics if the wave breaks a rule of SPEC.md. This calls none of the library's code.
+// Panics if the wave breaks a rule of NOTES.md. This calls none of the library's code.
 fn Campus.audit(self, wave: [Machine]) {
   if @answered.last_items(3) is not [:health_check, :question, :clock] { panic("stale checks") }
 
@@ -94,6 +120,12 @@ fn Campus.audit(self, wave: [Machine]) {
     } else if wave.count(other => other.kind == machine.kind) > 1 {
       panic("a type had no single trial")
     }
+
+    if @is_type_halted(machine.kind) or @is_job_halted() { panic("started after a halt") }
+    growth = @policy(machine.kind).growth
+    sound = earlier.count(other => other.kind == machine.kind and not @is_casualty(other.name))
+    size = wave.count(other => other.kind == machine.kind)
+    if growth != 0 and size > 1 and size > growth * sound { panic("grew too fast") }
   }
 }
 
@@ -133,6 +165,7 @@ pub Campus is Fleet {
       @offline.append(wave.map(machine => machine.name).filter(name => @broken.has(name)))
     }
 
+    @failed.append(wave.map(machine => machine.name).filter(name => @broken.has(name)))
     @came_back.append(wave.map(machine => machine.name).filter(name => not @broken.has(name)))
     wave.map(machine => if @broken.has(machine.name) { :failed("no boot") } else { :back })
   }

@@ -14,7 +14,9 @@ fn pool(kind: Str, size: Size) -> List<Machine> {
   List.filled_by(size, i => server("{kind}{i + 1}", 5m))
 }
 
-fn by_default(growth: Limit) -> Settings { Settings { default_policy: Policy { growth } } }
+fn by_default(growth: Limit = 0, casualty_limit: Limit = 0) -> Settings {
+  Settings { default_policy: Policy { growth, casualty_limit } }
+}
 
 fn Report.wave_sizes(self, kind: Str) -> List<Int> {
   @waves.map(wave => Int(wave.count(name => server(name).kind == kind)))
@@ -109,4 +111,93 @@ test "a type's own policy replaces the default, and one for another type is igno
   ]
   report = run(pool("lab", 4) + pool("web", 4), settings)
   expect report.wave_sizes("lab") == [1, 3, 0] and report.wave_sizes("web") == [1, 1, 2]
+}
+
+test "a bad patch halts its own type, and the other types go on" {
+  labs = pool("lab", 240)
+  webs = pool("web", 10)
+  Fleet.broken = names_of(labs[1..])
+  report = run(labs + webs, by_default(growth: 2, casualty_limit: 3))
+  expect report.wave_sizes("lab") == [1, 2, 2, 0] and report.wave_sizes("web") == [1, 2, 6, 1]
+  expect report.having(:failed("no boot")) == names("lab2 lab3 lab4 lab5")
+  expect report.having(:blocked(:type_halted(names("lab2 lab3 lab4 lab5")))) == names_of(labs[5..])
+  expect report.having(:finished) == names("lab1") + names_of(webs)
+  expect report.conclusion is :ran_its_course
+}
+
+test "a run that's cut short still reports its halts" {
+  labs = pool("lab", 240)
+  machines = labs + pool("web", 10)
+  settings = by_default(growth: 2, casualty_limit: 3)
+  Fleet.broken = names_of(labs[1..])
+
+  // A rehearsal finds the call that starts the third wave. The health check after it then fails.
+  var rehearsal = Campus { broken: Fleet.broken }
+  _ = with Fleet = edit rehearsal { run(machines, settings) }
+  calls = rehearsal.answered
+  Fleet.answers_left = List.filled_by(calls.size, i => i).filter(i => calls[i] == :restart)[2] + 1
+
+  report = run(machines, settings)
+  expect report.waves.size == 3 and report.conclusion is :cut_short(_)
+  expect report.having(:blocked(:type_halted(names("lab2 lab3 lab4 lab5")))) == names_of(labs[5..])
+  expect report.having(:postponed(:interrupted)) == names("web10")
+}
+
+test "a relapse that only a wave's own health check shows can halt that wave" {
+  Fleet.surprises = down_at_one_check(6, "web2")
+  report = run(pool("web", 10), by_default(growth: 1, casualty_limit: 1))
+  expect show(Fleet.restarted) == "web1 | web2"
+  expect report.having(:finished) == names("web1 web2") and report.relapsed == names("web2")
+  expect report.having(:blocked(:type_halted(names("web2")))).size == 8
+}
+
+test "the casualties of all types together halt the job" {
+  Fleet.broken = names("a1 b1")
+  report = run(pool("a", 3) + pool("b", 3) + pool("c", 3), Settings { casualty_limit: 2 })
+  expect report.having(:finished) == names("c1")
+  expect report.having(:blocked(:trial_failed("a1"))) == names("a2 a3")
+  expect report.having(:blocked(:trial_failed("b1"))) == names("b2 b3")
+  expect report.having(:blocked(:job_halted(names("a1 b1")))) == names("c2 c3")
+}
+
+test "a machine that the run hasn't restarted is no casualty" {
+  Fleet.broken = names("a1")
+  Fleet.offline = names("b1")
+  report = run(pool("a", 3) + pool("b", 3) + pool("c", 3), Settings { casualty_limit: 2 })
+  expect report.having(:finished) == names("b2 b3 c1 c2 c3")
+  expect report.having(:blocked(:already_down)) == names("b1")
+}
+
+test "an unconfirmed machine is no casualty" {
+  Fleet.restart.answer_next([])
+  report = run(pool("a", 2), Settings { ..by_default(casualty_limit: 1), casualty_limit: 1 })
+  expect report.outcomes.map(outcome => outcome.status) == [:unconfirmed, :postponed(:interrupted)]
+}
+
+test "a casualty counts once, however often it's reported down" {
+  Fleet.surprises = down_at_one_check(3, "a1 a1") + down_at_one_check(1, "a1")
+  report = run(pool("a", 1) + pool("b", 8), Settings { ..by_default(growth: 1), casualty_limit: 2 })
+  expect report.having(:finished).size == 9
+}
+
+test "a type's own policy doesn't inherit the default's casualty limit" {
+  Fleet.broken = names("lab2")
+  var settings = by_default(growth: 1, casualty_limit: 1)
+  settings.kind_policies = [KindPolicy { kind: "lab", policy: Policy { growth: 3 } }]
+  report = run(pool("lab", 8) + pool("web", 4), settings)
+  expect report.wave_sizes("lab") == [1, 3, 4] and report.wave_sizes("web") == [1, 1, 2]
+  expect report.having(:finished).size == 11 and report.having(:failed("no boot")) == names("lab2")
+}
+
+test "a failed trial comes before a type's halt, that before the job's, and that before the rest" {
+  // b1 relapses after a1 has failed, but it's listed first.
+  Fleet.broken = names("a1")
+  Fleet.offline = names("c1")
+  Fleet.surprises_in_waves = [:crash("b1")]
+  Fleet.services = [service("c2", 0)]
+  machines = servers("b1 b2 a1 a2 c1 c2") + [server("c3", 9h)]
+  report = run(machines, Settings { ..by_default(casualty_limit: 1), casualty_limit: 1 })
+  expect report.having(:blocked(:trial_failed("a1"))) == names("a2")
+  expect report.having(:blocked(:type_halted(names("b1")))) == names("b2")
+  expect report.having(:blocked(:job_halted(names("b1 a1")))) == names("c1 c2 c3")
 }

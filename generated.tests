@@ -67,10 +67,13 @@ fn expect_truth(report: Report, machines: [Machine], campus: Campus) {
     == machines.map(machine => machine.name).filter(name => campus.relapsed.has(name))
 
   down = campus.really_down()
+  casualties = machines.filter(machine => campus.is_casualty(machine.name))
   for position, machine in machines {
     status = report.outcomes[position].status
     trial = restarted.first_where(other => other.kind == machine.kind)?.name
+    is_halted = campus.is_type_halted(machine.kind) or campus.is_job_halted()
     is_held = down.any(name => name == machine.name or name == trial)
+    has_trial_failed = campus.failed.any(name => name == trial)
     is_allowed = campus.is_available(down + [machine.name])
 
     // Only a machine that couldn't have gone alone, at some time since the last wave, is unsettled.
@@ -83,6 +86,10 @@ fn expect_truth(report: Report, machines: [Machine], campus: Campus) {
     has_time = machine.estimate <= campus.last_time_left
 
     expect restarted.has(machine) == (status is :finished | :failed(_) | :unconfirmed)
+    if is_halted and not has_trial_failed and not restarted.has(machine) {
+      expect status is :blocked(:type_halted(_) | :job_halted(_))
+    }
+
     expect match status {
       :finished => not campus.broken.has(machine.name)
       :failed(_) => campus.broken.has(machine.name)
@@ -93,6 +100,14 @@ fn expect_truth(report: Report, machines: [Machine], campus: Campus) {
       :blocked(:already_down) => campus.offline.has(machine.name)
       :blocked(:trial_failed(name)) => name == trial and campus.broken.has(name)
       :blocked(:trial_down(name)) => name == trial and campus.offline.has(name)
+      :blocked(:type_halted(blockers)) => not has_trial_failed
+        and campus.is_type_halted(machine.kind)
+        and blockers
+          == casualties.filter(other => other.kind == machine.kind).map(other => other.name)
+      :blocked(:job_halted(blockers)) => not has_trial_failed
+        and not campus.is_type_halted(machine.kind)
+        and campus.is_job_halted()
+        and blockers == casualties.map(other => other.name)
       :blocked(:refused(set)) =>
         not campus.is_available(set) and set.all(name => name == machine.name or down.has(name))
     }

@@ -27,6 +27,9 @@ pub type Obstacle =
   // These two name the trial of the machine's type.
   | trial_failed(Text)
   | trial_down(Text)
+  // These two name all the casualties of the type or the job, in the caller's order.
+  | type_halted(List<Text>)
+  | job_halted(List<Text>)
   // The judge won't have these machines down together.
   | refused(List<Text>)
 

@@ -90,20 +90,21 @@ pub fn Progress.counted_as_down(self, reported: [Text]) -> Set<Text> {
   down
 }
 
+// If several apply, the report gives the first that's found here.
 pub fn Progress.obstacle(self, machine: Machine, down: Set<Text>) -> Obstacle? {
-  if @trials.get(machine.kind) is some(trial) {
-    if @started.get(trial) is some(:failed(_)) { return :trial_failed(trial) }
-    if down.has(trial) { return :trial_down(trial) }
-  }
-
+  trial = @trials.get(machine.kind)
+  if trial is some(name) and @started.get(name) is some(:failed(_)) { return :trial_failed(name) }
+  if @containment.halt(machine.kind) is some(halt) { return halt }
+  if trial is some(name) and down.has(name) { return :trial_down(name) }
   if down.has(machine.name) { :already_down } else { none }
 }
 
 // Whether the machine may be added to the wave, leaving aside the judge and the time.
 pub fn Progress.may_join(self, machine: Machine, wave: [Machine], down: Set<Text>) -> Bool {
+  // This comes first, since a halt's obstacle has a copy of every casualty's name.
+  if not @containment.has_room(machine.kind, wave) { return false }
   if @started.has(machine.name) or @obstacle(machine, down) is not none { return false }
   if wave.any(other => other.name == machine.name) { return false }
-  if not @containment.has_room(machine.kind, wave) { return false }
 
   match @trials.get(machine.kind) {
     some(trial) => @started.get(trial) is some(:finished)

@@ -6,6 +6,7 @@ import ./machine { Machine, outage_during }
 import ./outcome { Outcome, Status }
 import ./planner { Situation }
 import ./progress { Progress }
+import ./settings { is_reached }
 
 pub data Report {
   // One for each machine, in the caller's order.
@@ -32,11 +33,16 @@ pub spec fn Report.agrees_with(self, machines: [Machine], progress: Progress) ->
 // The status gives a true reason to leave the machine out of a run that wasn't cut short.
 pub spec fn is_true_reason(status: Status, machine: Machine, ending: Situation) -> Bool {
   trial = ending.progress.trials.get(machine.kind)
+  containment = ending.progress.containment
   match status {
     :blocked(:already_down) => ending.down.has(machine.name)
     :blocked(:trial_failed(name)) =>
       trial == name and ending.progress.started.get(name) is some(:failed(_))
     :blocked(:trial_down(name)) => trial == name and ending.down.has(name)
+    :blocked(:type_halted(names)) => names == containment.casualties_of(machine.kind)
+      and is_reached(containment.settings.policy_for(machine.kind).casualty_limit, names)
+    :blocked(:job_halted(names)) =>
+      names == containment.casualties() and is_reached(containment.settings.casualty_limit, names)
     :blocked(:refused(_)) => was_refused_alone(machine.name, ending.down)
     :postponed(:no_time) => machine.estimate > ending.time_left
     :postponed(:unsettled) => machine.estimate <= ending.time_left

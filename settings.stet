@@ -6,6 +6,8 @@ pub type Limit = Int where it >= 0
 pub data Policy {
   // How many machines of a type a wave may hold for each of its sound ones.
   growth: Limit = 0,
+  // How many casualties of a type halt it.
+  casualty_limit: Limit = 0,
 }
 
 pub data KindPolicy { kind: Text, policy: Policy }
@@ -14,8 +16,14 @@ pub data Settings {
   default_policy: Policy = Policy {},
   // This is a list since Go can't build a Map.
   kind_policies: List<KindPolicy> = [],
+  // How many casualties of all types together halt the job.
+  casualty_limit: Limit = 0,
 }
 
 pub fn Settings.policy_for(self, kind: Text) -> Policy {
   @kind_policies.first_where(own => own.kind == kind)?.policy else @default_policy
+}
+
+pub spec fn is_reached(limit: Limit, casualties: [Text]) -> Bool {
+  limit != 0 and casualties.size >= limit
 }

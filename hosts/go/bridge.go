@@ -104,12 +104,14 @@ func (job Job) checkSettings() error {
 	}
 	checkPolicy := func(name string, policy Policy) {
 		check(name+".Growth", policy.Growth)
+		check(name+".CasualtyLimit", policy.CasualtyLimit)
 	}
 
 	checkPolicy("DefaultPolicy", job.DefaultPolicy)
 	for _, kind := range slices.Sorted(maps.Keys(job.TypePolicies)) {
 		checkPolicy(fmt.Sprintf("TypePolicies[%q]", kind), job.TypePolicies[kind])
 	}
+	check("CasualtyLimit", job.CasualtyLimit)
 	return errors.Join(errs...)
 }
 
@@ -286,7 +288,7 @@ func (a *arena) machines(machines []Machine) C.waves_MachineSlice {
 }
 
 func cPolicy(policy Policy) C.waves_Policy {
-	return C.waves_Policy{growth: C.int64_t(policy.Growth)}
+	return C.waves_Policy{growth: C.int64_t(policy.Growth), casualty_limit: C.int64_t(policy.CasualtyLimit)}
 }
 
 func (a *arena) settings(job Job) C.waves_Settings {
@@ -302,6 +304,7 @@ func (a *arena) settings(job Job) C.waves_Settings {
 	return C.waves_Settings{
 		default_policy: cPolicy(job.DefaultPolicy),
 		kind_policies:  C.waves_KindPolicyList{data: policies, size: C.size_t(len(kinds))},
+		casualty_limit: C.int64_t(job.CasualtyLimit),
 	}
 }
 
@@ -363,6 +366,10 @@ func goObstacle(obstacle C.waves_Obstacle) (Reason, []string) {
 		return TrialFailed, []string{goString(payload[C.waves_Text](obstacle.anon0[:]))}
 	case C.waves_Obstacle_trial_down:
 		return TrialDown, []string{goString(payload[C.waves_Text](obstacle.anon0[:]))}
+	case C.waves_Obstacle_type_halted:
+		return TypeHalted, goNames(payload[C.waves_TextList](obstacle.anon0[:]))
+	case C.waves_Obstacle_job_halted:
+		return JobHalted, goNames(payload[C.waves_TextList](obstacle.anon0[:]))
 	case C.waves_Obstacle_refused:
 		return Refused, goNames(payload[C.waves_TextList](obstacle.anon0[:]))
 	}

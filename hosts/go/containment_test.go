@@ -1,6 +1,7 @@
 package waves_test
 
 import (
+	"errors"
 	"fmt"
 	"math"
 	"slices"
@@ -50,9 +51,12 @@ func TestEachTypeGetsItsOwnPolicy(t *testing.T) {
 
 func TestANegativeSettingIsNamedBeforeTheFleetIsAsked(t *testing.T) {
 	for name, spoil := range map[string]func(*waves.Job){
-		"DefaultPolicy.Growth":          func(job *waves.Job) { job.DefaultPolicy.Growth = -1 },
-		`TypePolicies["web"].Growth`:    func(job *waves.Job) { job.TypePolicies["web"] = waves.Policy{Growth: -1} },
-		`TypePolicies["absent"].Growth`: func(job *waves.Job) { job.TypePolicies["absent"] = waves.Policy{Growth: -1} },
+		"DefaultPolicy.Growth":              func(job *waves.Job) { job.DefaultPolicy.Growth = -1 },
+		`TypePolicies["web"].Growth`:        func(job *waves.Job) { job.TypePolicies["web"] = waves.Policy{Growth: -1} },
+		`TypePolicies["absent"].Growth`:     func(job *waves.Job) { job.TypePolicies["absent"] = waves.Policy{Growth: -1} },
+		"DefaultPolicy.CasualtyLimit":       func(job *waves.Job) { job.DefaultPolicy.CasualtyLimit = -1 },
+		`TypePolicies["web"].CasualtyLimit`: func(job *waves.Job) { job.TypePolicies["web"] = waves.Policy{CasualtyLimit: -1} },
+		"CasualtyLimit":                     func(job *waves.Job) { job.CasualtyLimit = -1 },
 	} {
 		job := jobOf(numbered("web", 1, 30)...)
 		job.TypePolicies = map[string]waves.Policy{}
@@ -62,5 +66,37 @@ func TestANegativeSettingIsNamedBeforeTheFleetIsAsked(t *testing.T) {
 		expectError(t, err, "waves: "+name+" is -1")
 		_, err = waves.Preview(t.Context(), f, job)
 		expectError(t, err, "waves: "+name+" is -1")
+	}
+}
+
+func TestHaltsReachGoEvenIfTheRunIsCutShort(t *testing.T) {
+	job := jobOf("a1", "a2", "b1", "b2", "c1", "c2")
+	job.DefaultPolicy.CasualtyLimit = 1
+	job.TypePolicies = map[string]waves.Policy{"c": {CasualtyLimit: 2}}
+	job.CasualtyLimit = 3
+
+	for _, lost := range []error{nil, errors.New("link lost")} {
+		f := &fleet{failures: map[string]error{"b1": errors.New("no boot")}}
+		f.before = func(method string) error {
+			if f.down != nil {
+				return lost
+			}
+			if method == "Down" && f.restarted != nil {
+				f.down = []string{"c1", "a1"}
+			}
+			return nil
+		}
+
+		report, err := waves.Run(t.Context(), f, job)
+		expectEqual(t, errors.Is(err, lost), true)
+		expectEqual(t, report.Relapsed, []string{"a1", "c1"})
+		expectEqual(t, report.Outcomes, []waves.Outcome{
+			{Name: "a1", Status: waves.Finished},
+			{Name: "a2", Status: waves.Blocked, Reason: waves.TypeHalted, Blockers: []string{"a1"}},
+			{Name: "b1", Status: waves.Failed, Message: "no boot"},
+			{Name: "b2", Status: waves.Blocked, Reason: waves.TrialFailed, Blockers: []string{"b1"}},
+			{Name: "c1", Status: waves.Finished},
+			{Name: "c2", Status: waves.Blocked, Reason: waves.JobHalted, Blockers: []string{"a1", "b1", "c1"}},
+		})
 	}
 }

@@ -41,6 +41,8 @@ type Policy struct {
 	// Growth lets a wave hold that many times as many machines of the type as it has sound ones, and
 	// always one. A machine is sound if it came back in this run and hasn't relapsed.
 	Growth int
+	// CasualtyLimit halts the type once that many of its machines have failed or relapsed.
+	CasualtyLimit int
 }
 
 // A Job is the work for one maintenance window.
@@ -57,6 +59,9 @@ type Job struct {
 	DefaultPolicy Policy
 	// TypePolicies has policies by [Machine.Type]. Each replaces the default whole.
 	TypePolicies map[string]Policy
+	// CasualtyLimit halts the job once that many machines, of all types together, have failed or
+	// relapsed. Zero means no limit.
+	CasualtyLimit int
 }
 
 // A Status says what became of a machine.
@@ -84,7 +89,9 @@ const (
 const (
 	AlreadyDown Reason = "already down"
 	TrialFailed Reason = "trial failed"
-	TrialDown   Reason = "trial down" // The trial came back, and has gone down since.
+	TypeHalted  Reason = "type halted" // The type's casualties reached its policy's limit.
+	JobHalted   Reason = "job halted"  // All casualties together reached the job's limit.
+	TrialDown   Reason = "trial down"  // The trial came back, and has gone down since.
 	Refused     Reason = "refused"
 )
 
@@ -94,6 +101,7 @@ type Outcome struct {
 	Status Status
 	Reason Reason
 	// Blockers has the trial, for TrialFailed and TrialDown, or the outage that was Refused.
+	// For TypeHalted and JobHalted, it has all the casualties of the type or the job, in the job's order.
 	Blockers []string
 	// Message is the text of Restart's error, for a machine that Failed.
 	Message string
@@ -124,7 +132,7 @@ func (r Report) Names(status Status) []string {
 }
 
 // Run restarts as many of the job's machines as it safely can. A machine that fails or is left out
-// isn't an error, so read the report.
+// isn't an error, and nor is a halt, so read the report.
 //
 // If the fleet fails or ctx is canceled, no further wave starts. Run then returns that error,
 // together with a report of how far it got.
