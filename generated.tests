@@ -10,6 +10,7 @@ import ./machine { Machine }
 import ./planner { Situation, make_plan }
 import ./progress { Progress }
 import ./report { Report }
+import ./settings { KindPolicy, Policy, Settings }
 import ./waves { preview, run }
 
 with Fleet = Campus {}
@@ -57,6 +58,20 @@ fn any_machines(edit rng: random.Rng) -> List<Machine> {
   List.filled_by(rng.below(15), i => {
     Machine { name: "m{i}", kind: "k{rng.below(3)}", estimate: 5m * (1 + rng.below(4)) }
   })
+}
+
+fn any_policy(edit rng: random.Rng) -> Policy {
+  Policy { growth: rng.below(4), casualty_limit: rng.below(4) }
+}
+
+// No machine has the type k3.
+fn any_settings(edit rng: random.Rng) -> Settings {
+  kinds = names("k0 k1 k2 k3").filter(_ => rng.below(3) == 0)
+  Settings {
+    default_policy: any_policy(edit rng),
+    kind_policies: kinds.map(kind => KindPolicy { kind, policy: any_policy(edit rng) }),
+    casualty_limit: rng.below(6),
+  }
 }
 
 fn expect_truth(report: Report, machines: [Machine], campus: Campus) {
@@ -116,9 +131,12 @@ fn expect_truth(report: Report, machines: [Machine], campus: Campus) {
 
 test "whatever happens, no rule is broken and the report is true" (seed: u64) {
   var rng = random.new(seed)
+  has_settings = each(false, true)
   for _ in 0..20 {
     machines = any_machines(edit rng)
+    settings = if has_settings { any_settings(edit rng) } else { Settings {} }
     var campus = Campus {
+      settings,
       services: any_services(edit rng),
       offline: any_names(edit rng, 2),
       remaining: 5m * rng.below(24),
@@ -132,7 +150,7 @@ test "whatever happens, no rule is broken and the report is true" (seed: u64) {
       answers_left: if rng.below(3) == 0 { rng.below(50) } else { none },
     }
 
-    report = with Fleet = edit campus { run(machines) }
+    report = with Fleet = edit campus { run(machines, settings) }
     expect_truth(report, machines, campus)
     expect report.conclusion is :ran_its_course or campus.answers_left == 0
   }
@@ -140,9 +158,12 @@ test "whatever happens, no rule is broken and the report is true" (seed: u64) {
 
 test "when answers flap, no machine is left out that could have gone all along" (seed: u64) {
   var rng = random.new(seed)
+  has_settings = each(false, true)
   for _ in 0..20 {
     machines = any_machines(edit rng)
+    settings = if has_settings { any_settings(edit rng) } else { Settings {} }
     var campus = Campus {
+      settings,
       services: any_services(edit rng),
       remaining: 5m * rng.below(24),
       judging_takes: any_delay(edit rng),
@@ -153,9 +174,31 @@ test "when answers flap, no machine is left out that could have gone all along" 
       campus.surprises.push(any_surprise(edit rng))
     }
 
-    report = with Fleet = edit campus { run(machines) }
+    report = with Fleet = edit campus { run(machines, settings) }
     expect_truth(report, machines, campus)
     expect report.conclusion is :ran_its_course
+  }
+}
+
+test "a bad patch is contained, whenever its machines fail, relapse and recover" (seed: u64) {
+  var rng = random.new(seed)
+  for _ in 0..20 {
+    machines = any_machines(edit rng)
+    settings = any_settings(edit rng)
+    var campus = Campus {
+      settings,
+      broken: any_names(edit rng, 4),
+      health_lags: rng.below(2) == 0,
+      answers_left: if rng.below(3) == 0 { rng.below(60) } else { none },
+    }
+
+    campus.surprises = List.filled_by(40, _ => {
+      :only_down(if rng.below(3) == 0 { any_names(edit rng, 4) } else { [] })
+    })
+
+    report = with Fleet = edit campus { run(machines, settings) }
+    expect_truth(report, machines, campus)
+    expect report.conclusion is :ran_its_course or campus.answers_left == 0
   }
 }
 
@@ -211,9 +254,12 @@ test "on a calm campus, the run matches its preview and leaves out nothing that 
   seed: u64,
 ) {
   var rng = random.new(seed)
+  has_settings = each(false, true)
   for _ in 0..20 {
     machines = any_machines(edit rng)
+    settings = if has_settings { any_settings(edit rng) } else { Settings {} }
     var campus = Campus {
+      settings,
       services: any_services(edit rng),
       offline: any_names(edit rng, 2),
       remaining: 5m * rng.below(24),
@@ -225,7 +271,10 @@ test "on a calm campus, the run matches its preview and leaves out nothing that 
       if rng.below(2) == 0 { :crash(printer) } else { :recovery(printer) }
     })
 
-    (forecast, report) = with Fleet = edit campus { (preview(machines), run(machines)) }
+    (forecast, report) = with Fleet = edit campus {
+      (preview(machines, settings), run(machines, settings))
+    }
+
     expect_truth(report, machines, campus)
     expect report.waves == forecast.waves and report.outcomes == forecast.outcomes
     expect report.outcomes.all(outcome => outcome.status != :postponed(:unsettled))
@@ -237,8 +286,8 @@ test "on a calm campus, the run matches its preview and leaves out nothing that 
 }
 
 // A slow model of a run, which makes a new plan for every wave.
-fn run_with_fresh_plans(machines: [Machine]) {
-  var progress = Progress()
+fn run_with_fresh_plans(machines: [Machine], settings: Settings) {
+  var progress = Progress(machines, settings)
   loop {
     var forbidden = Forbidden()
     down = progress.check_health()
@@ -251,9 +300,12 @@ fn run_with_fresh_plans(machines: [Machine]) {
 
 test "a run starts the same waves as if it planned afresh for each" (seed: u64) {
   var rng = random.new(seed)
+  has_settings = each(false, true)
   for _ in 0..20 {
     machines = any_machines(edit rng)
+    settings = if has_settings { any_settings(edit rng) } else { Settings {} }
     var campus = Campus {
+      settings,
       services: any_services(edit rng),
       remaining: 5m * rng.below(24),
       broken: any_names(edit rng, 2),
@@ -266,8 +318,8 @@ test "a run starts the same waves as if it planned afresh for each" (seed: u64) 
     })
 
     var twin = copy campus
-    _ = with Fleet = edit campus { run(machines) }
-    with Fleet = edit twin { run_with_fresh_plans(machines) }
+    _ = with Fleet = edit campus { run(machines, settings) }
+    with Fleet = edit twin { run_with_fresh_plans(machines, settings) }
     expect campus.restarted == twin.restarted
   }
 }
