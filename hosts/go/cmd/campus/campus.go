@@ -23,6 +23,8 @@ type campus struct {
 	services     map[string][]service // Those that each machine serves.
 	down, broken []string
 	now          time.Time
+	policy       waves.Policy // It applies to every type.
+	jobLimit     int
 }
 
 func newCampus() *campus {

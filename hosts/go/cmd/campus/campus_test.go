@@ -34,6 +34,43 @@ func Example_badNight() {
 	// <nil>
 }
 
+// badPatch makes a campus in which every lab but the trial would fail.
+func badPatch() *campus {
+	c := &campus{services: map[string][]service{}}
+	c.add("lab", 7, 5*time.Minute)
+	c.add("web", 10, 5*time.Minute)
+	c.broken = []string{"lab2", "lab3", "lab4", "lab5", "lab6", "lab7"}
+	return c
+}
+
+func Example_badPatch() {
+	c := badPatch()
+	c.policy = waves.Policy{Growth: 2, CasualtyLimit: 3}
+	c.jobLimit = 4
+	fmt.Println(maintain(context.Background(), c, 2*time.Hour, os.Stdout))
+	// Output:
+	// 00:00 waves to go: [2 4 10 1]
+	// 00:10 waves to go: [8 3]
+	// 00:15 waves to go: []
+	// finished: 10 of 17
+	// lab2 failed: didn't boot
+	// lab3 failed: didn't boot
+	// lab4 failed: didn't boot
+	// lab5 failed: didn't boot
+	// lab6 blocked: type halted (lab2, lab3, lab4, lab5)
+	// lab7 blocked: type halted (lab2, lab3, lab4, lab5)
+	// web10 blocked: job halted (lab2, lab3, lab4, lab5)
+	// <nil>
+}
+
+func Example_relapse() {
+	outcomes := []waves.Outcome{{Name: "web1", Status: waves.Finished}}
+	printReport(os.Stdout, waves.Report{Outcomes: outcomes, Relapsed: []string{"web1"}})
+	// Output:
+	// finished: 1 of 1
+	// relapsed: web1
+}
+
 // An auditor counts the questions, and checks each wave as it starts.
 type auditor struct {
 	*campus

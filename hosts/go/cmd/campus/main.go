@@ -20,6 +20,9 @@ func main() {
 	window := flag.Duration("window", 4*time.Hour, "the length of the maintenance window")
 	flag.Func("down", "`machines` that are already down, with commas between", c.addTo(&c.down))
 	flag.Func("fail", "`machines` that won't come back from a restart", c.addTo(&c.broken))
+	flag.IntVar(&c.policy.Growth, "growth", 0, "a wave's machines of a type for each sound one, or 0 for no limit")
+	flag.IntVar(&c.policy.CasualtyLimit, "type-limit", 0, "the casualties that halt a type, or 0 for no limit")
+	flag.IntVar(&c.jobLimit, "job-limit", 0, "the casualties that halt the job, or 0 for no limit")
 	flag.Parse()
 
 	if err := maintain(context.Background(), c, *window, os.Stdout); err != nil {
@@ -29,9 +32,11 @@ func main() {
 
 func maintain(ctx context.Context, c *campus, window time.Duration, out io.Writer) error {
 	report, err := waves.Run(ctx, c, waves.Job{
-		Machines:  c.machines,
-		WindowEnd: c.now.Add(window),
-		Now:       func() time.Time { return c.now },
+		Machines:      c.machines,
+		WindowEnd:     c.now.Add(window),
+		Now:           func() time.Time { return c.now },
+		DefaultPolicy: c.policy,
+		CasualtyLimit: c.jobLimit,
 		OnPlan: func(plan [][]waves.Machine) {
 			var sizes []int
 			for _, wave := range plan {
@@ -48,6 +53,9 @@ func maintain(ctx context.Context, c *campus, window time.Duration, out io.Write
 
 func printReport(out io.Writer, report waves.Report) {
 	fmt.Fprintf(out, "finished: %d of %d\n", len(report.Names(waves.Finished)), len(report.Outcomes))
+	if report.Relapsed != nil {
+		fmt.Fprintf(out, "relapsed: %s\n", strings.Join(report.Relapsed, ", "))
+	}
 	for _, outcome := range report.Outcomes {
 		if outcome.Status == waves.Finished {
 			continue
