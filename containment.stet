@@ -1,9 +1,11 @@
 // Keeps what a run has heard about the machines that it restarted, and limits its waves by that.
 
-import ./fleet { RestartResult }
-import ./machine { Machine, names_of }
+import ./fleet {
+  RestartResult, has_failed, has_relapsed, is_casualty, is_sound, was_answered, was_reported_down,
+}
+import ./machine { Machine, has_distinct_names, names_of }
 import ./outcome { Obstacle }
-import ./settings { Settings }
+import ./settings { Settings, is_reached }
 
 pub type Fate = sound | failed | relapsed
 
@@ -14,6 +16,7 @@ pub type Containment {
   pub readonly fates: Map<Text, Fate> = Map(),
   tally: Tally,
 }
+  claim @tally.is_of(@machines.value, @fates)
 
 // A plan asks about each waiting machine for each wave, so the fates are added up beforehand.
 type Tally {
@@ -28,15 +31,31 @@ pub fn Containment.new(machines: [Machine], settings: Settings) -> Containment {
 
 pub fn Containment.hear_results(edit self, wave: [Machine], results: [RestartResult]) {
   require results.size == wave.size
-
-  for position, machine in wave {
-    @fates[machine.name] = if results[position] is :back { :sound } else { :failed }
+  claim @has_same_job(old self)
+  claim if has_distinct_names(wave) {
+    every i, machine in wave { @fates.get(machine.name) == fate_after_restart(results[i]) }
   }
 
+  claim every name: Text {
+    (any machine in wave { machine.name == name }) or @fates.get(name) == (old @fates).get(name)
+  }
+
+  for position, machine in wave { @fates[machine.name] = fate_after_restart(results[position]) }
   @tally = tally_up(@machines.value, @fates)
 }
 
+pub fn fate_after_restart(restart: RestartResult) -> Fate {
+  if restart is :back { :sound } else { :failed }
+}
+
 pub fn Containment.hear_health(edit self, reported: [Text]) {
+  claim @has_same_job(old self)
+  claim every name: Text {
+    @fates.get(name) == fate_after_check((old @fates).get(name), reported.has(name))
+  }
+
+  if not reported.any(name => @fates.get(name) == :sound) { return }
+
   for name in reported {
     if @fates.get(name) == :sound { @fates[name] = :relapsed }
   }
@@ -46,6 +65,8 @@ pub fn Containment.hear_health(edit self, reported: [Text]) {
 
 // Whether the halts and the type's growth let one more of its machines into the wave.
 pub fn Containment.has_room(self, kind: Text, wave: [Machine]) -> Bool {
+  claim result == @permits(kind, wave.count(machine => machine.kind == kind) + 1)
+
   if @is_type_halted(kind) or @is_job_halted() { return false }
 
   growth = @settings.policy_for(kind).growth
@@ -64,11 +85,16 @@ pub fn Containment.admits(self, wave: [Machine]) -> Bool {
 }
 
 pub fn Containment.halt(self, kind: Text) -> Obstacle? {
+  claim (result is not none) == @is_halted(kind)
+  claim if result is some(obstacle) { @is_true_halt(obstacle, kind) }
+
   if @is_type_halted(kind) { return :type_halted(@tally.casualties_by_kind[kind]) }
   if @is_job_halted() { :job_halted(@tally.casualties) } else { none }
 }
 
 pub fn Containment.relapsed(self) -> List<Text> {
+  claim @lists_relapses(result)
+
   names_of(@machines.value.filter(machine => @fates.get(machine.name) == :relapsed))
 }
 
@@ -82,8 +108,12 @@ fn Containment.is_job_halted(self) -> Bool {
 }
 
 fn tally_up(machines: [Machine], fates: Map<Text, Fate>) -> Tally {
+  claim result.is_of(machines, fates)
+
   var tally = Tally {}
-  for machine in machines {
+  for position, machine in machines {
+    invariant tally.is_of(machines[..position], fates)
+
     match fates.get(machine.name) {
       some(:sound) => tally.sound_by_kind.increment(machine.kind)
       some(:failed | :relapsed) => {
@@ -99,16 +129,120 @@ fn tally_up(machines: [Machine], fates: Map<Text, Fate>) -> Tally {
 
 // These are for claims, and go by the fates and not by the tally.
 
-pub spec fn Containment.casualties(self) -> [Text] {
-  @machines.value.filter(machine => @is_casualty(machine.name)).map(machine => machine.name)
+// By all that the tool has said, no type in the wave is halted, or has more than its growth allows.
+pub spec fn respects_limits(wave: [Machine], machines: [Machine], settings: Settings) -> Bool {
+  any heard: Containment { heard.is_current(machines, settings) and heard.allows(wave) }
 }
 
-pub spec fn Containment.casualties_of(self, kind: Text) -> [Text] {
-  @machines.value
-    .filter(machine => machine.kind == kind and @is_casualty(machine.name))
+// A wave may hold this many machines of the type.
+pub spec fn Containment.permits(self, kind: Text, size: Int) -> Bool {
+  opaque
+  growth = @settings.policy_for(kind).growth
+  not @is_halted(kind)
+    and (growth == 0 or size <= max(1, growth * count_sound(kind, @machines.value, @fates)))
+}
+
+pub spec fn Containment.allows(self, wave: [Machine]) -> Bool {
+  opaque
+  every machine in wave {
+    @permits(machine.kind, wave.count(other => other.kind == machine.kind))
+  }
+}
+
+pub spec fn Containment.is_halted(self, kind: Text) -> Bool {
+  is_reached(
+    @settings.policy_for(kind).casualty_limit,
+    casualties_of(kind, @machines.value, @fates),
+  ) or is_reached(@settings.casualty_limit, all_casualties(@machines.value, @fates))
+}
+
+pub spec fn Containment.is_true_halt(self, obstacle: Obstacle, kind: Text) -> Bool {
+  match obstacle {
+    :type_halted(names) => names == casualties_of(kind, @machines.value, @fates)
+      and is_reached(@settings.policy_for(kind).casualty_limit, names)
+    :job_halted(names) => names == all_casualties(@machines.value, @fates)
+      and is_reached(@settings.casualty_limit, names)
+    else => false
+  }
+}
+
+pub spec fn Containment.lists_relapses(self, names: [Text]) -> Bool {
+  opaque
+  names == @machines.value
+    .filter(machine => @fates.get(machine.name) == :relapsed)
     .map(machine => machine.name)
 }
 
-spec fn Containment.is_casualty(self, name: Text) -> Bool {
-  @fates.get(name) is some(:failed | :relapsed)
+// It's this job's, and each fate follows from all that the tool has said.
+pub spec fn Containment.is_current(self, machines: [Machine], settings: Settings) -> Bool {
+  @machines.value == machines
+    and @settings == settings
+    and every name: Text { (@fates.get(name) == :sound) == is_sound(name) }
+    and every name: Text { (@fates.get(name) == :relapsed) == has_relapsed(name) }
+    and every name: Text {
+      (@fates.get(name) is some(:failed | :relapsed)) == is_casualty(name)
+    }
+}
+
+// This has what `earlier` had, and all that the tool has said since.
+pub spec fn Containment.is_record_since(self, earlier: Containment) -> Bool {
+  @has_same_job(earlier)
+    and every name: Text {
+      (@fates.get(name) == :failed) == (earlier.fates.get(name) == :failed or has_failed(name))
+    }
+    and every name: Text {
+      (@fates.get(name) is some(:sound | :relapsed))
+        == (earlier.fates.get(name) is some(:sound | :relapsed) or was_answered(name, :back))
+    }
+    and every name: Text {
+      (@fates.get(name) == :relapsed)
+        == (earlier.fates.get(name) == :relapsed
+          or (earlier.fates.get(name) == :sound and was_reported_down(name))
+          or has_relapsed(name))
+    }
+}
+
+pub spec fn Containment.has_same_job(self, other: Containment) -> Bool {
+  identical(@machines, other.machines) and identical(@settings, other.settings)
+}
+
+pub spec fn fate_after_check(fate: Fate?, is_down: Bool) -> Fate? {
+  if fate == :sound and is_down { :relapsed } else { fate }
+}
+
+spec fn Tally.is_of(self, machines: [Machine], fates: Map<Text, Fate>) -> Bool {
+  opaque
+  @casualties == all_casualties(machines, fates)
+    and every kind: Text {
+      (@casualties_by_kind.get(kind) else []) == casualties_of(kind, machines, fates)
+    }
+    and every kind: Text {
+      (@sound_by_kind.get(kind) else 0) == count_sound(kind, machines, fates)
+    }
+}
+
+spec fn count_sound(kind: Text, machines: [Machine], fates: Map<Text, Fate>) -> Int {
+  machines.count(machine => machine.kind == kind and fates.get(machine.name) == :sound)
+}
+
+spec fn all_casualties(machines: [Machine], fates: Map<Text, Fate>) -> [Text] {
+  machines
+    .filter(machine => fates.get(machine.name) is some(:failed | :relapsed))
+    .map(machine => machine.name)
+}
+
+spec fn casualties_of(kind: Text, machines: [Machine], fates: Map<Text, Fate>) -> [Text] {
+  machines
+    .filter(
+      machine => machine.kind == kind and fates.get(machine.name) is some(:failed | :relapsed)
+    )
+    .map(machine => machine.name)
+}
+
+pub proof fn each_has_room(containment: Containment, wave: [Machine], position: Int) {
+  require 0 <= position < wave.size
+  claim if containment.allows(wave) {
+    kind = wave[position].kind
+    containment.permits(kind, wave[..position].count(machine => machine.kind == kind) + 1)
+  }
 }

@@ -46,6 +46,23 @@ pub spec fn has_failed(name: Text) -> Bool {
   }
 }
 
+pub spec fn was_reported_down(name: Text) -> Bool {
+  any Fleet.down returned reported { reported.has(name) }
+}
+
+// A health check listed the machine after a restart that it came back from.
+pub spec fn has_relapsed(name: Text) -> Bool {
+  not after Fleet.restart(wave) returned results {
+    not (results.size == wave.size
+        and any i in 0..wave.size { wave[i].name == name and results[i] == :back })
+      or not was_reported_down(name)
+  }
+}
+
+pub spec fn is_sound(name: Text) -> Bool { was_answered(name, :back) and not has_relapsed(name) }
+
+pub spec fn is_casualty(name: Text) -> Bool { has_failed(name) or has_relapsed(name) }
+
 pub spec fn counts_as_down(name: Text) -> Bool {
   has_failed(name) or (last Fleet.down returned reported and reported.has(name))
 }
@@ -89,9 +106,11 @@ pub spec fn tool_never_failed() -> Bool {
 }
 
 // These are the names in each wave that the tool was asked to restart, in order.
-pub spec fn lists_restarts(waves: [List<Text>]) -> Bool {
-  waves.size == Fleet.restart.calls.size
-    and every i, call in Fleet.restart.calls { are_names_of(waves[i], call.args.wave) }
+pub spec fn lists_restarts(waves: [List<Text>]) -> Bool { lists_calls(waves, Fleet.restart.calls) }
+
+spec fn lists_calls(waves: [List<Text>], calls: [CallOf<Fleet.restart>]) -> Bool {
+  opaque
+  waves.size == calls.size and every i, call in calls { are_names_of(waves[i], call.args.wave) }
 }
 
 pub spec fn kind_was_started(kind: Text) -> Bool {

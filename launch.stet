@@ -1,6 +1,7 @@
 // Starts a wave, after the last checks. It doesn't trust the planner, or anything that was learned.
 
-import ./fleet { Fleet, FleetError, tool_never_failed }
+import ./containment { Containment, each_has_room, fate_after_restart }
+import ./fleet { Fleet, FleetError, has_relapsed, tool_never_failed }
 import ./forbidden { shortest_refused }
 import ./machine { Machine, are_names_of, names_of, outage_during }
 import ./progress { Progress }
@@ -73,9 +74,17 @@ pub fn launch(wave: [Machine], edit progress: Progress) -> Launch uses Fleet {
     last Fleet.time_left returned left and wave.all(machine => machine.estimate <= left)
   }
 
+  // The wave is within its limits, by all that was heard up to and including that health check.
+  claim before Fleet.restart(started) {
+    any heard: Containment {
+      heard.is_record_since((old progress).containment) and heard.allows(started)
+    }
+  }
+
   // A wave is only turned away if one of the checks failed.
   claim if succeeds and result is :turned_away(_) {
     not (old progress).allows(wave)
+      or not progress.containment.allows(wave)
       or Fleet.may_be_down returned false
       or (last Fleet.time_left returned left and any machine in wave { machine.estimate > left })
       or (last Fleet.down returned reported and any machine in wave {
@@ -87,6 +96,7 @@ pub fn launch(wave: [Machine], edit progress: Progress) -> Launch uses Fleet {
   // The rules about a whole run, in waves.stet, follow from these.
   claim before Fleet.restart(started) { (old progress).allows(started) }
   claim progress.is_record_since(old progress)
+  claim progress.containment.is_record_since((old progress).containment)
   claim progress.waves.size == (old progress).waves.size + Fleet.restart.calls.size
   claim every i, names in (old progress).waves { progress.waves[i] == names }
   claim Fleet.restart.calls.size <= 1 and every call in Fleet.restart.calls {
@@ -103,13 +113,18 @@ pub fn launch(wave: [Machine], edit progress: Progress) -> Launch uses Fleet {
     match result {
       :ran =>
         Fleet.restart.calls.size == 1 and (old progress).allows(wave) and progress.has_begun(wave)
-      :turned_away(name) => identical(progress, old progress)
+      :turned_away(name) => progress.has_only_heard_since(old progress)
+        and Fleet.restart.calls.size == 0
         and any machine in wave { machine.name == name }
     }
   }
 
   down = progress.check_health()
   for position, machine in wave {
+    invariant progress.containment.allows(wave[..position])
+
+    proof each_has_room(progress.containment, wave, position)
+
     if not progress.may_join(machine, wave[..position], down) { return :turned_away(machine.name) }
   }
 
@@ -124,6 +139,10 @@ pub fn launch(wave: [Machine], edit progress: Progress) -> Launch uses Fleet {
   }
 
   prove progress.allows(wave)
+  spec checked = progress.containment
+  prove checked.is_record_since((old progress).containment)
+  prove checked.allows(wave)
+  prove every machine in wave { not (old progress).containment.fates.has(machine.name) }
 
   // This comes first, so that a wave is on record even if the tool fails in the middle of it.
   progress.begin(wave)
@@ -135,5 +154,17 @@ pub fn launch(wave: [Machine], edit progress: Progress) -> Launch uses Fleet {
   }
 
   progress.end(wave, results)
+
+  // Without these steps, the proof that the fates are a true record needs a long search.
+  prove every i, machine in wave {
+    progress.containment.fates.get(machine.name) == fate_after_restart(results[i])
+  }
+
+  prove every name: Text {
+    (any machine in wave { machine.name == name })
+      or progress.containment.fates.get(name) == checked.fates.get(name)
+  }
+
+  prove every name: Text { not has_relapsed(name) }
   :ran
 }

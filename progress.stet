@@ -1,7 +1,7 @@
 // Remembers which machines have been restarted, and decides from that which may go next.
 
-import ./containment { Containment }
-import ./fleet { Fleet, RestartResult, has_failed, kind_came_back }
+import ./containment { Containment, fate_after_check, fate_after_restart }
+import ./fleet { Fleet, RestartResult, has_failed, kind_came_back, was_reported_down }
 import ./machine { Machine, are_names_of, has_distinct_names, names_of }
 import ./outcome { Obstacle, Status, is_attested }
 import ./settings { Settings }
@@ -14,6 +14,8 @@ pub type Progress {
   pub readonly waves: List<List<Text>> = [],
   pub readonly containment: Containment,
 }
+  claim every name: Text { not @containment.fates.has(name) or @started.has(name) }
+  claim every _, status in @started { not status.is_untouched() }
 
 pub fn Progress.new(machines: [Machine] = [], settings: Settings = Settings {}) -> Progress {
   Progress { containment: Containment(machines, settings) }
@@ -52,6 +54,12 @@ pub fn Progress.end(edit self, wave: [Machine], results: [RestartResult]) {
   claim every machine in wave { @started.has(machine.name) }
   claim if has_distinct_names(wave) {
     every i, machine in wave { @started.get(machine.name) == status_after(results[i]) }
+  }
+
+  claim if has_distinct_names(wave) {
+    every i, machine in wave {
+      @containment.fates.get(machine.name) == fate_after_restart(results[i])
+    }
   }
 
   claim every name: Text {
@@ -112,10 +120,11 @@ pub fn Progress.may_join(self, machine: Machine, wave: [Machine], down: Set<Text
   }
 }
 
-// The machine has had its turn or is down, or its type's trial didn't come back or is down.
+// The machine is started, down or halted, or its type's trial didn't come back or is down.
 pub spec fn Progress.holds_back(self, machine: Machine, down: Set<Text>) -> Bool {
   @started.has(machine.name)
     or down.has(machine.name)
+    or @containment.is_halted(machine.kind)
     or (@trials.get(machine.kind) is some(trial)
       and (@started.get(trial) != :finished or down.has(trial)))
 }
@@ -155,6 +164,18 @@ pub spec fn Progress.is_record_since(self, earlier: Progress) -> Bool {
     and every kind, trial in @trials {
       earlier.trials.has(kind)
         or (@started.has(trial) and (@started.get(trial) != :finished or kind_came_back(kind)))
+    }
+}
+
+// This is `earlier`, apart from the relapses that health checks have shown since.
+pub spec fn Progress.has_only_heard_since(self, earlier: Progress) -> Bool {
+  identical(@started, earlier.started)
+    and identical(@trials, earlier.trials)
+    and identical(@waves, earlier.waves)
+    and @containment.has_same_job(earlier.containment)
+    and every name: Text {
+      @containment.fates.get(name)
+        == fate_after_check(earlier.containment.fates.get(name), was_reported_down(name))
     }
 }
 

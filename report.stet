@@ -1,12 +1,12 @@
 // Says what a run did, and why it left any machine out.
 
+import ./containment { Containment }
 import ./fleet { Fleet, FleetError, was_refused_alone }
 import ./forbidden { Forbidden }
 import ./machine { Machine, outage_during }
 import ./outcome { Outcome, Status }
 import ./planner { Situation }
 import ./progress { Progress }
-import ./settings { is_reached }
 
 pub data Report {
   // One for each machine, in the caller's order.
@@ -30,19 +30,28 @@ pub spec fn Report.agrees_with(self, machines: [Machine], progress: Progress) ->
   }
 }
 
+// The relapses and halts are those that `containment` has.
+pub spec fn Report.shows(self, machines: [Machine], containment: Containment) -> Bool {
+  opaque
+  containment.lists_relapses(@relapsed)
+    and @outcomes.size == machines.size
+    and every i, outcome in @outcomes {
+      if outcome.status is :blocked(halt) and halt is :type_halted(_) | :job_halted(_) {
+        containment.is_true_halt(halt, machines[i].kind)
+      }
+    }
+}
+
 // The status gives a true reason to leave the machine out of a run that wasn't cut short.
 pub spec fn is_true_reason(status: Status, machine: Machine, ending: Situation) -> Bool {
   trial = ending.progress.trials.get(machine.kind)
-  containment = ending.progress.containment
   match status {
     :blocked(:already_down) => ending.down.has(machine.name)
     :blocked(:trial_failed(name)) =>
       trial == name and ending.progress.started.get(name) is some(:failed(_))
     :blocked(:trial_down(name)) => trial == name and ending.down.has(name)
-    :blocked(:type_halted(names)) => names == containment.casualties_of(machine.kind)
-      and is_reached(containment.settings.policy_for(machine.kind).casualty_limit, names)
-    :blocked(:job_halted(names)) =>
-      names == containment.casualties() and is_reached(containment.settings.casualty_limit, names)
+    :blocked(:type_halted(_) | :job_halted(_)) =>
+      status is :blocked(halt) and ending.progress.containment.is_true_halt(halt, machine.kind)
     :blocked(:refused(_)) => was_refused_alone(machine.name, ending.down)
     :postponed(:no_time) => machine.estimate > ending.time_left
     :postponed(:unsettled) => machine.estimate <= ending.time_left
@@ -53,6 +62,7 @@ pub spec fn is_true_reason(status: Status, machine: Machine, ending: Situation) 
 // This is a true report of a run that wasn't cut short.
 pub spec fn Report.is_final(self, machines: [Machine], ending: Situation) -> Bool {
   @agrees_with(machines, ending.progress)
+    and @shows(machines, ending.progress.containment)
     and @conclusion is :ran_its_course
     and every i, machine in machines {
       ending.progress.started.has(machine.name)
@@ -93,7 +103,7 @@ pub fn interrupted_report(
   forbidden: Forbidden,
   error: FleetError,
 ) -> Report {
-  claim result.agrees_with(machines, progress)
+  claim result.agrees_with(machines, progress) and result.shows(machines, progress.containment)
 
   outcomes = machines.map(machine => Outcome {
     name: machine.name,

@@ -21,6 +21,13 @@ pub data Settings {
 }
 
 pub fn Settings.policy_for(self, kind: Text) -> Policy {
+  // A type's own policy replaces the default whole, and no other type's has any say.
+  claim if any own in @kind_policies { own.kind == kind } {
+    any own in @kind_policies { own.kind == kind and own.policy == result }
+  } else {
+    result == @default_policy
+  }
+
   @kind_policies.first_where(own => own.kind == kind)?.policy else @default_policy
 }
 

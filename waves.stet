@@ -6,6 +6,7 @@ must not panic
 // A run ends whatever the tool answers, even if its clock stands still.
 must terminate
 
+import ./containment { Containment, respects_limits }
 import ./fleet {
   Fleet, all_were_answered, approval_counts_failures, has_failed, kind_came_back, kind_was_started,
   lists_restarts, repeats_nothing, respects_trials, tool_never_failed, was_started,
@@ -43,6 +44,17 @@ export fn run(machines: [Machine], settings: Settings = Settings {}) -> Report
 
   // Each type starts with a single trial, and goes no further unless that comes back.
   claim before Fleet.restart(wave) { respects_trials(wave) }
+
+  // No wave outgrows its types' sound machines, or starts after a halt, by all that's been heard.
+  claim before Fleet.restart(wave) { respects_limits(wave, machines, settings) }
+
+  // Even if the run is cut short, the report lists exactly the machines that relapsed. It only
+  // calls a machine halted if that limit was reached, and then names all of those casualties.
+  claim if succeeds {
+    any heard: Containment {
+      heard.is_current(machines, settings) and result.shows(machines, heard)
+    }
+  }
 
   // The report covers each machine, and makes up no result.
   claim if succeeds {
@@ -120,17 +132,22 @@ export fn preview(machines: [Machine], settings: Settings = Settings {}) -> Repo
 // Follows a plan until events overtake it, and then makes another, until no machine can go.
 fn run_waves(machines: [Machine], edit progress: Progress, edit forbidden: Forbidden) -> Report {
   proved require progress.started.is_empty() and progress.trials.is_empty()
-  proved require progress.waves.is_empty()
+  proved require progress.waves.is_empty() and progress.containment.fates.is_empty()
+  proved require progress.containment.machines.value == machines
+  spec settings = (old progress).containment.settings
 
   // The claims of `run` follow from these.
   claim before Fleet.restart(wave) { respects_trials(wave) }
   claim before Fleet.restart(_) { approval_counts_failures() }
-  claim before Fleet.restart(wave) { repeats_nothing(wave) and all_were_answered() }
+  claim before Fleet.restart(wave) { repeats_nothing(wave) }
+  claim before Fleet.restart(_) { all_were_answered() }
+  claim before Fleet.restart(wave) { respects_limits(wave, machines, settings) }
   claim before Fleet.restart(wave) {
     every machine in wave { machines.has(machine) }
   }
 
   claim progress.is_record_since(old progress)
+  claim progress.containment.is_current(machines, settings)
   claim lists_restarts(progress.waves)
   claim succeeds == tool_never_failed()
   claim if succeeds {
@@ -158,6 +175,7 @@ fn run_waves(machines: [Machine], edit progress: Progress, edit forbidden: Forbi
     // Each pass either starts a machine, or uses up one of a machine's tries.
     decreases (progress.count_waiting(machines), retries.tries_left(machines, setbacks))
     invariant progress.is_record_since(old progress) and tool_never_failed()
+    invariant progress.containment.is_current(machines, settings)
     invariant lists_restarts(progress.waves)
     invariant every machine in machines {
       not retries.is_out_of_tries(machine, setbacks) or was_turned_away_alone(machine.name)
@@ -182,6 +200,7 @@ fn run_waves(machines: [Machine], edit progress: Progress, edit forbidden: Forbi
       invariant progress.count_waiting(machines) <= waiting - position
       invariant if position == 0 { setbacks == first_setbacks } else { setbacks.is_empty() }
       invariant progress.is_record_since(old progress) and tool_never_failed()
+      invariant progress.containment.is_current(machines, settings)
       invariant lists_restarts(progress.waves)
 
       prove every machine in wave {
@@ -196,10 +215,14 @@ fn run_waves(machines: [Machine], edit progress: Progress, edit forbidden: Forbi
       }
 
       prove if progress.allows(wave) { respects_trials(wave) }
+      prove if progress.allows(wave) { repeats_nothing(wave) }
       prove wave.size == 1
         or every machine in wave { not retries.is_on_last_try(machine.name, setbacks) }
       spec earlier = progress
       if launch(wave, edit progress) is :turned_away(name) {
+        prove lists_restarts(progress.waves)
+        prove progress.is_record_since(old progress)
+        prove progress.containment.is_current(machines, settings)
         proof retries.setback_uses_a_try(machines, setbacks, name)
         prove if wave.size == 1 { was_turned_away_alone(name) }
         prove every machine in machines {
@@ -216,6 +239,8 @@ fn run_waves(machines: [Machine], edit progress: Progress, edit forbidden: Forbi
 
       prove progress.waves.size == earlier.waves.size + 1
       prove lists_restarts(progress.waves)
+      prove progress.is_record_since(old progress)
+      prove progress.containment.is_current(machines, settings)
       proof fewer_are_waiting(machines, earlier, progress, wave[0])
 
       // A machine that was set aside gets another chance in the next plan.
@@ -227,6 +252,8 @@ fn run_waves(machines: [Machine], edit progress: Progress, edit forbidden: Forbi
 }
 
 fn observe(edit progress: Progress) -> Situation {
+  claim progress.has_only_heard_since(old progress)
+
   down = progress.check_health()
   Situation { progress, down, time_left: Fleet.time_left() }
 }
