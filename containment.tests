@@ -201,3 +201,20 @@ test "a failed trial comes before a type's halt, that before the job's, and that
   expect report.having(:blocked(:type_halted(names("b1")))) == names("b2")
   expect report.having(:blocked(:job_halted(names("b1 a1")))) == names("c1 c2 c3")
 }
+
+test "a patch that only its trial survives kills few machines, however many there are" {
+  growth = each(1..=4)
+  casualty_limit = each(1..=5)
+  labs = pool("lab", each(20, 100))
+  doomed = names_of(labs[1..])
+  if each(false, true) {
+    Fleet.broken = doomed
+  } else {
+    // Each machine comes back, and has died by the next health check.
+    Fleet.surprises_in_waves =
+      List.filled_by(labs.size, i => :only_down(doomed.first_items(i * growth)))
+  }
+
+  _ = run(labs, by_default(growth, casualty_limit))
+  expect casualty_limit <= Fleet.really_down().size < casualty_limit + growth
+}
