@@ -18,6 +18,7 @@ pub fn check_machines(machines: [Machine]) fails InvalidMachine {
 
   var seen = Set<Text>()
   for position, machine in machines {
+    // The machines so far are valid, and `seen` has just their names.
     invariant is_valid_list(machines[..position])
     invariant every name: Text {
       seen.has(name) == any i in 0..position { machines[i].name == name }

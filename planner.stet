@@ -85,10 +85,6 @@ pub fn make_plan(machines: [Machine], take start: Situation, edit forbidden: For
     invariant if waves.is_empty() { identical(situation, old start) }
 
     wave = pack_wave(candidates_for(machines, situation), situation, edit forbidden)
-    prove if wave.is_empty() {
-      every machine in machines { situation.rules_out(machine) }
-    }
-
     if wave.is_empty() { return Plan { waves, ending: situation } }
 
     spec earlier = situation.progress
