@@ -1,7 +1,7 @@
 # waves
 A library for Go programs that restarts servers in safe waves.
 
-Your tool says which machines are down, judges whether a set of them may be down together, and performs the restarts. The library packs the machines into waves, starts each type with a single trial, has each wave approved just before it starts, and plans again when something fails. It's written in Stet, and called through cgo.
+Your tool says which machines are down, judges whether a set of them may be down together, and performs the restarts. The library packs the machines into waves, starts each type with a single trial, has each wave approved just before it starts, and plans again when something fails. It can also grow its waves with the evidence, and halt when the damage mounts. It's written in Stet, and called through cgo.
 
 ## Try it
 You need Stet, Go 1.24 or later, and a C compiler.
@@ -71,9 +71,43 @@ func main() {
 | finished, or failed | `Restart` said so |
 | unconfirmed | its restart began, and `Restart` gave no result |
 | postponed | there was no time, the run was interrupted, or your tool's answers kept changing |
-| blocked | it's already down, its type's trial failed or is down, or the judge refuses it with what's down |
+| blocked | it's already down, its type's trial failed or is down, its type or the job is halted, or the judge refuses it with what's down |
 
 The library saves nothing and takes no locks. In the next window, list only the machines that are still to do, and don't have two runs at once on the same services.
+
+## Contain a bad patch
+One good trial proves little, and with no settings the whole type can follow it in one wave. These limit the damage. Each is optional, zero means no limit, and a negative number is an error.
+
+```go
+job.DefaultPolicy = waves.Policy{Growth: 2, CasualtyLimit: 3}
+job.TypePolicies = map[string]waves.Policy{"db": {Growth: 1, CasualtyLimit: 1}} // Each replaces the default whole.
+job.CasualtyLimit = 10                                                          // For all types together.
+```
+
+A machine has *relapsed* if it came back and any later health check of the run lists it as down, even if it then recovers. It's a *casualty* if it relapsed or its restart failed, and *sound* if it came back and hasn't relapsed.
+
+- **Growth.** After a type's trial, a wave holds at most `Growth` times as many of its machines as it has sound ones, but one is always allowed. With a growth of 2, 240 machines go in waves of 1, 2, 6, 18, 54 and 159.
+- **Halts.** Once a type's casualties reach its limit, no more of that type start. Once all casualties reach the job's limit, no further wave starts. A limit doesn't make a wave smaller, so set a growth too.
+- **The report.** A halt isn't an error. The machines that it leaves are blocked as "type halted" or "job halted", and their blockers are all the casualties of the type or the job, in the job's order. "Trial failed" comes first, then those two, and then the other reasons.
+- **Relapses.** `Report.Relapsed` lists them in the job's order, with or without settings. They're still finished, since they mustn't be restarted again.
+
+Here's a patch that only lab1 survives. With no settings, it kills the other 239 labs in one wave. With these, it kills four, and every other type finishes.
+
+```console
+$ go run ./cmd/campus -fail "$(seq -f lab%g 2 240 | paste -sd, -)" -growth 2 -type-limit 3 -job-limit 10
+01:00 waves to go: [7 11 20 42 79 183 24 21 13]
+01:40 waves to go: [16 30 43 78 181 21 13]
+02:00 waves to go: [24 25 24 24 21 13]
+03:20 waves to go: []
+finished: 161 of 400
+lab2 failed: didn't boot
+lab3 failed: didn't boot
+lab4 failed: didn't boot
+lab5 failed: didn't boot
+lab6 blocked: type halted (lab2, lab3, lab4, lab5)
+...
+lab240 blocked: type halted (lab2, lab3, lab4, lab5)
+```
 
 ## How it plans
 A type's trial is the first machine listed that can go, and it may share its wave with other types. The rest go slowest first, each in the first wave that has room. A wave's estimate is its slowest machine's. This doesn't always find the fewest waves.
@@ -91,30 +125,35 @@ Keep `MayBeDown` quick, since a plan can ask about each waiting machine for each
 ## What's proved
 These hold for the Stet code, in one run, whatever your tool answers. A machine counts as down if the latest health check reported it, or if `Restart` said that it failed.
 
-The first four are checked before each wave, and it's proved that no wave starts unless they hold.
+The first six are checked before each wave, and it's proved that no wave starts unless they hold.
 - A wave directly follows its own health check, approval and look at the time, in that order, with no other call to your tool among them. The outage that's approved is exactly the wave and the machines that are down.
 - Each machine's estimate fits in the time that's left.
 - No machine is restarted twice, or while it's down.
 - Each type starts with a single trial. No other machine of that type starts unless the trial came back and is still up.
+- No wave holds more of a type than its growth allows, by every result and health check of the run, up to and including that wave's own.
+- By that same knowledge, no machine starts once its type's or the job's casualties have reached their limit.
 - Only listed machines are restarted, and none after a wave that's unconfirmed. A preview restarts none.
 
 About the end of a run:
 - A run or a preview always ends, as long as each of your tool's methods returns. It doesn't panic, though it could run out of memory.
-- Unless a run is cut short, it leaves a machine out only if it's down, its trial didn't come back or is down, there's no time for it, the judge refused it with just what's down, or a wave of that machine alone failed the checks above and none has run since. The time and the health check are those from just before the last plan.
+- Unless a run is cut short, it leaves a machine out only if it's down or halted, its trial didn't come back or is down, there's no time for it, the judge refused it with just what's down, or a wave of that machine alone failed the checks above and none has run since. The time and the health check are those from just before the last plan.
 
 About a run's report:
 - Every valid list gets one, which covers each machine, and lists exactly the waves that `Restart` was given, in order.
 - A machine is finished or failed only if `Restart` said so. It's unconfirmed only if `Restart` gave an error or the wrong number of results for its wave, and postponed or blocked only if it wasn't touched.
+- It lists exactly the machines that relapsed, in the job's order, even if the run was cut short.
+- A machine is only called halted if that limit was reached, and its blockers are then exactly those casualties, in the job's order. That too holds if the run was cut short.
 - The run is reported as cut short if your tool failed or miscounted its results, and only then.
 - If it wasn't cut short, each reason for a blocked machine, and each "no time", agrees with what your tool answered. A machine is only unsettled if a wave of that machine alone was turned away, and none has run since.
 
 ## What's only tested
 - The packing, the learned sets, the revising of plans, and how many questions a run takes.
+- That waves grow as fast as they may, and that plans and previews show that growth.
 - That a run doesn't waste the window on plans, or on waves that are turned away. The proofs only look at the time that's left at the end.
 - That a refusal which leaves a machine out is the judge's latest word on it.
 - That a machine which was set aside rejoins the very next plan after a wave has run.
-- In the report: the forbidden sets, the machines that are named for a refusal, which reason is given when several apply, that an unsettled machine could go at the very end, and the reasons in a run that was cut short.
+- In the report: the forbidden sets, the machines that are named for a refusal, which reason is given when several apply, that an unsettled machine could go at the very end, and, in a run that was cut short, that every halted machine is called so and that the other reasons are true.
 - A preview's report, and that it matches a run's.
-- All of the Go and C code, including its memory, the clock, cancellation and panics in your tool.
+- All of the Go and C code, including its memory, the refusal of negative settings, the clock, cancellation and panics in your tool.
 
 A machine can still crash just after its wave's health check, and a wave can take longer than its estimate.
