@@ -1,7 +1,7 @@
 # Notes
 
 ## Open questions
-- **Is a negative number an error in a policy for a type that isn't in the job?** Such a policy is ignored, but a negative number "anywhere" is an error. It's an error here, so that the mistake is found before the night when that type is listed.
+- **Does a yes start a wave that stopped being safe while the operator was deciding?** The ticket says that a yes lets the wave go ahead, but an answer can take any time, and rules 1 and 4 still have to hold. So here every check is made again after a yes. If one fails, the wave is turned away and planned again, and the operator is asked afresh, even about the same machines.
 
 ## Rules that must always hold
 1. No wave starts unless our tool has just approved it, together with every machine that's already down.
@@ -9,10 +9,13 @@
 3. Each type starts with a single trial, and if that fails, no other machine of the type is touched.
 4. No wave starts without its estimated time left in the window.
 5. The report tells the truth about every machine, even if the run is cut short.
-6. No machine is left out that could safely have been restarted in the time that was left at the end. The exceptions are halted machines, one whose last try was turned away, and those that may only be down together.
+6. No machine is left out that could safely have been restarted in the time that was left at the end. The exceptions are halted machines, those left by the operator's no, one whose last try was turned away, and those that may only be down together.
 7. No wave holds more of a type than its growth allows, by all that the run has heard, up to and including that wave's own health check.
 8. By that same knowledge, no machine starts once its type's or the job's casualties have reached their limit.
 9. The report lists exactly the machines that relapsed, and calls a machine halted only if that limit was reached.
+10. In a job that asks, no wave starts unless the operator's latest answer was a yes to exactly its machines.
+11. After a no, nothing more is restarted, and the operator isn't asked again.
+12. A machine is called declined only if the operator said no.
 
 ## Other rules
 - Every rule is about one run, since the library saves nothing. In the next window, each type gets a new trial, and has no sound machines or casualties.
@@ -22,6 +25,7 @@
 - A run doesn't wait for a health check that's slow to show a recovery. If `Down` still lists a machine after `Restart` said that it came back, it has relapsed. So `Restart` has to wait until `Down` agrees.
 - A machine that's already down isn't restarted, since someone may be working on it. It gets its turn if it recovers before the run ends.
 - A failure after a type's trial doesn't hold back the type, unless a limit halts it.
+- A negative number is an error even in a policy for a type that isn't in the job.
 - A casualty limit doesn't make a wave smaller, so one wave can take the casualties past it.
 - If a wave's own health check shows a relapse that makes the wave too large, or halts any of it, the whole wave is turned away and planned again.
 - A run never waits for a machine to recover. It ends as soon as no wave can start.
@@ -34,6 +38,9 @@
 - Before a run ends, the judge is asked again about each machine that it refused. If it now allows one, that gets a wave of its own, and the run goes on.
 - If the judge lets a machine into a plan although a learned set ruled it out, every learned set is forgotten. Until then, a set that's out of date can make waves smaller.
 - If the judge relaxes a limit, a run can go on with the smaller waves that it planned, and `Report.Forbidden` can list sets that are now allowed.
+- A wave that's turned away after a yes counts like any other that's turned away, and the operator's time is part of what its retries cost.
+- After a no, the only further call is the empty plan to `OnPlan`, so halts and relapses go by the health check from before the question. If the run has been canceled by then, or `OnPlan` panics, it returns that error, but its machines are still declined.
 - If `Restart` gives the wrong number of results, its whole wave is unconfirmed, and the run stops.
 - Only `WindowEnd` sets the window. A context's deadline just cancels the run, and a wave that overruns the window isn't interrupted.
 - Names and types are UTF-8 and are compared exactly. A name that's listed twice is an error.
+- The small caller's yes is exactly `y`, so `Y`, `yes` and a `y` with spaces are each a no. Input that can't be read is an error.
