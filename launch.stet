@@ -119,24 +119,7 @@ pub fn launch(wave: [Machine], edit progress: Progress) -> Launch uses Fleet {
     }
   }
 
-  down = progress.check_health()
-  for position, machine in wave {
-    invariant progress.containment.allows(wave[..position])
-
-    proof each_has_room(progress.containment, wave, position)
-
-    if not progress.may_join(machine, wave[..position], down) { return :turned_away(machine.name) }
-  }
-
-  if not Fleet.may_be_down(outage_during(wave, down)) {
-    return :turned_away(wave[shortest_refused(names_of(wave), down.keys()) - 1].name)
-  }
-
-  // The time is read last, since the health check and the judge may be slow.
-  time_left = Fleet.time_left()
-  if wave.first_where(machine => machine.estimate > time_left) is some(slow) {
-    return :turned_away(slow.name)
-  }
+  if find_objection(wave, edit progress) is some(name) { return :turned_away(name) }
 
   prove progress.allows(wave)
   spec checked = progress.containment
@@ -167,4 +150,26 @@ pub fn launch(wave: [Machine], edit progress: Progress) -> Launch uses Fleet {
 
   prove every name: Text { not has_relapsed(name) }
   :ran
+}
+
+// Makes each of a wave's checks. If one fails, it returns the name of a machine that's in the way.
+fn find_objection(wave: [Machine], edit progress: Progress) -> Text? {
+  require not wave.is_empty()
+
+  down = progress.check_health()
+  for position, machine in wave {
+    invariant progress.containment.allows(wave[..position])
+
+    proof each_has_room(progress.containment, wave, position)
+
+    if not progress.may_join(machine, wave[..position], down) { return machine.name }
+  }
+
+  if not Fleet.may_be_down(outage_during(wave, down)) {
+    return wave[shortest_refused(names_of(wave), down.keys()) - 1].name
+  }
+
+  // The time is read last, since the health check and the judge may be slow.
+  time_left = Fleet.time_left()
+  wave.first_where(machine => machine.estimate > time_left)?.name
 }
