@@ -7,7 +7,7 @@ import ./settings { Policy, Settings }
 // A service stays available with up to `spare` of its members down.
 pub data Service { members: List<Text>, spare: Int }
 
-// Something that happens just before a health check, or during a wave.
+// Something that happens just before a health check, during a wave, or as the operator decides.
 pub type Surprise =
   | calm
   | crash(Text)
@@ -15,7 +15,7 @@ pub type Surprise =
   | only_down(List<Text>)
   | new_rules(List<Service>)
 
-pub type Call = health_check | question | clock | restart | announcement
+pub type Call = health_check | question | clock | confirmation | restart | announcement
 
 // How things stood at a health check.
 pub data Conditions { down: List<Text>, services: List<Service> }
@@ -34,14 +34,20 @@ pub data Campus {
   surprises: List<Surprise> = [],
   // And each wave uses up one of these, as it ends.
   surprises_in_waves: List<Surprise> = [],
+  // And each question to the operator uses up one of each of these. Later answers are all yes.
+  surprises_while_asking: List<Surprise> = [],
+  operator_says: List<Bool> = [],
   checking_takes: Duration = 0s,
   judging_takes: Duration = 0s,
   announcing_takes: Duration = 0s,
+  confirming_takes: Duration = 0s,
   // How long a restart takes, as a percentage of its estimate.
   pace: Int = 100,
   // The tool fails once it has answered this many calls.
   answers_left: Int? = none,
   restarted: List<List<Machine>> = [],
+  asked: List<List<Machine>> = [],
+  has_declined: Bool = false,
   // The machines that a restart's result said were back, and those of them since reported down.
   came_back: List<Text> = [],
   relapsed: Set<Text> = Set(),
@@ -104,6 +110,7 @@ fn Campus.undergo(edit self, surprise: Surprise) {
 
 // Panics if the wave breaks a rule of NOTES.md. This calls none of the library's code.
 fn Campus.audit(self, wave: [Machine]) {
+  if @has_declined { panic("went on after a no") }
   if @answered.last_items(3) is not [:health_check, :question, :clock] { panic("stale checks") }
 
   outage = @really_down() + wave.map(machine => machine.name)
@@ -152,8 +159,20 @@ pub Campus is Fleet {
     @remaining
   }
 
+  fn confirm(edit self, wave: [Machine]) -> Bool fails FleetError {
+    @audit(wave)
+    if not @settings.asks_operator { panic("asked in a job that doesn't ask") }
+    @asked.push(wave)
+    @count_answer(:confirmation)
+    @remaining -= @confirming_takes
+    if not @surprises_while_asking.is_empty() { @undergo(@surprises_while_asking.remove(0)) }
+    if not @operator_says.is_empty() { @has_declined = not @operator_says.remove(0) }
+    not @has_declined
+  }
+
   fn restart(edit self, wave: [Machine]) -> List<RestartResult> fails FleetError {
     @audit(wave)
+    if @settings.asks_operator and @asked.last() != wave { panic("started without a yes") }
     @restarted.push(wave)
     @since_last_wave.clear()
     @count_answer(:restart)
@@ -194,3 +213,7 @@ pub fn server(name: Str, estimate: Duration = 10m) -> Machine {
 const digits = ascii_set("0123456789")
 
 pub fn servers(words: Str) -> List<Machine> { words.words().map(name => server(name)) }
+
+pub fn pool(kind: Str, size: Size) -> List<Machine> {
+  List.filled_by(size, i => server("{kind}{i + 1}", 5m))
+}

@@ -1,6 +1,6 @@
 // Whole runs, in which machines fail or relapse.
 
-import ./campus { Campus, Service, Surprise, names, server, servers, service, show }
+import ./campus { Campus, Service, Surprise, names, pool, server, servers, service, show }
 import ./fleet { Fleet }
 import ./machine { Machine, names_of }
 import ./outcome { Status }
@@ -9,10 +9,6 @@ import ./settings { KindPolicy, Limit, Policy, Settings }
 import ./waves { preview, run }
 
 with Fleet = Campus {}
-
-fn pool(kind: Str, size: Size) -> List<Machine> {
-  List.filled_by(size, i => server("{kind}{i + 1}", 5m))
-}
 
 fn by_default(growth: Limit = 0, casualty_limit: Limit = 0) -> Settings {
   Settings { default_policy: Policy { growth, casualty_limit } }

@@ -17,6 +17,9 @@ pub port Fleet {
   // How much of the window is left, which is negative once it has closed.
   time_left() -> Duration fails FleetError
 
+  // Asks the operator whether the wave may go, and waits for the answer.
+  confirm(wave: [Machine]) -> Bool fails FleetError
+
   // Restarts the machines side by side, waits for them, and gives a result for each, in order.
   restart(wave: [Machine]) -> List<RestartResult> fails FleetError
 
@@ -102,6 +105,7 @@ pub spec fn tool_never_failed() -> Bool {
     and Fleet.down never failed
     and Fleet.may_be_down never failed
     and Fleet.time_left never failed
+    and Fleet.confirm never failed
     and Fleet.announce never failed
 }
 

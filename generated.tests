@@ -109,6 +109,7 @@ fn expect_truth(report: Report, machines: [Machine], campus: Campus) {
       :finished => not campus.broken.has(machine.name)
       :failed(_) => campus.broken.has(machine.name)
       :unconfirmed | :postponed(:interrupted) => report.conclusion is :cut_short(_)
+      :postponed(:declined) => campus.has_declined and not has_trial_failed
       :postponed(:no_time) =>
         not is_held and is_allowed and not has_time and machine.estimate > campus.remaining
       :postponed(:unsettled) => not is_held and is_allowed and has_time and was_ever_stopped

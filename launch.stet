@@ -7,7 +7,7 @@ import ./machine { Machine, are_names_of, names_of, outage_during }
 import ./progress { Progress }
 
 // A wave that's turned away names one machine that stood in its way.
-pub type Launch = ran | turned_away(Text)
+pub type Launch = ran | turned_away(Text) | declined
 
 // Since a wave last ran, a wave of just this machine has been turned away.
 pub spec fn was_turned_away_alone(name: Text) -> Bool {
@@ -26,7 +26,13 @@ pub fn launch(wave: [Machine], edit progress: Progress) -> Launch uses Fleet {
 
   // Any call to the tool may be slow. So a restart directly follows one health check, one question
   // and one look at the time, in that order.
-  claim never uses Fleet except [Fleet.down, Fleet.may_be_down, Fleet.time_left, Fleet.restart]
+  claim never uses Fleet except [
+    Fleet.down,
+    Fleet.may_be_down,
+    Fleet.time_left,
+    Fleet.confirm,
+    Fleet.restart,
+  ]
   claim before Fleet.may_be_down(_) { Fleet.down returned _ and Fleet.time_left never called }
   claim before Fleet.restart(_) {
     Fleet.down.calls.size == 1
@@ -116,7 +122,15 @@ pub fn launch(wave: [Machine], edit progress: Progress) -> Launch uses Fleet {
       :turned_away(name) => progress.has_only_heard_since(old progress)
         and Fleet.restart.calls.size == 0
         and any machine in wave { machine.name == name }
+      :declined => progress.has_only_heard_since(old progress) and Fleet.restart.calls.size == 0
     }
+  }
+
+  // The operator is only asked about a wave that could go. But the answer may take any time, so the
+  // checks are made again after it.
+  if progress.containment.settings.asks_operator {
+    if find_objection(wave, edit progress) is some(name) { return :turned_away(name) }
+    if not Fleet.confirm(wave) { return :declined }
   }
 
   if find_objection(wave, edit progress) is some(name) { return :turned_away(name) }

@@ -20,6 +20,8 @@ pub type Delay =
   | unsettled
   // The run was cut short before its turn.
   | interrupted
+  // The operator said no to a wave, which ended the run.
+  | declined
 
 // What keeps a machine from being restarted, however much time there is.
 pub type Obstacle =

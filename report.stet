@@ -4,7 +4,7 @@ import ./containment { Containment }
 import ./fleet { Fleet, FleetError, was_refused_alone }
 import ./forbidden { Forbidden }
 import ./machine { Machine, outage_during }
-import ./outcome { Outcome, Status }
+import ./outcome { Delay, Outcome, Status }
 import ./planner { Situation }
 import ./progress { Progress }
 
@@ -19,6 +19,7 @@ pub data Report {
   conclusion: Conclusion,
 }
 
+// The operator's no isn't a failure, so it doesn't cut a run short.
 pub type Conclusion = ran_its_course | cut_short(FleetError)
 
 pub spec fn Report.agrees_with(self, machines: [Machine], progress: Progress) -> Bool {
@@ -42,7 +43,7 @@ pub spec fn Report.shows(self, machines: [Machine], containment: Containment) ->
     }
 }
 
-// The status gives a true reason to leave the machine out of a run that wasn't cut short.
+// The status gives a true reason to leave the machine out of a run that wasn't stopped early.
 pub spec fn is_true_reason(status: Status, machine: Machine, ending: Situation) -> Bool {
   trial = ending.progress.trials.get(machine.kind)
   match status {
@@ -55,11 +56,11 @@ pub spec fn is_true_reason(status: Status, machine: Machine, ending: Situation) 
     :blocked(:refused(_)) => was_refused_alone(machine.name, ending.down)
     :postponed(:no_time) => machine.estimate > ending.time_left
     :postponed(:unsettled) => machine.estimate <= ending.time_left
-    :postponed(:interrupted) | :finished | :failed(_) | :unconfirmed => false
+    :postponed(:interrupted | :declined) | :finished | :failed(_) | :unconfirmed => false
   }
 }
 
-// This is a true report of a run that wasn't cut short.
+// This is a true report of a run that wasn't stopped early.
 pub spec fn Report.is_final(self, machines: [Machine], ending: Situation) -> Bool {
   @agrees_with(machines, ending.progress)
     and @shows(machines, ending.progress.containment)
@@ -96,18 +97,19 @@ pub fn final_report(machines: [Machine], ending: Situation, edit forbidden: Forb
   }
 }
 
-// Reports on a run that was cut short, without asking the tool anything more.
-pub fn interrupted_report(
+// Reports on a run that was cut short or declined, without asking the tool anything more.
+pub fn early_report(
   machines: [Machine],
   progress: Progress,
   forbidden: Forbidden,
-  error: FleetError,
+  reason: Delay,
+  take conclusion: Conclusion,
 ) -> Report {
   claim result.agrees_with(machines, progress) and result.shows(machines, progress.containment)
 
   outcomes = machines.map(machine => Outcome {
     name: machine.name,
-    status: progress.started.get(machine.name) else why_not_reached(machine, progress),
+    status: progress.started.get(machine.name) else why_not_reached(machine, progress, reason),
   })
 
   Report {
@@ -115,7 +117,7 @@ pub fn interrupted_report(
     waves: progress.waves,
     forbidden: forbidden.sets.keys(),
     relapsed: progress.containment.relapsed(),
-    conclusion: :cut_short(error),
+    conclusion,
   }
 }
 
@@ -134,9 +136,9 @@ fn why_left_out(machine: Machine, ending: Situation, edit forbidden: Forbidden) 
   :postponed(if machine.estimate > ending.time_left { :no_time } else { :unsettled })
 }
 
-fn why_not_reached(machine: Machine, progress: Progress) -> Status {
+fn why_not_reached(machine: Machine, progress: Progress, reason: Delay) -> Status {
   match progress.obstacle(machine, Set()) {
     some(obstacle) => :blocked(obstacle)
-    none => :postponed(:interrupted)
+    none => :postponed(reason)
   }
 }

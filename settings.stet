@@ -1,4 +1,4 @@
-// How cautious a job is about a bad patch.
+// How cautious a job is.
 
 // Zero means no limit.
 pub type Limit = Int where it >= 0
@@ -18,6 +18,8 @@ pub data Settings {
   kind_policies: List<KindPolicy> = [],
   // How many casualties of all types together halt the job.
   casualty_limit: Limit = 0,
+  // Whether each wave needs a yes from the operator.
+  asks_operator: Bool = false,
 }
 
 pub fn Settings.policy_for(self, kind: Text) -> Policy {

@@ -17,7 +17,7 @@ import ./machine { InvalidMachine, Machine, check_machines, is_valid_list }
 import ./outcome { is_attested }
 import ./planner { Plan, Situation, make_plan }
 import ./progress { Progress, fewer_are_waiting }
-import ./report { Report, final_report, interrupted_report, is_true_reason }
+import ./report { Conclusion, Report, early_report, final_report, is_true_reason }
 import ./retries
 import ./settings { Settings }
 
@@ -109,11 +109,12 @@ export fn run(machines: [Machine], settings: Settings = Settings {}) -> Report
   check_machines(machines)
   var progress = Progress(machines, settings), forbidden = Forbidden()
   run_waves(machines, edit progress, edit forbidden) catch error {
-    interrupted_report(machines, progress, forbidden, error)
+    early_report(machines, progress, forbidden, :interrupted, :cut_short(error))
   }
 }
 
-// Gives the report that `run` would if all went as estimated, and restarts nothing.
+// Gives the report that `run` would if all went as estimated and the operator always said yes.
+// It restarts nothing, and never asks.
 export fn preview(machines: [Machine], settings: Settings = Settings {}) -> Report
     fails InvalidMachine {
   claim never uses Fleet.restart
@@ -125,11 +126,12 @@ export fn preview(machines: [Machine], settings: Settings = Settings {}) -> Repo
     plan = make_plan(machines, observe(edit progress), edit forbidden)
     final_report(machines, plan.ending, edit forbidden)
   } catch error {
-    interrupted_report(machines, progress, forbidden, error)
+    early_report(machines, progress, forbidden, :interrupted, :cut_short(error))
   }
 }
 
-// Follows a plan until events overtake it, and then makes another, until no machine can go.
+// Follows a plan until events overtake it, and then makes another, until no machine can go or the
+// operator says no.
 fn run_waves(machines: [Machine], edit progress: Progress, edit forbidden: Forbidden) -> Report {
   proved require progress.started.is_empty() and progress.trials.is_empty()
   proved require progress.waves.is_empty() and progress.containment.fates.is_empty()
@@ -219,7 +221,9 @@ fn run_waves(machines: [Machine], edit progress: Progress, edit forbidden: Forbi
       prove wave.size == 1
         or every machine in wave { not retries.is_on_last_try(machine.name, setbacks) }
       spec earlier = progress
-      if launch(wave, edit progress) is :turned_away(name) {
+      attempt = launch(wave, edit progress)
+      if attempt is :declined { return end_as_declined(machines, progress, forbidden) }
+      if attempt is :turned_away(name) {
         prove lists_restarts(progress.waves)
         prove progress.is_record_since(old progress)
         prove progress.containment.is_current(machines, settings)
@@ -249,6 +253,13 @@ fn run_waves(machines: [Machine], edit progress: Progress, edit forbidden: Forbi
       if plan.is_overtaken(position, machines, observe(edit progress), edit forbidden) { break }
     }
   }
+}
+
+// The operator's no stands, even if the tool fails as it hears that the run is ending.
+fn end_as_declined(machines: [Machine], progress: Progress, forbidden: Forbidden) -> Report {
+  var conclusion = Conclusion.ran_its_course
+  Fleet.announce([]) catch error { conclusion = :cut_short(error) }
+  early_report(machines, progress, forbidden, :declined, conclusion)
 }
 
 fn observe(edit progress: Progress) -> Situation {

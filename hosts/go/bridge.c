@@ -38,6 +38,14 @@ waves_DurationOrFleetError waves_Fleet_time_left(void) {
   return answer;
 }
 
+waves_BoolOrFleetError waves_Fleet_confirm(waves_MachineSlice wave) {
+  waves_BoolOrFleetError answer = {.kind = waves_BoolOrFleetError_failed};
+  if (wavesConfirm(session, wave, &answer.ok, &answer.failed)) {
+    answer.kind = waves_BoolOrFleetError_ok;
+  }
+  return answer;
+}
+
 waves_RestartResultListOrFleetError waves_Fleet_restart(waves_MachineSlice wave) {
   waves_RestartResultListOrFleetError answer = {.kind = waves_RestartResultListOrFleetError_failed};
   if (wavesRestart(session, wave, &answer.ok, &answer.failed)) {

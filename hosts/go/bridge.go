@@ -191,6 +191,18 @@ func wavesTimeLeft(handle C.uintptr_t, answer *C.waves_Duration, failure *C.wave
 	})
 }
 
+//export wavesConfirm
+func wavesConfirm(handle C.uintptr_t, wave C.waves_MachineSlice, answer *C.bool, failure *C.waves_FleetError) C.bool {
+	return respondUnlessCanceled(handle, failure, func(s *session) error {
+		isYes, err := s.job.Confirm(s.ctx, goSlice(wave.data, wave.size, s.goMachine))
+		if err != nil {
+			return err
+		}
+		*answer = C.bool(isYes)
+		return nil
+	})
+}
+
 //export wavesRestart
 func wavesRestart(handle C.uintptr_t, wave C.waves_MachineSlice, answer *C.waves_RestartResultList, failure *C.waves_FleetError) C.bool {
 	// The wave is already on record as started, and ctx was checked as the time was read.
@@ -305,6 +317,7 @@ func (a *arena) settings(job Job) C.waves_Settings {
 		default_policy: cPolicy(job.DefaultPolicy),
 		kind_policies:  C.waves_KindPolicyList{data: policies, size: C.size_t(len(kinds))},
 		casualty_limit: C.int64_t(job.CasualtyLimit),
+		asks_operator:  job.Confirm != nil,
 	}
 }
 
@@ -356,6 +369,7 @@ var delays = map[C.waves_Delay]Reason{
 	C.waves_Delay_no_time:     NoTime,
 	C.waves_Delay_unsettled:   Unsettled,
 	C.waves_Delay_interrupted: Interrupted,
+	C.waves_Delay_declined:    Declined,
 }
 
 func goObstacle(obstacle C.waves_Obstacle) (Reason, []string) {

@@ -62,6 +62,10 @@ type Job struct {
 	// CasualtyLimit halts the job once that many machines, of all types together, have failed or
 	// relapsed. Zero means no limit.
 	CasualtyLimit int
+	// Confirm, if it's set, asks the operator about each wave that has passed its checks. After a yes
+	// they're made again, and a wave that now fails one is planned and asked about afresh. A no ends
+	// the run. Confirm is called like a method of [Fleet], and an error or a panic stops the run.
+	Confirm func(ctx context.Context, wave []Machine) (bool, error)
 }
 
 // A Status says what became of a machine.
@@ -83,6 +87,7 @@ const (
 	NoTime      Reason = "no time"
 	Unsettled   Reason = "unsettled" // The fleet's answers about it kept changing.
 	Interrupted Reason = "interrupted"
+	Declined    Reason = "declined" // The operator said no to a wave, which ended the run.
 )
 
 // The reasons to block a machine.
@@ -132,7 +137,7 @@ func (r Report) Names(status Status) []string {
 }
 
 // Run restarts as many of the job's machines as it safely can. A machine that fails or is left out
-// isn't an error, and nor is a halt, so read the report.
+// isn't an error, and nor is a halt or the operator's no, so read the report.
 //
 // If the fleet fails or ctx is canceled, no further wave starts. Run then returns that error,
 // together with a report of how far it got.
@@ -140,8 +145,8 @@ func Run(ctx context.Context, fleet Fleet, job Job) (Report, error) {
 	return (&session{ctx: ctx, fleet: fleet, job: job}).call()
 }
 
-// Preview gives the report that [Run] would if every restart succeeded in its estimated time and
-// nothing else changed. It never calls Restart or OnPlan.
+// Preview gives the report that [Run] would if every restart succeeded in its estimated time, the
+// operator always said yes, and nothing else changed. It never calls Restart, OnPlan or Confirm.
 func Preview(ctx context.Context, fleet Fleet, job Job) (Report, error) {
 	return (&session{ctx: ctx, fleet: fleet, job: job, isPreview: true}).call()
 }
