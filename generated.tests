@@ -105,6 +105,13 @@ fn expect_truth(report: Report, machines: [Machine], campus: Campus) {
       expect status is :blocked(:type_halted(_) | :job_halted(_))
     }
 
+    if campus.has_declined
+        and not is_halted
+        and not has_trial_failed
+        and not restarted.has(machine) {
+      expect status == :postponed(:declined)
+    }
+
     expect match status {
       :finished => not campus.broken.has(machine.name)
       :failed(_) => campus.broken.has(machine.name)
@@ -200,6 +207,54 @@ test "a bad patch is contained, whenever its machines fail, relapse and recover"
     report = with Fleet = edit campus { run(machines, settings) }
     expect_truth(report, machines, campus)
     expect report.conclusion is :ran_its_course or campus.answers_left == 0
+  }
+}
+
+test "whatever the operator says, and whatever happens meanwhile, no rule is broken" (seed: u64) {
+  var rng = random.new(seed)
+  for _ in 0..20 {
+    machines = any_machines(edit rng)
+    settings = Settings { ..any_settings(edit rng), asks_operator: true }
+    var campus = Campus {
+      settings,
+      services: any_services(edit rng),
+      remaining: 5m * rng.below(24),
+      broken: any_names(edit rng, 3),
+      health_lags: rng.below(2) == 0,
+      surprises: List.filled_by(rng.below(20), _ => any_surprise(edit rng)),
+      surprises_while_asking: List.filled_by(rng.below(8), _ => any_surprise(edit rng)),
+      operator_says: List.filled_by(8, _ => rng.below(6) != 0),
+      confirming_takes: any_delay(edit rng) * 5,
+      answers_left: if rng.below(3) == 0 { rng.below(80) } else { none },
+    }
+
+    report = with Fleet = edit campus { run(machines, settings) }
+    expect_truth(report, machines, campus)
+    expect report.conclusion is :ran_its_course or campus.answers_left == 0
+  }
+}
+
+test "an operator who says yes at once changes nothing, and is asked once for each wave" (
+  seed: u64,
+) {
+  var rng = random.new(seed)
+  for _ in 0..20 {
+    machines = any_machines(edit rng)
+    settings = any_settings(edit rng)
+    var campus = Campus {
+      settings,
+      services: any_services(edit rng),
+      remaining: 5m * rng.below(24),
+      broken: any_names(edit rng, 3),
+      surprises_in_waves: List.filled_by(rng.below(8), _ => any_surprise(edit rng)),
+      pace: 25 * rng.below(8),
+    }
+
+    asking = Settings { ..settings, asks_operator: true }
+    var twin = Campus { ..campus, settings: asking }
+    report = with Fleet = edit campus { run(machines, settings) }
+    confirmed = with Fleet = edit twin { run(machines, asking) }
+    expect confirmed == report and twin.asked == twin.restarted
   }
 }
 
