@@ -25,6 +25,7 @@ type campus struct {
 	now          time.Time
 	policy       waves.Policy // It applies to every type.
 	jobLimit     int
+	confirm      func(context.Context, []waves.Machine) (bool, error) // It's nil if nobody is asked.
 }
 
 func newCampus() *campus {

@@ -2,11 +2,15 @@ package main
 
 import (
 	"context"
+	"errors"
 	"fmt"
+	"io"
 	"math/rand/v2"
 	"os"
 	"slices"
+	"strings"
 	"testing"
+	"testing/iotest"
 	"time"
 
 	"waves"
@@ -69,6 +73,43 @@ func Example_relapse() {
 	// Output:
 	// finished: 1 of 1
 	// relapsed: web1
+}
+
+func Example_confirm() {
+	c := &campus{services: map[string][]service{}, policy: waves.Policy{Growth: 2}}
+	c.add("web", 5, 5*time.Minute)
+	c.confirm = prompt(strings.NewReader("y\ny\nn\ny\n"), os.Stdout)
+	fmt.Println(maintain(context.Background(), c, time.Hour, os.Stdout))
+	// Output:
+	// 00:00 waves to go: [1 2 2]
+	// restart web1? (y/n)
+	// restart web2, web3? (y/n)
+	// restart web4, web5? (y/n)
+	// 00:10 waves to go: []
+	// finished: 3 of 5
+	// web4 postponed: declined
+	// web5 postponed: declined
+	// <nil>
+}
+
+func TestOnlyALineOfYIsAYes(t *testing.T) {
+	for input, want := range map[string]bool{
+		"y\n": true, "y\r\n": true, "y": true,
+		"": false, "\ny\n": false, "n\n": false, "Y\n": false, "yes\n": false, " y\n": false,
+		strings.Repeat("y", 100_000): false,
+	} {
+		got, err := prompt(strings.NewReader(input), io.Discard)(t.Context(), nil)
+		if got != want || err != nil {
+			t.Errorf("%.10q gave %v, with the error %v", input, got, err)
+		}
+	}
+}
+
+func TestUnreadableInputIsAnError(t *testing.T) {
+	lost := errors.New("terminal lost")
+	if _, err := prompt(iotest.ErrReader(lost), io.Discard)(t.Context(), nil); !errors.Is(err, lost) {
+		t.Errorf("got the error %v", err)
+	}
 }
 
 // An auditor counts the questions, and checks each wave as it starts.

@@ -2,6 +2,7 @@
 package main
 
 import (
+	"bufio"
 	"context"
 	"flag"
 	"fmt"
@@ -23,7 +24,11 @@ func main() {
 	flag.IntVar(&c.policy.Growth, "growth", 0, "a wave's machines of a type for each sound one, or 0 for no limit")
 	flag.IntVar(&c.policy.CasualtyLimit, "type-limit", 0, "the casualties that halt a type, or 0 for no limit")
 	flag.IntVar(&c.jobLimit, "job-limit", 0, "the casualties that halt the job, or 0 for no limit")
+	asks := flag.Bool("confirm", false, "ask before each wave, and end the run unless the answer is y")
 	flag.Parse()
+	if *asks {
+		c.confirm = prompt(os.Stdin, os.Stdout)
+	}
 
 	if err := maintain(context.Background(), c, *window, os.Stdout); err != nil {
 		log.Fatal(err)
@@ -37,6 +42,7 @@ func maintain(ctx context.Context, c *campus, window time.Duration, out io.Write
 		Now:           func() time.Time { return c.now },
 		DefaultPolicy: c.policy,
 		CasualtyLimit: c.jobLimit,
+		Confirm:       c.confirm,
 		OnPlan: func(plan [][]waves.Machine) {
 			var sizes []int
 			for _, wave := range plan {
@@ -49,6 +55,24 @@ func maintain(ctx context.Context, c *campus, window time.Duration, out io.Write
 	// The report matters most when the run was cut short, so print it either way.
 	printReport(out, report)
 	return err
+}
+
+// prompt returns a [waves.Job.Confirm] that shows each wave's names, and reads a line for its answer.
+func prompt(in io.Reader, out io.Writer) func(context.Context, []waves.Machine) (bool, error) {
+	lines := bufio.NewReader(in)
+	return func(_ context.Context, wave []waves.Machine) (bool, error) {
+		var names []string
+		for _, machine := range wave {
+			names = append(names, machine.Name)
+		}
+		fmt.Fprintf(out, "restart %s? (y/n)\n", strings.Join(names, ", "))
+
+		line, err := lines.ReadString('\n')
+		if err != nil && err != io.EOF {
+			return false, err
+		}
+		return strings.TrimRight(line, "\r\n") == "y", nil
+	}
 }
 
 func printReport(out io.Writer, report waves.Report) {
