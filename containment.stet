@@ -202,6 +202,13 @@ pub spec fn Containment.is_record_since(self, earlier: Containment) -> Bool {
     }
 }
 
+// This is `earlier`, apart from the relapses that health checks have shown since.
+pub spec fn Containment.has_only_heard_since(self, earlier: Containment) -> Bool {
+  @has_same_job(earlier) and every name: Text {
+    @fates.get(name) == fate_after_check(earlier.fates.get(name), was_reported_down(name))
+  }
+}
+
 pub spec fn Containment.has_same_job(self, other: Containment) -> Bool {
   identical(@machines, other.machines) and identical(@settings, other.settings)
 }

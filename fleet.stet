@@ -109,6 +109,13 @@ pub spec fn tool_never_failed() -> Bool {
     and Fleet.announce never failed
 }
 
+pub spec fn operator_said_no() -> Bool { Fleet.confirm returned false }
+
+// The operator's latest answer was a yes to exactly these machines.
+pub spec fn is_confirmed(wave: [Machine]) -> Bool {
+  last Fleet.confirm(asked) returned true and asked == wave
+}
+
 // These are the names in each wave that the tool was asked to restart, in order.
 pub spec fn lists_restarts(waves: [List<Text>]) -> Bool { lists_calls(waves, Fleet.restart.calls) }
 

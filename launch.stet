@@ -1,7 +1,9 @@
 // Starts a wave, after the last checks. It doesn't trust the planner, or anything that was learned.
 
 import ./containment { Containment, each_has_room, fate_after_restart }
-import ./fleet { Fleet, FleetError, has_relapsed, tool_never_failed }
+import ./fleet {
+  Fleet, FleetError, has_relapsed, is_confirmed, operator_said_no, tool_never_failed,
+}
 import ./forbidden { shortest_refused }
 import ./machine { Machine, are_names_of, names_of, outage_during }
 import ./progress { Progress }
@@ -18,6 +20,15 @@ spec fn has_lone_setback(name: Text) -> Bool {
   any launch(wave, _) returned :turned_away(_) { wave.size == 1 and wave[0].name == name }
 }
 
+// A wave's rounds of checks count from 1, and asking the operator ends one.
+spec fn current_round() -> Int { Fleet.confirm.calls.size + 1 }
+
+spec fn is_round_complete() -> Bool {
+  Fleet.down.calls.size == current_round()
+    and Fleet.may_be_down.calls.size == current_round()
+    and Fleet.time_left.calls.size == current_round()
+}
+
 pub fn launch(wave: [Machine], edit progress: Progress) -> Launch uses Fleet {
   require not wave.is_empty()
 
@@ -25,7 +36,8 @@ pub fn launch(wave: [Machine], edit progress: Progress) -> Launch uses Fleet {
   claim before Fleet.restart(started) { started == wave and Fleet.restart.calls.size == 0 }
 
   // Any call to the tool may be slow. So a restart directly follows one health check, one question
-  // and one look at the time, in that order.
+  // and one look at the time, in that order. If the operator is asked, that follows such a round of
+  // checks too, and the restart needs a new one.
   claim never uses Fleet except [
     Fleet.down,
     Fleet.may_be_down,
@@ -33,12 +45,24 @@ pub fn launch(wave: [Machine], edit progress: Progress) -> Launch uses Fleet {
     Fleet.confirm,
     Fleet.restart,
   ]
-  claim before Fleet.may_be_down(_) { Fleet.down returned _ and Fleet.time_left never called }
-  claim before Fleet.restart(_) {
-    Fleet.down.calls.size == 1
-      and Fleet.may_be_down.calls.size == 1
-      and Fleet.time_left.calls.size == 1
+  claim before Fleet.may_be_down(_) {
+    Fleet.down never failed
+      and Fleet.down.calls.size == current_round()
+      and Fleet.time_left.calls.size == current_round() - 1
   }
+
+  claim before Fleet.confirm(_) { is_round_complete() }
+  claim before Fleet.restart(_) { is_round_complete() }
+
+  // In a job that asks, and only there, a wave needs a yes of its own.
+  spec asks_operator = (old progress).containment.settings.asks_operator
+  claim before Fleet.confirm(asked) {
+    asks_operator and asked == wave and Fleet.confirm never called
+  }
+
+  claim before Fleet.restart(started) { not asks_operator or is_confirmed(started) }
+  claim before Fleet.restart(_) { not operator_said_no() }
+  claim operator_said_no() == (succeeds and result is :declined)
 
   // The judge's latest answer approved an outage that has the whole wave in it, with every machine
   // that the health check reported, and every one whose restart failed.
@@ -83,7 +107,7 @@ pub fn launch(wave: [Machine], edit progress: Progress) -> Launch uses Fleet {
   // The wave is within its limits, by all that was heard up to and including that health check.
   claim before Fleet.restart(started) {
     any heard: Containment {
-      heard.is_record_since((old progress).containment) and heard.allows(started)
+      heard.has_only_heard_since((old progress).containment) and heard.allows(started)
     }
   }
 
@@ -169,6 +193,14 @@ pub fn launch(wave: [Machine], edit progress: Progress) -> Launch uses Fleet {
 // Makes each of a wave's checks. If one fails, it returns the name of a machine that's in the way.
 fn find_objection(wave: [Machine], edit progress: Progress) -> Text? {
   require not wave.is_empty()
+  claim progress.has_only_heard_since(old progress)
+  claim succeeds == tool_never_failed()
+  claim if succeeds {
+    match result {
+      none => progress.allows(wave) and progress.containment.allows(wave)
+      some(name) => any machine in wave { machine.name == name }
+    }
+  }
 
   down = progress.check_health()
   for position, machine in wave {

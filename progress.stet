@@ -1,7 +1,7 @@
 // Remembers which machines have been restarted, and decides from that which may go next.
 
-import ./containment { Containment, fate_after_check, fate_after_restart }
-import ./fleet { Fleet, RestartResult, has_failed, kind_came_back, was_reported_down }
+import ./containment { Containment, fate_after_restart }
+import ./fleet { Fleet, RestartResult, has_failed, kind_came_back }
 import ./machine { Machine, are_names_of, has_distinct_names, names_of }
 import ./outcome { Obstacle, Status, is_attested }
 import ./settings { Settings }
@@ -172,11 +172,7 @@ pub spec fn Progress.has_only_heard_since(self, earlier: Progress) -> Bool {
   identical(@started, earlier.started)
     and identical(@trials, earlier.trials)
     and identical(@waves, earlier.waves)
-    and @containment.has_same_job(earlier.containment)
-    and every name: Text {
-      @containment.fates.get(name)
-        == fate_after_check(earlier.containment.fates.get(name), was_reported_down(name))
-    }
+    and @containment.has_only_heard_since(earlier.containment)
 }
 
 pub spec fn Progress.count_waiting(self, machines: [Machine]) -> Int {

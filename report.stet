@@ -43,6 +43,20 @@ pub spec fn Report.shows(self, machines: [Machine], containment: Containment) ->
     }
 }
 
+// Machines are only declined after a no, and then each untouched one is, unless its trial failed or
+// it's halted.
+pub spec fn Report.shows_answer(self, was_no: Bool) -> Bool {
+  opaque
+  every outcome in @outcomes {
+    match outcome.status {
+      :postponed(:declined) => was_no
+      :blocked(:trial_failed(_) | :type_halted(_) | :job_halted(_)) => true
+      :postponed(_) | :blocked(_) => not was_no
+      :finished | :failed(_) | :unconfirmed => true
+    }
+  }
+}
+
 // The status gives a true reason to leave the machine out of a run that wasn't stopped early.
 pub spec fn is_true_reason(status: Status, machine: Machine, ending: Situation) -> Bool {
   trial = ending.progress.trials.get(machine.kind)
@@ -64,6 +78,7 @@ pub spec fn is_true_reason(status: Status, machine: Machine, ending: Situation) 
 pub spec fn Report.is_final(self, machines: [Machine], ending: Situation) -> Bool {
   @agrees_with(machines, ending.progress)
     and @shows(machines, ending.progress.containment)
+    and @shows_answer(false)
     and @conclusion is :ran_its_course
     and every i, machine in machines {
       ending.progress.started.has(machine.name)
@@ -106,6 +121,7 @@ pub fn early_report(
   take conclusion: Conclusion,
 ) -> Report {
   claim result.agrees_with(machines, progress) and result.shows(machines, progress.containment)
+  claim result.shows_answer(reason is :declined)
 
   outcomes = machines.map(machine => Outcome {
     name: machine.name,

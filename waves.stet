@@ -8,8 +8,9 @@ must terminate
 
 import ./containment { Containment, respects_limits }
 import ./fleet {
-  Fleet, all_were_answered, approval_counts_failures, has_failed, kind_came_back, kind_was_started,
-  lists_restarts, repeats_nothing, respects_trials, tool_never_failed, was_started,
+  Fleet, all_were_answered, approval_counts_failures, has_failed, is_confirmed, kind_came_back,
+  kind_was_started, lists_restarts, operator_said_no, repeats_nothing, respects_trials,
+  tool_never_failed, was_started,
 }
 import ./forbidden { Forbidden }
 import ./launch { launch, was_turned_away_alone }
@@ -23,6 +24,7 @@ import ./settings { Settings }
 
 // So every wave gets the checks that `launch` claims.
 claim never uses Fleet.restart except [launch]
+claim never uses Fleet.confirm except [launch]
 
 // Restarts as many of the machines as it safely can. If the tool fails, the run stops, and the
 // report still says how far it got.
@@ -47,6 +49,18 @@ export fn run(machines: [Machine], settings: Settings = Settings {}) -> Report
 
   // No wave outgrows its types' sound machines, or starts after a halt, by all that's been heard.
   claim before Fleet.restart(wave) { respects_limits(wave, machines, settings) }
+
+  // In a job that asks, no wave starts unless the operator's latest answer was a yes to just that
+  // wave. No other job asks.
+  claim before Fleet.restart(wave) { not settings.asks_operator or is_confirmed(wave) }
+  claim before Fleet.confirm(_) { settings.asks_operator }
+
+  // After a no, nothing more is restarted, and the operator isn't asked again.
+  claim before Fleet.restart(_) { not operator_said_no() }
+  claim before Fleet.confirm(_) { not operator_said_no() }
+
+  // A machine is only called declined if the operator said no, and few reasons come before that.
+  claim if succeeds { result.shows_answer(operator_said_no()) }
 
   // Even if the run is cut short, the report lists exactly the machines that relapsed. It only
   // calls a machine halted if that limit was reached, and then names all of those casualties.
@@ -83,9 +97,9 @@ export fn run(machines: [Machine], settings: Settings = Settings {}) -> Report
     (result.conclusion is :ran_its_course) == tool_never_failed()
   }
 
-  // Otherwise, by the tool's last answers, no machine that was left out could go, and the report
-  // gives a true reason for each.
-  claim if succeeds and result.conclusion is :ran_its_course {
+  // Otherwise, unless the operator said no, no machine that was left out could go by the tool's
+  // last answers, and the report gives a true reason for each.
+  claim if succeeds and result.conclusion is :ran_its_course and not operator_said_no() {
     last observe returned ending and ending.is_current() and every i, machine in machines {
       status = result.outcomes[i].status
       if status.is_untouched() {
@@ -96,7 +110,7 @@ export fn run(machines: [Machine], settings: Settings = Settings {}) -> Report
   }
 
   // A machine is only given up on, with nothing in its way, after a try in a wave of its own.
-  claim if succeeds and result.conclusion is :ran_its_course {
+  claim if succeeds and result.conclusion is :ran_its_course and not operator_said_no() {
     every outcome in result.outcomes {
       if outcome.status is :postponed(:unsettled) { was_turned_away_alone(outcome.name) }
     }
@@ -118,6 +132,7 @@ export fn run(machines: [Machine], settings: Settings = Settings {}) -> Report
 export fn preview(machines: [Machine], settings: Settings = Settings {}) -> Report
     fails InvalidMachine {
   claim never uses Fleet.restart
+  claim never uses Fleet.confirm
   claim succeeds == is_valid_list(machines)
 
   check_machines(machines)
@@ -148,19 +163,26 @@ fn run_waves(machines: [Machine], edit progress: Progress, edit forbidden: Forbi
     every machine in wave { machines.has(machine) }
   }
 
+  claim before Fleet.restart(wave) { not settings.asks_operator or is_confirmed(wave) }
+  claim before Fleet.restart(_) { not operator_said_no() }
+  claim before Fleet.confirm(_) { settings.asks_operator and not operator_said_no() }
+  claim if succeeds { result.shows_answer(operator_said_no()) } else { not operator_said_no() }
+
   claim progress.is_record_since(old progress)
   claim progress.containment.is_current(machines, settings)
   claim lists_restarts(progress.waves)
-  claim succeeds == tool_never_failed()
-  claim if succeeds {
+  claim (succeeds and result.conclusion is :ran_its_course) == tool_never_failed()
+  claim if succeeds { result.agrees_with(machines, progress) }
+  claim if succeeds { result.shows(machines, progress.containment) }
+  claim if succeeds and not operator_said_no() {
     last observe returned ending
       and ending.is_current()
       and identical(ending.progress, progress)
       and result.is_final(machines, ending)
   }
 
-  // The run doesn't end while there's a machine that could go.
-  claim if succeeds {
+  // Only a no ends the run while there's a machine that could go.
+  claim if succeeds and not operator_said_no() {
     every outcome in result.outcomes {
       if outcome.status is :postponed(:unsettled) { was_turned_away_alone(outcome.name) }
     }
@@ -179,6 +201,7 @@ fn run_waves(machines: [Machine], edit progress: Progress, edit forbidden: Forbi
     invariant progress.is_record_since(old progress) and tool_never_failed()
     invariant progress.containment.is_current(machines, settings)
     invariant lists_restarts(progress.waves)
+    invariant not operator_said_no()
     invariant every machine in machines {
       not retries.is_out_of_tries(machine, setbacks) or was_turned_away_alone(machine.name)
     }
@@ -204,6 +227,7 @@ fn run_waves(machines: [Machine], edit progress: Progress, edit forbidden: Forbi
       invariant progress.is_record_since(old progress) and tool_never_failed()
       invariant progress.containment.is_current(machines, settings)
       invariant lists_restarts(progress.waves)
+      invariant not operator_said_no()
 
       prove every machine in wave {
         match progress.trials.get(machine.kind) {
@@ -257,6 +281,10 @@ fn run_waves(machines: [Machine], edit progress: Progress, edit forbidden: Forbi
 
 // The operator's no stands, even if the tool fails as it hears that the run is ending.
 fn end_as_declined(machines: [Machine], progress: Progress, forbidden: Forbidden) -> Report {
+  claim result.agrees_with(machines, progress) and result.shows(machines, progress.containment)
+  claim result.shows_answer(true)
+  claim (result.conclusion is :ran_its_course) == (Fleet.announce never failed)
+
   var conclusion = Conclusion.ran_its_course
   Fleet.announce([]) catch error { conclusion = :cut_short(error) }
   early_report(machines, progress, forbidden, :declined, conclusion)
