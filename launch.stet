@@ -2,7 +2,7 @@
 
 import ./containment { Containment, each_has_room, fate_after_restart }
 import ./fleet {
-  Fleet, FleetError, has_relapsed, is_confirmed, operator_said_no, tool_never_failed,
+  Fleet, FleetError, has_failed, has_relapsed, is_confirmed, operator_said_no, tool_never_failed,
 }
 import ./forbidden { shortest_refused }
 import ./machine { Machine, are_names_of, names_of, outage_during }
@@ -125,6 +125,10 @@ pub fn launch(wave: [Machine], edit progress: Progress) -> Launch uses Fleet {
 
   // The rules about a whole run, in waves.stet, follow from these.
   claim before Fleet.restart(started) { (old progress).allows(started) }
+  claim before Fleet.restart(_) {
+    every name: Text { not has_failed(name) }
+  }
+
   claim progress.is_record_since(old progress)
   claim progress.containment.is_record_since((old progress).containment)
   claim progress.waves.size == (old progress).waves.size + Fleet.restart.calls.size
@@ -199,6 +203,22 @@ fn find_objection(wave: [Machine], edit progress: Progress) -> Text? {
     match result {
       none => progress.allows(wave) and progress.containment.allows(wave)
       some(name) => any machine in wave { machine.name == name }
+    }
+  }
+
+  claim if succeeds and result is none {
+    last Fleet.down returned reported and wave.all(machine => not reported.has(machine.name))
+  }
+
+  claim if succeeds and result is none {
+    last Fleet.may_be_down(outage) returned true and every name: Text {
+      if progress.started.get(name) is some(:failed(_)) { outage.has(name) }
+    }
+  }
+
+  claim if succeeds and result is none {
+    last Fleet.down returned reported and every machine in wave {
+      if progress.trials.get(machine.kind) is some(trial) { not reported.has(trial) }
     }
   }
 

@@ -212,6 +212,8 @@ fn run_waves(machines: [Machine], edit progress: Progress, edit forbidden: Forbi
     plan = match take retries.next_step(machines, setbacks, delay, now, edit forbidden) {
       :follow(plan) => plan
       :stop(report) => {
+        prove report.agrees_with(machines, progress)
+        prove report.shows(machines, progress.containment)
         Fleet.announce([])
         return report
       }
