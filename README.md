@@ -1,7 +1,7 @@
 # waves
 A library for Go programs that restarts servers in safe waves.
 
-Your tool says which machines are down, judges whether a set of them may be down together, and performs the restarts. The library packs the machines into waves, starts each type with a single trial, has each wave approved just before it starts, and plans again when something fails. It can also grow its waves with the evidence, and halt when the damage mounts. It's written in Stet, and called through cgo.
+Your tool says which machines are down, judges whether a set of them may be down together, and performs the restarts. The library packs the machines into waves, starts each type with a single trial, has each wave approved just before it starts, and plans again when something fails. It can also grow its waves with the evidence, halt when the damage mounts, and ask an operator before each wave. It's written in Stet, and called through cgo.
 
 ## Try it
 You need Stet, Go 1.24 or later, and a C compiler.
@@ -11,6 +11,7 @@ stet release waves.stet --lib c -o hosts/go/lib
 cd hosts/go
 go run ./cmd/campus
 go run ./cmd/campus -down db3 -fail smtp1,imap6 -window 2h
+go run ./cmd/campus -confirm
 go test ./...
 ```
 
@@ -70,7 +71,7 @@ func main() {
 |-|-|
 | finished, or failed | `Restart` said so |
 | unconfirmed | its restart began, and `Restart` gave no result |
-| postponed | there was no time, the run was interrupted, or your tool's answers kept changing |
+| postponed | there was no time, the run was interrupted, the operator said no, or your tool's answers kept changing |
 | blocked | it's already down, its type's trial failed or is down, its type or the job is halted, or the judge refuses it with what's down |
 
 The library saves nothing and takes no locks. In the next window, list only the machines that are still to do, and don't have two runs at once on the same services.
@@ -109,6 +110,36 @@ lab6 blocked: type halted (lab2, lab3, lab4, lab5)
 lab240 blocked: type halted (lab2, lab3, lab4, lab5)
 ```
 
+## Confirm each wave
+Set `Job.Confirm` to give the operator the last word. It's only asked about a wave that has passed all of its checks, so if all goes as planned, that's once for each wave, trials included.
+
+```go
+job.Confirm = func(ctx context.Context, wave []waves.Machine) (bool, error) {
+	return askOnCall(ctx, wave) // Your own prompt, pager or chat.
+}
+```
+
+- **A yes** lets the wave go, if it's still safe. An answer can take any time, so the health, the judge and the clock are checked again. If the wave can no longer go, it's planned again, and the operator is asked afresh.
+- **A no** ends the run, and isn't an error. Each untouched machine is postponed as "declined", except that "trial failed", "type halted" and "job halted" come first.
+- **An error or a panic** cuts the run short, and leaves that wave untouched.
+
+A run waits for `Confirm` even past the end of the window, so have it return when `ctx` is done. A preview never asks, and shows the run as if every answer were yes.
+
+With `-confirm`, the small caller shows each wave's names and reads a line. A `y` is a yes, and anything else, or the end of input, is a no.
+
+```console
+$ printf 'y\ny\n' | go run ./cmd/campus -confirm
+01:00 waves to go: [7 268 28 26 25 24 22]
+restart auth1, ldap1, smtp1, imap1, web1, db1, lab1? (y/n)
+restart db2, imap2, imap3, ..., web21? (y/n)
+restart db3, imap6, imap7, ..., web41? (y/n)
+01:40 waves to go: []
+finished: 275 of 400
+auth3 postponed: declined
+...
+db3 postponed: declined
+```
+
 ## How it plans
 A type's trial is the first machine listed that can go, and it may share its wave with other types. The rest go slowest first, each in the first wave that has room. A wave's estimate is its slowest machine's. This doesn't always find the fewest waves.
 
@@ -134,25 +165,32 @@ The first six are checked before each wave, and it's proved that no wave starts 
 - By that same knowledge, no machine starts once its type's or the job's casualties have reached their limit.
 - Only listed machines are restarted, and none after a wave that's unconfirmed. A preview restarts none.
 
+About the operator:
+- In a job that asks, no wave starts unless the operator's latest answer was a yes to exactly its machines. The checks above come after that answer.
+- After a no, nothing more is restarted, and the operator isn't asked again.
+- A machine is only called declined if the operator said no. After a no, each untouched machine is declined, or blocked as "trial failed", "type halted" or "job halted".
+- A preview never asks, and nor does a job that isn't set to.
+
 About the end of a run:
-- A run or a preview always ends, as long as each of your tool's methods returns. It doesn't panic, though it could run out of memory.
-- Unless a run is cut short, it leaves a machine out only if it's down or halted, its trial didn't come back or is down, there's no time for it, the judge refused it with just what's down, or a wave of that machine alone failed the checks above and none has run since. The time and the health check are those from just before the last plan.
+- A run or a preview always ends, as long as each of your tool's methods returns, and the operator answers. It doesn't panic, though it could run out of memory.
+- Unless a run is cut short or the operator says no, it leaves a machine out only if it's down or halted, its trial didn't come back or is down, there's no time for it, the judge refused it with just what's down, or a wave of that machine alone failed the checks above and none has run since. The time and the health check are those from just before the last plan.
 
 About a run's report:
 - Every valid list gets one, which covers each machine, and lists exactly the waves that `Restart` was given, in order.
 - A machine is finished or failed only if `Restart` said so. It's unconfirmed only if `Restart` gave an error or the wrong number of results for its wave, and postponed or blocked only if it wasn't touched.
 - It lists exactly the machines that relapsed, in the job's order, even if the run was cut short.
 - A machine is only called halted if that limit was reached, and its blockers are then exactly those casualties, in the job's order. That too holds if the run was cut short.
-- The run is reported as cut short if your tool failed or miscounted its results, and only then.
-- If it wasn't cut short, each reason for a blocked machine, and each "no time", agrees with what your tool answered. A machine is only unsettled if a wave of that machine alone was turned away, and none has run since.
+- The run is reported as cut short if your tool or `Confirm` failed, or `Restart` miscounted its results, and only then.
+- If it wasn't cut short or ended by a no, each reason for a blocked machine, and each "no time", agrees with what your tool answered. A machine is only unsettled if a wave of that machine alone was turned away, and none has run since.
 
 ## What's only tested
 - The packing, the learned sets, the revising of plans, and how many questions a run takes.
 - That waves grow as fast as they may, and that plans and previews show that growth.
 - That a run doesn't waste the window on plans, or on waves that are turned away. The proofs only look at the time that's left at the end.
+- That the operator is only asked about a wave that has passed its checks, and just once for each wave if all goes as planned.
 - That a refusal which leaves a machine out is the judge's latest word on it.
 - That a machine which was set aside rejoins the very next plan after a wave has run.
-- In the report: the forbidden sets, the machines that are named for a refusal, which reason is given when several apply, that an unsettled machine could go at the very end, and, in a run that was cut short, that every halted machine is called so and that the other reasons are true.
+- In the report: the forbidden sets, the machines that are named for a refusal, which reason is given when several apply, that an unsettled machine could go at the very end, and, in a run that was cut short or ended by a no, that every halted machine is called so and that the other reasons are true.
 - A preview's report, and that it matches a run's.
 - All of the Go and C code, including its memory, the refusal of negative settings, the clock, cancellation and panics in your tool.
 
