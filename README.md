@@ -154,16 +154,18 @@ Keep `MayBeDown` quick, since a plan can ask about each waiting machine for each
 | 500 that have to go one at a time | 500 | 156,629 |
 
 ## What's proved
-These hold for the Stet code, in one run, whatever your tool answers. A machine counts as down if the latest health check reported it, or if `Restart` said that it failed.
+These hold in one run, whatever your tool answers. They cover the Stet code. The Go package, which passes it your job and your tool's answers and hands back the report, is only tested.
 
-The first six are checked before each wave, and it's proved that no wave starts unless they hold.
-- A wave directly follows its own health check, approval and look at the time, in that order, with no other call to your tool among them. The outage that's approved is exactly the wave and the machines that are down.
+The *health check* is `Down`, and the *judge* is `MayBeDown`. A machine counts as down if the latest health check listed it, or if `Restart` said that it failed. A run only knows what it has been told, so it misses a crash after its last health check, such as one while the operator decides on a no.
+
+These are checked before each wave, and it's proved that no wave starts unless they hold:
+- Just before the wave come a health check, the judge's approval and a look at the time, in that order, with no other call to your tool among them. The outage that's approved is exactly the wave and the machines that are down.
 - Each machine's estimate fits in the time that's left.
 - No machine is restarted twice, or while it's down.
 - Each type starts with a single trial. No other machine of that type starts unless the trial came back and is still up.
-- No wave holds more of a type than its growth allows, by every result and health check of the run, up to and including that wave's own.
-- By that same knowledge, no machine starts once its type's or the job's casualties have reached their limit.
-- Only listed machines are restarted, and none after a wave that's unconfirmed. A preview restarts none.
+- No wave holds more of a type than its growth allows, and no machine starts once its type's or the job's casualties have reached their limit. Both count every failure and relapse so far, even one that the wave's own health check shows.
+
+Only listed machines are restarted, and none after a wave whose results are missing. A preview restarts none.
 
 About the operator:
 - In a job that asks, no wave starts unless the operator's latest answer was a yes to exactly its machines. The checks above come after that answer.
@@ -172,16 +174,21 @@ About the operator:
 - A preview never asks, and nor does a job that isn't set to.
 
 About the end of a run:
-- A run or a preview always ends, as long as each of your tool's methods returns, and the operator answers. It doesn't panic, though it could run out of memory.
-- Unless a run is cut short or the operator says no, it leaves a machine out only if it's down or halted, its trial didn't come back or is down, there's no time for it, the judge refused it with just what's down, or a wave of that machine alone failed the checks above and none has run since. The time and the health check are those from just before the last plan.
+- A run or a preview always ends, as long as each of your tool's methods returns, and the operator answers. How soon isn't proved. It doesn't panic, though it could run out of memory.
+- A run is reported as cut short exactly when a call to your tool, `Confirm` or `OnPlan` fails, or `Restart` gives the wrong number of results. The Go package treats a panic or a canceled context as a failed call.
+- Unless a run is cut short or the operator says no, it only leaves a machine out for one of these reasons, going by its last health check and look at the time:
+  - The machine is down or halted.
+  - Its type's trial failed or is down.
+  - There's no time left for it. It may have fit earlier.
+  - The judge has refused an outage of just that machine and those that are down.
+  - A wave of that machine alone failed the checks above, and no wave has run since.
 
 About a run's report:
-- Every valid list gets one, which covers each machine, and lists exactly the waves that `Restart` was given, in order.
+- There's a report if each machine has a name of its own, a type and an estimate above zero. It covers each machine, and lists exactly the waves that `Restart` was given, in order.
 - A machine is finished or failed only if `Restart` said so. It's unconfirmed only if `Restart` gave an error or the wrong number of results for its wave, and postponed or blocked only if it wasn't touched.
 - It lists exactly the machines that relapsed, in the job's order, even if the run was cut short.
 - A machine is only called halted if that limit was reached, and its blockers are then exactly those casualties, in the job's order. That too holds if the run was cut short.
-- The run is reported as cut short if your tool or `Confirm` failed, or `Restart` miscounted its results, and only then.
-- If it wasn't cut short or ended by a no, each reason for a blocked machine, and each "no time", agrees with what your tool answered. A machine is only unsettled if a wave of that machine alone was turned away, and none has run since.
+- Unless the run was cut short or the operator said no, each reason for a blocked machine, and each "no time", agrees with what your tool answered. A machine is then only postponed as "unsettled" if a wave of that machine alone failed its checks, and no wave has run since.
 
 ## What's only tested
 - The packing, the learned sets, the revising of plans, and how many questions a run takes.
