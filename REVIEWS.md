@@ -30,7 +30,7 @@ These follow README.md and NOTES.md, or the tickets, but could hurt a user. Each
 - **A no skips the last health check.** If web1 crashes while the operator decides, and they say no because of it, the report has web1 as finished and not relapsed. With a job limit of 1, the rest are "declined" and not "job halted".
 
 An earlier ticket asked for these, or settled them as they stand:
-- **A limit that the judge relaxes goes unnoticed.** There are 100 machines of 5 minutes, and one hour. The judge allows one down until the trial is over, and any number once the second wave is. 12 finish, and 88 are postponed for "no time".
+- **A limit that the judge relaxes goes unnoticed.** There are 100 machines of 5 minutes, and one hour. The judge allows one down until the second wave is over, and then any number. 12 finish, and 88 are postponed for "no time".
 - **A health check that lags ends the run.** If `Down` still lists the trial just after it came back, the other 99 are blocked, with 55 minutes left.
 - **A casualty limit without a growth contains nothing.** With a limit of 1, 239 of 240 machines failed in one wave.
 - **A misspelled type's policy is silently ignored.** With one for `Web`, 239 machines of type `web` went in one wave.
