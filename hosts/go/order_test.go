@@ -1,0 +1,56 @@
+package waves_test
+
+import (
+	"context"
+	"errors"
+	"slices"
+	"strings"
+	"testing"
+
+	"waves"
+)
+
+// A meddlingFleet edits each wave in place, and then answers in the new order.
+type meddlingFleet struct {
+	fleet
+	meddle func(wave []waves.Machine)
+}
+
+func (f *meddlingFleet) Restart(ctx context.Context, wave []waves.Machine) ([]error, error) {
+	f.meddle(wave)
+	return f.fleet.Restart(ctx, wave)
+}
+
+func sortByName(wave []waves.Machine) {
+	slices.SortFunc(wave, func(a, b waves.Machine) int { return strings.Compare(a.Name, b.Name) })
+}
+
+var web1Fails = map[string]error{"web1": errors.New("no boot")}
+
+func TestResultsAreRefusedIfRestartChangesItsList(t *testing.T) {
+	overwriteFirst := func(wave []waves.Machine) { wave[0] = wave[len(wave)-1] }
+	for _, meddle := range []func([]waves.Machine){sortByName, overwriteFirst} {
+		for _, failures := range []map[string]error{web1Fails, nil} {
+			f := &meddlingFleet{fleet{failures: failures}, meddle}
+			report, err := waves.Run(t.Context(), f, jobOf("web1", "web2", "web3", "db1", "db2"))
+			expectError(t, err, "Restart changed the names or the order")
+			expectEqual(t, report.Waves, [][]string{{"web1", "db1"}})
+			expectEqual(t, report.Names(waves.Unconfirmed), []string{"web1", "db1"})
+			expectEqual(t, postponedAs(report, waves.Interrupted), []string{"web2", "web3", "db2"})
+		}
+	}
+}
+
+func TestASortThatMovesNothingIsHarmless(t *testing.T) {
+	f := &meddlingFleet{fleet{failures: web1Fails}, sortByName}
+	report, err := waves.Run(t.Context(), f, jobOf("db1", "db2", "web1", "web2", "web3"))
+	expectEqual(t, err, nil)
+	expectEqual(t, report.Waves, [][]string{{"db1", "web1"}, {"db2"}})
+	expectEqual(t, report.Outcomes, []waves.Outcome{
+		{Name: "db1", Status: waves.Finished},
+		{Name: "db2", Status: waves.Finished},
+		{Name: "web1", Status: waves.Failed, Message: "no boot"},
+		{Name: "web2", Status: waves.Blocked, Reason: waves.TrialFailed, Blockers: []string{"web1"}},
+		{Name: "web3", Status: waves.Blocked, Reason: waves.TrialFailed, Blockers: []string{"web1"}},
+	})
+}
