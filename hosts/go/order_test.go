@@ -54,3 +54,36 @@ func TestASortThatMovesNothingIsHarmless(t *testing.T) {
 		{Name: "web3", Status: waves.Blocked, Reason: waves.TrialFailed, Blockers: []string{"web1"}},
 	})
 }
+
+func TestAWavesResultsAreBelievedExactlyIfItsNamesStayInPlace(t *testing.T) {
+	// Each place in the second wave gets one of its machines, another of the job's, or a stranger.
+	given := []string{"a2", "a3", "a4"}
+	choices := append([]string{"a1", "a5", "other1", ""}, given...)
+	n := len(choices)
+	for edit := range n * n * n {
+		left := []string{choices[edit%n], choices[edit/n%n], choices[edit/n/n]}
+		f := &meddlingFleet{fleet: fleet{failures: map[string]error{"a3": errors.New("no boot")}}}
+		f.meddle = func(wave []waves.Machine) {
+			if wave[0].Name == "a2" {
+				for i, name := range left {
+					wave[i] = waves.Machine{Name: name} // Its other fields don't matter.
+				}
+			}
+		}
+		job := jobOf(numbered("a", 1, 5)...)
+		job.DefaultPolicy.Growth = 3
+
+		report, err := waves.Run(t.Context(), f, job)
+		if slices.Equal(left, given) {
+			expectEqual(t, err, nil)
+			expectEqual(t, report.Names(waves.Finished), []string{"a1", "a2", "a4", "a5"})
+		} else {
+			expectError(t, err, "Restart changed the names or the order")
+			expectEqual(t, report.Names(waves.Unconfirmed), given)
+			expectEqual(t, f.restarted[1:], left)
+		}
+		if t.Failed() {
+			t.Fatalf("Restart left its list as %q", left)
+		}
+	}
+}
