@@ -1,7 +1,7 @@
 # Notes
 
 ## Open questions
-- **Does a yes start a wave that stopped being safe while the operator was deciding?** The ticket says that a yes lets the wave go ahead, but an answer can take any time, and rules 1 and 4 still have to hold. So here every check is made again after a yes. If one fails, the wave is turned away and planned again, and the operator is asked afresh, even about the same machines.
+None.
 
 ## Rules that must always hold
 1. No wave starts unless our tool has just approved it, together with every machine that's already down.
@@ -16,6 +16,7 @@
 10. In a job that asks, no wave starts unless the operator's latest answer was a yes to exactly its machines.
 11. After a no, nothing more is restarted, and the operator isn't asked again.
 12. A machine is called declined only if the operator said no.
+13. If the restart step changes the names or the order of its list, no result of that wave is believed, and nothing more is restarted.
 
 ## Other rules
 - Every rule is about one run, since the library saves nothing. In the next window, each type gets a new trial, and has no sound machines or casualties.
@@ -41,6 +42,7 @@
 - A wave that's turned away after a yes counts like any other that's turned away, and the operator's time is part of what its retries cost.
 - After a no, the only further call is the empty plan to `OnPlan`, so halts and relapses go by the health check from before the question. If the run has been canceled by then, or `OnPlan` panics, it returns that error, but its machines are still declined.
 - If `Restart` gives the wrong number of results, its whole wave is unconfirmed, and the run stops.
+- `Restart` may change the types and estimates in its list, or reorder it and put it back, since only the names are compared, as it returns. If it also returns an error, that's the run's error.
 - Only `WindowEnd` sets the window. A context's deadline just cancels the run, and a wave that overruns the window isn't interrupted.
 - Names and types are UTF-8 and are compared exactly. A name that's listed twice is an error.
 - The small caller's yes is exactly `y`, so `Y`, `yes` and a `y` with spaces are each a no. Input that can't be read is an error.

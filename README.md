@@ -70,9 +70,11 @@ func main() {
 | In the report, a machine is | If |
 |-|-|
 | finished, or failed | `Restart` said so |
-| unconfirmed | its restart began, and `Restart` gave no result |
+| unconfirmed | its restart began, and `Restart` gave an error or the wrong number of results, or changed its list |
 | postponed | there was no time, the run was interrupted, the operator said no, or your tool's answers kept changing |
 | blocked | it's already down, its type's trial failed or is down, its type or the job is halted, or the judge refuses it with what's down |
+
+`Restart` has to give its results in the order of the list that it was given. If that list's names or their order have changed when it returns, as after a sort in place, no result is believed, even a success. The whole wave is unconfirmed, and the run stops with an error. **Results in the order of a sorted copy can't be noticed,** and would be credited to the wrong machines.
 
 The library saves nothing and takes no locks. In the next window, list only the machines that are still to do, and don't have two runs at once on the same services.
 
@@ -175,7 +177,7 @@ About the operator:
 
 About the end of a run:
 - A run or a preview always ends, as long as each of your tool's methods returns, and the operator answers. How soon isn't proved. It doesn't panic, though it could run out of memory.
-- A run is reported as cut short exactly when a call to your tool, `Confirm` or `OnPlan` fails, or `Restart` gives the wrong number of results. The Go package treats a panic or a canceled context as a failed call.
+- A run is reported as cut short exactly when a call to your tool, `Confirm` or `OnPlan` fails, or `Restart` gives the wrong number of results. The Go package treats a panic, a canceled context or a `Restart` that changed its list as a failed call.
 - Unless a run is cut short or the operator says no, it only leaves a machine out for one of these reasons, going by its last health check and look at the time:
   - The machine is down or halted.
   - Its type's trial failed or is down.
@@ -199,6 +201,6 @@ About a run's report:
 - That a machine which was set aside rejoins the very next plan after a wave has run.
 - In the report: the forbidden sets, the machines that are named for a refusal, which reason is given when several apply, that an unsettled machine could go at the very end, and, in a run that was cut short or ended by a no, that every halted machine is called so and that the other reasons are true.
 - A preview's report, and that it matches a run's.
-- All of the Go and C code, including its memory, the refusal of negative settings, the clock, cancellation and panics in your tool.
+- All of the Go and C code, including its memory, the refusal of negative settings, noticing that `Restart` changed its list, the clock, cancellation and panics in your tool.
 
 A machine can still crash just after its wave's health check, and a wave can take longer than its estimate.

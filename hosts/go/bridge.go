@@ -207,9 +207,15 @@ func wavesConfirm(handle C.uintptr_t, wave C.waves_MachineSlice, answer *C.bool,
 func wavesRestart(handle C.uintptr_t, wave C.waves_MachineSlice, answer *C.waves_RestartResultList, failure *C.waves_FleetError) C.bool {
 	// The wave is already on record as started, and ctx was checked as the time was read.
 	return respond(handle, failure, func(s *session) error {
-		results, err := s.fleet.Restart(s.ctx, goSlice(wave.data, wave.size, s.goMachine))
+		started := goSlice(wave.data, wave.size, s.goMachine)
+		given := slices.Clone(started)
+		results, err := s.fleet.Restart(s.ctx, given)
 		if err != nil {
 			return err
+		}
+		// The results could be in the old order or the new, and there's no telling which.
+		if !slices.EqualFunc(given, started, func(a, b Machine) bool { return a.Name == b.Name }) {
+			return errors.New("Restart changed the names or the order of its wave, so its results can't be matched to machines")
 		}
 		*answer = s.answer.results(results)
 		return nil

@@ -32,6 +32,10 @@ type Fleet interface {
 	// It returns a result for each, in order, which is nil if the machine came back. By then Down
 	// has to show that machine as up, or it counts as relapsed, since a run doesn't wait for it.
 	// It returns err only if it can't tell what happened.
+	//
+	// If it changes the names or the order of wave, as by sorting it, the whole wave is Unconfirmed
+	// and the run stops with an error. Results in the order of a sorted copy can't be noticed, and
+	// would be credited to the wrong machines.
 	Restart(ctx context.Context, wave []Machine) (results []error, err error)
 }
 
@@ -74,7 +78,7 @@ type Status string
 const (
 	Finished    Status = "finished"
 	Failed      Status = "failed"
-	Unconfirmed Status = "unconfirmed" // Its restart began, but Restart gave no result.
+	Unconfirmed Status = "unconfirmed" // Its restart began, but Restart gave no usable result.
 	Postponed   Status = "postponed"   // It wasn't touched, and can go in another window.
 	Blocked     Status = "blocked"     // It wasn't touched, and more time wouldn't help.
 )
