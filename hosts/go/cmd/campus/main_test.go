@@ -1,0 +1,48 @@
+package main
+
+import (
+	"os"
+	"os/exec"
+	"strconv"
+	"strings"
+	"testing"
+)
+
+// TestMain lets the tests run their own program as the command.
+func TestMain(m *testing.M) {
+	if os.Getenv("CAMPUS_RUN_MAIN") != "" {
+		main()
+		return
+	}
+	m.Run()
+}
+
+// runCommand gives the command no input.
+func runCommand(args ...string) (stdout, stderr string, err error) {
+	var out, log strings.Builder
+	command := exec.Command(os.Args[0], args...)
+	command.Env = append(os.Environ(), "CAMPUS_RUN_MAIN=1")
+	command.Stdout, command.Stderr = &out, &log
+	err = command.Run()
+	return out.String(), log.String(), err
+}
+
+func expectRefusal(t *testing.T, stray string, args ...string) {
+	t.Helper()
+	stdout, stderr, err := runCommand(args...)
+	if err == nil || stdout != "" || !strings.Contains(stderr, strconv.Quote(stray)) {
+		t.Errorf("%q printed %.40q and %q, with the error %v", args, stdout, stderr, err)
+	}
+}
+
+func TestAStrayWordIsRefused(t *testing.T) {
+	expectRefusal(t, "db2", "-down", "db3", "db2", "-confirm")
+	expectRefusal(t, "false", "-confirm", "false")
+}
+
+func TestAListWithCommasHasNoStrayWord(t *testing.T) {
+	stdout, _, err := runCommand("-down", "db3,lab2", "-confirm")
+	if err != nil || strings.Count(stdout, "(y/n)") != 1 || !strings.Contains(stdout, "finished: 0 of 400\n") {
+		t.Errorf("it printed %.200q, with the error %v", stdout, err)
+	}
+}
