@@ -3,6 +3,7 @@ package main
 import (
 	"os"
 	"os/exec"
+	"slices"
 	"strconv"
 	"strings"
 	"testing"
@@ -44,5 +45,15 @@ func TestAListWithCommasHasNoStrayWord(t *testing.T) {
 	stdout, _, err := runCommand("-down", "db3,lab2", "-confirm")
 	if err != nil || strings.Count(stdout, "(y/n)") != 1 || !strings.Contains(stdout, "finished: 0 of 400\n") {
 		t.Errorf("it printed %.200q, with the error %v", stdout, err)
+	}
+}
+
+func TestTheFirstStrayWordIsNamedWhereverItStands(t *testing.T) {
+	flags := [][]string{{"-window", "2h"}, {"-confirm"}, {"-fail=db1"}, {"--growth", "2"}, {"--"}}
+	for place := range len(flags) + 1 {
+		for _, strays := range [][]string{{"db2"}, {"true"}, {""}, {"-"}, {"lab1", "lab2"}} {
+			args := slices.Insert(slices.Clone(flags), place, strays)
+			expectRefusal(t, strays[0], slices.Concat(args...)...)
+		}
 	}
 }
