@@ -46,3 +46,4 @@ None.
 - Only `WindowEnd` sets the window. A context's deadline just cancels the run, and a wave that overruns the window isn't interrupted.
 - Names and types are UTF-8 and are compared exactly. A name that's listed twice is an error.
 - The small caller's yes is exactly `y`, so `Y`, `yes` and a `y` with spaces are each a no. Input that can't be read is an error.
+- The small caller refuses any word that isn't a flag or a flag's value, before it plans anything. It names the first, and exits with 2, as for a bad flag.

@@ -26,6 +26,10 @@ func main() {
 	flag.IntVar(&c.jobLimit, "job-limit", 0, "the casualties that halt the job, or 0 for no limit")
 	asks := flag.Bool("confirm", false, "ask before each wave, and end the run unless the answer is y")
 	flag.Parse()
+	if flag.NArg() > 0 { // Parse stops there, so any later flag would be ignored.
+		log.Printf("unexpected argument %q", flag.Arg(0))
+		os.Exit(2)
+	}
 	if *asks {
 		c.confirm = prompt(os.Stdin, os.Stdout)
 	}
