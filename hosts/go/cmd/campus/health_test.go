@@ -1,0 +1,88 @@
+package main
+
+import (
+	"context"
+	"testing"
+	"time"
+
+	"waves"
+)
+
+// A restless campus has health that keeps changing, and calls that take time on its clock.
+type restless struct {
+	auditor
+	health            func() []string
+	checking, judging time.Duration
+	checks, wavesRun  int
+}
+
+func newRestless(t *testing.T, c *campus) *restless {
+	return &restless{auditor: auditor{campus: c, t: t, restarted: map[string]bool{}}}
+}
+
+// webPool makes a job of web servers, whose service also has other1.
+func webPool(size, spare int) *campus {
+	sites := service{"sites", spare}
+	c := &campus{services: map[string][]service{"other1": {sites}}}
+	c.add("web", size, 2*time.Minute, sites)
+	return c
+}
+
+func other1If(isDown bool) []string {
+	if isDown {
+		return []string{"other1"}
+	}
+	return nil
+}
+
+func (r *restless) Down(context.Context) ([]string, error) {
+	r.checks++
+	r.now = r.now.Add(r.checking)
+	r.down = r.health()
+	return r.down, nil
+}
+
+func (r *restless) MayBeDown(ctx context.Context, outage []string) (bool, error) {
+	r.now = r.now.Add(r.judging)
+	return r.auditor.MayBeDown(ctx, outage)
+}
+
+func (r *restless) Restart(ctx context.Context, wave []waves.Machine) ([]error, error) {
+	r.wavesRun++
+	return r.auditor.Restart(ctx, wave)
+}
+
+// run returns the machines that finished, which mustn't take over 10 seconds of real time.
+func (r *restless) run(window time.Duration) []string {
+	start, realStart := r.now, time.Now()
+	ctx, cancel := context.WithTimeout(r.t.Context(), 10*time.Second)
+	defer cancel()
+	report, err := waves.Run(ctx, r, waves.Job{
+		Machines:  r.machines,
+		WindowEnd: r.now.Add(window),
+		Now:       func() time.Time { return r.now },
+		Confirm:   r.confirm,
+	})
+
+	finished := report.Names(waves.Finished)
+	r.t.Logf("%d finished in %v (really %v), with %d waves, %d health checks and %d questions",
+		len(finished), r.now.Sub(start), time.Since(realStart), r.wavesRun, r.checks, r.questions)
+	if err != nil {
+		r.t.Error(err)
+	}
+	return finished
+}
+
+func (r *restless) expectAllFinish(window time.Duration) {
+	if finished := r.run(window); len(finished) != len(r.machines) {
+		r.t.Errorf("%d of %d finished", len(finished), len(r.machines))
+	}
+}
+
+func TestAnOutsideMachineThatComesAndGoesTakesSecondsOfPlanning(t *testing.T) {
+	for _, test := range []struct{ size, spare, period int }{{500, 2, 5}, {400, 3, 2}} {
+		r := newRestless(t, webPool(test.size, test.spare))
+		r.health = func() []string { return other1If(r.wavesRun > 0 && r.wavesRun%test.period == 0) }
+		r.expectAllFinish(12 * time.Hour)
+	}
+}
