@@ -11,8 +11,12 @@ const lessons_per_wave = 32
 
 pub data Situation { progress: Progress, down: Set<Text>, time_left: Duration }
 
+// How far ahead a plan looks.
+pub type Horizon = whole_run | next_wave
+
 pub data Plan {
   waves: List<List<Machine>>,
+  horizon: Horizon,
   // How things will stand if each wave succeeds in its estimated time.
   ending: Situation,
 }
@@ -64,7 +68,12 @@ pub fn Plan.is_overtaken(
   pack_wave(candidates_for(machines, now), now, edit forbidden) != next_wave
 }
 
-pub fn make_plan(machines: [Machine], take start: Situation, edit forbidden: Forbidden) -> Plan {
+pub fn make_plan(
+  machines: [Machine],
+  take start: Situation,
+  edit forbidden: Forbidden,
+  horizon: Horizon = :whole_run,
+) -> Plan {
   claim succeeds == (Fleet.may_be_down never failed)
   claim if succeeds {
     every wave in result.waves {
@@ -85,12 +94,13 @@ pub fn make_plan(machines: [Machine], take start: Situation, edit forbidden: For
     invariant if waves.is_empty() { identical(situation, old start) }
 
     wave = pack_wave(candidates_for(machines, situation), situation, edit forbidden)
-    if wave.is_empty() { return Plan { waves, ending: situation } }
+    if wave.is_empty() { return Plan { waves, horizon, ending: situation } }
 
     spec earlier = situation.progress
     situation.suppose_done(wave)
     proof fewer_are_waiting(machines, earlier, situation.progress, wave[0])
     waves.push(wave)
+    if horizon is :next_wave { return Plan { waves, horizon, ending: situation } }
   }
 }
 
@@ -101,7 +111,7 @@ pub fn plan_alone(machine: Machine, take start: Situation, edit forbidden: Forbi
   // As in `pack_by_asking`, one set that's out of date casts doubt on the others.
   if Outage(start.down, forbidden).barred.has(machine.name) { forbidden = Forbidden() }
   start.suppose_done([machine])
-  Plan { waves: [[machine]], ending: start }
+  Plan { waves: [[machine]], horizon: :next_wave, ending: start }
 }
 
 fn Situation.suppose_done(edit self, wave: [Machine]) {

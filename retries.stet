@@ -4,7 +4,7 @@
 import ./fleet { Fleet }
 import ./forbidden { Forbidden }
 import ./machine { Machine }
-import ./planner { Plan, Situation, make_plan, plan_alone }
+import ./planner { Horizon, Plan, Situation, make_plan, plan_alone }
 import ./report { Report, final_report }
 
 // Without a limit, a tool that kept contradicting itself about one machine would hold up the rest.
@@ -17,6 +17,7 @@ pub fn next_step(
   machines: [Machine],
   setbacks: [Text],
   delay: Duration,
+  horizon: Horizon,
   now: Situation,
   edit forbidden: Forbidden,
 ) -> Step {
@@ -47,11 +48,11 @@ pub fn next_step(
   // next slowest, until the window has closed. So once that happens, a plan allows for the delay.
   if delay > 0s and any_ran_out_of_time(machines, setbacks, now.time_left) {
     later = Situation { ..now, time_left: now.time_left - delay }
-    cautious_plan = make_plan(eligible, later, edit forbidden)
+    cautious_plan = make_plan(eligible, later, edit forbidden, horizon)
     if not cautious_plan.waves.is_empty() { return :follow(cautious_plan) }
   }
 
-  plan = make_plan(eligible, now, edit forbidden)
+  plan = make_plan(eligible, now, edit forbidden, horizon)
   if not plan.waves.is_empty() { return :follow(plan) }
 
   // The report may find nothing in a machine's way, since it was set aside or the judge has just

@@ -13,6 +13,7 @@ import ./fleet {
   tool_never_failed, was_started,
 }
 import ./forbidden { Forbidden }
+import ./forecast { Forecast }
 import ./launch { launch, was_turned_away_alone }
 import ./machine { InvalidMachine, Machine, check_machines, is_valid_list }
 import ./outcome { is_attested }
@@ -195,6 +196,8 @@ fn run_waves(machines: [Machine], edit progress: Progress, edit forbidden: Forbi
   // it has the most to learn, so it isn't taken as a guide to the others.
   var left_at_first_retry = 0s
 
+  var forecast = Forecast()
+
   loop {
     // Each pass either starts a machine, or uses up one of a machine's tries.
     decreases (progress.count_waiting(machines), retries.tries_left(machines, setbacks))
@@ -209,7 +212,8 @@ fn run_waves(machines: [Machine], edit progress: Progress, edit forbidden: Forbi
     now = observe(edit progress)
     if setbacks.size <= 1 { left_at_first_retry = now.time_left }
     delay = left_at_first_retry - now.time_left
-    plan = match take retries.next_step(machines, setbacks, delay, now, edit forbidden) {
+    horizon = forecast.horizon(progress)
+    plan = match take retries.next_step(machines, setbacks, delay, horizon, now, edit forbidden) {
       :follow(plan) => plan
       :stop(report) => {
         prove report.agrees_with(machines, progress)
@@ -219,8 +223,9 @@ fn run_waves(machines: [Machine], edit progress: Progress, edit forbidden: Forbi
       }
     }
 
-    Fleet.announce(plan.waves)
-    is_partial = machines.any(machine => retries.is_set_aside(machine, setbacks))
+    Fleet.announce(forecast.revise(plan, now))
+    is_partial =
+      plan.horizon is :next_wave or machines.any(machine => retries.is_set_aside(machine, setbacks))
     spec waiting = progress.count_waiting(machines)
     spec first_setbacks = setbacks
     for position, wave in plan.waves {

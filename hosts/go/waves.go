@@ -57,7 +57,8 @@ type Job struct {
 	// Now, if it's set, is used in place of [time.Now].
 	Now func() time.Time
 	// OnPlan, if it's set, hears each of a run's plans for its remaining waves.
-	// An empty plan means that the run is ending.
+	// An empty plan means that the run is ending. To save time, a revision may only plan the next
+	// wave afresh, so the later ones can be out of date.
 	OnPlan func(waves [][]Machine)
 	// DefaultPolicy applies to each type that has no policy of its own.
 	DefaultPolicy Policy
