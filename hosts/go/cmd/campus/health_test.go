@@ -86,3 +86,12 @@ func TestAnOutsideMachineThatComesAndGoesTakesSecondsOfPlanning(t *testing.T) {
 		r.expectAllFinish(12 * time.Hour)
 	}
 }
+
+func TestMonitorsThatDisagreeLeaveTimeForEveryMachine(t *testing.T) {
+	for window, checking := range map[time.Duration]time.Duration{4 * time.Hour: time.Second, 12 * time.Hour: 0} {
+		r := newRestless(t, webPool(100, 2))
+		r.checking = checking
+		r.health = func() []string { return other1If(r.checks%2 == 0) }
+		r.expectAllFinish(window)
+	}
+}
