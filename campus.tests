@@ -30,6 +30,8 @@ pub data Campus {
   broken: List<Text> = [],
   // Whether the health check goes on showing those as up.
   health_lags: Bool = false,
+  // If there are any, these take turns to say what's offline, one for each health check.
+  monitors: List<List<Text>> = [],
   // Each health check uses up one of these.
   surprises: List<Surprise> = [],
   // And each wave uses up one of these, as it ends.
@@ -140,6 +142,11 @@ pub Campus is Fleet {
   fn down(edit self) -> List<Text> fails FleetError {
     @count_answer(:health_check)
     @remaining -= @checking_takes
+    if not @monitors.is_empty() {
+      @offline = @monitors.remove(0)
+      @monitors.push(@offline)
+    }
+
     if not @surprises.is_empty() { @undergo(@surprises.remove(0)) }
     @since_last_wave.push(Conditions { down: @really_down(), services: @services })
     @relapsed.extend(@offline.filter(name => @came_back.has(name)))

@@ -3,12 +3,24 @@
 import random
 import ./campus { Campus, Service, names, pool }
 import ./fleet { Fleet }
-import ./machine { names_of }
+import ./machine { Machine, names_of }
+import ./settings { Settings }
 import ./waves { run }
 
 with Fleet = Campus {}
 
 fn Campus.count_questions(self) -> Int { @answered.count(call => call == :question) }
+
+// The most waves in a row that were turned away, before the last of these machines started.
+fn Campus.most_retries_before(self, machines: [Machine]) -> Int {
+  last =
+    @restarted.find_last_where(wave => wave.any(machine => machines.has(machine))) else return 0
+
+  // A plan is announced after each such wave, with no restart since the plan before.
+  steps = @answered.filter(call => call is :announcement | :restart)
+  plans_by_wave = steps.split_where(call => call == :restart)[..last + 1]
+  plans_by_wave.map(plans => plans.size - 1).max() else panic("a wave has run")
+}
 
 test "however often health changes, a long run costs no more questions than a few steady ones" (
   seed: u64,
@@ -25,4 +37,36 @@ test "however often health changes, a long run costs no more questions than a fe
   _ = with Fleet = edit at_worst { run(machines) }
   expect report.outcomes.all(outcome => outcome.status == :finished)
   expect campus.count_questions() <= 3 * at_worst.count_questions()
+}
+
+test "whatever monitors disagree about, few retries hold up what could go by them all" (seed: u64) {
+  var rng = random.new(seed)
+  machines = List.filled_by(30, i => Machine { name: "m{i}", kind: "k{i % 2}", estimate: 5m })
+  others = names("other1 other2 other3")
+
+  // The trials can always go, so that a machine's own health and the judge settle whether it can.
+  unsure = names_of(machines[2..])
+  everything = Service { members: names_of(machines) + others, spare: 4 }
+  var campus = Campus {
+    settings: Settings { asks_operator: rng.below(2) == 0 },
+    services: [everything] + List.filled_by(rng.below(3), _ => {
+      Service { members: (unsure + others).filter(_ => rng.below(2) == 0), spare: 3 }
+    }),
+    monitors: List.filled_by(2 + rng.below(4), _ => {
+      List.filled_by(rng.below(4), i => if rng.below(3) == 0 {
+        unsure[rng.below(unsure.size)]
+      } else {
+        others[i]
+      })
+    }),
+  }
+
+  steady = machines.filter(machine => campus.monitors.all(down => {
+    not down.has(machine.name) and campus.is_available(down + [machine.name])
+  }))
+
+  settings = campus.settings
+  _ = with Fleet = edit campus { run(machines, settings) }
+  expect steady.all(machine => campus.came_back.has(machine.name))
+  expect campus.most_retries_before(steady) <= 2
 }
