@@ -33,9 +33,11 @@ None.
 - If the judge refuses the machines that are already down, by themselves, everything is blocked, even in other services. A judge that wants work to go on has to allow that.
 - A machine that the judge refuses by itself can be blocked, though it would be allowed with a partner.
 - A machine that's both blocked and out of time is reported as blocked.
+- After two waves in a row are turned away, a run is *wary*. It plans one wave at a time, of machines that could go by each of its last six health checks. If there are none, it goes by the latest alone.
+- A run stays wary until it has run a wave, and its waves' estimates add up to ten times what its retries took. That's counted from the health check after the first wave in a row that was turned away.
 - If waves are turned away twice for one machine, with no wave run in between, it's set aside until another wave has run. If no other wave can start, it gets a last try by itself. If that's turned away too, and nothing then stands in its way, it's postponed as unsettled.
 - A plan is revised after a failed restart or a wave that's turned away. If the health check or the time changes, it's only revised once that would change its next wave, so the later waves that `OnPlan` last heard can be out of date.
-- A revision plans the whole run afresh after a failed restart, or if that keeps the planned waves that the run has thrown away to 32 in all. Otherwise the run plans one wave at a time. `OnPlan` then hears that wave, followed by what's left of the last whole plan, without the machines that are down or held back by a trial or a halt.
+- Unless the run is wary, a revision plans the whole run afresh after a failed restart, or if that keeps the planned waves that the run has thrown away to 32 in all. Otherwise the run plans one wave at a time. `OnPlan` then hears that wave, followed by what's left of the last whole plan, without the machines that are down or held back by a trial or a halt.
 - If two or more waves in a row are turned away, and one of them for time, the next plan takes the time that those retries cost off the window. A machine that only just fits can lose its place by that, unless no other could go.
 - Before a run ends, the judge is asked again about each machine that it refused. If it now allows one, that gets a wave of its own, and the run goes on.
 - If the judge lets a machine into a plan although a learned set ruled it out, every learned set is forgotten. Until then, a set that's out of date can make waves smaller.

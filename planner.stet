@@ -35,6 +35,13 @@ pub spec fn Situation.rules_out(self, machine: Machine) -> Bool {
     or was_refused_alone(machine.name, @down)
 }
 
+// Each wave has at least one of these machines, and no others.
+pub spec fn Plan.is_drawn_from(self, machines: [Machine]) -> Bool {
+  every wave in @waves {
+    not wave.is_empty() and every machine in wave { machines.has(machine) }
+  }
+}
+
 // Whether it's time for a new plan, once the wave at `position` has run. A plan costs many
 // questions, so unless a restart failed, it stands for as long as its next wave would be the same.
 pub fn Plan.is_overtaken(
@@ -112,6 +119,18 @@ pub fn plan_alone(machine: Machine, take start: Situation, edit forbidden: Forbi
   if Outage(start.down, forbidden).barred.has(machine.name) { forbidden = Forbidden() }
   start.suppose_done([machine])
   Plan { waves: [[machine]], horizon: :next_wave, ending: start }
+}
+
+// Plans one wave that could go by each of the latest health checks, if there is one.
+pub fn plan_steady_wave(machines: [Machine], take start: Situation) -> Plan? {
+  claim succeeds == (Fleet.may_be_down never failed)
+  claim if succeeds and result is some(plan) { plan.is_drawn_from(machines) }
+
+  wave = pack_steady_wave(candidates_for(machines, start), start.progress)
+  if wave.is_empty() { return none }
+
+  start.suppose_done(wave)
+  Plan { waves: [wave], horizon: :next_wave, ending: start }
 }
 
 fn Situation.suppose_done(edit self, wave: [Machine]) {
@@ -236,4 +255,47 @@ fn pack_by_asking(
   }
 
   wave
+}
+
+// Takes each candidate that could join those before it by every recent health check. That's a
+// question for each check, so candidates are offered in batches, which double until one is refused.
+fn pack_steady_wave(candidates: [Machine], progress: Progress) -> List<Machine> {
+  claim succeeds == (Fleet.may_be_down never failed)
+  claim if succeeds {
+    every machine in result { candidates.has(machine) }
+  }
+
+  outages = progress.recent_outages()
+  ever_down = Set.of(outages.flat_map(down => down.keys()))
+  var wave = List<Machine>(), position = 0, batch_size = 1
+  while position < candidates.size {
+    decreases (candidates.size - position, batch_size)
+
+    batch = candidates[position..].first_items(batch_size)
+    approved = wave.size
+    for machine in batch {
+      if progress.may_join(machine, wave, ever_down) { wave.push(machine) }
+    }
+
+    if wave.size == approved or is_allowed_with_each(wave, outages) {
+      position += batch.size
+      batch_size = 2 * batch.size
+    } else {
+      wave.truncate(approved)
+      if batch_size == 1 { position += 1 }
+      batch_size = 1
+    }
+  }
+
+  wave
+}
+
+fn is_allowed_with_each(wave: [Machine], outages: [Set<Text>]) -> Bool {
+  claim succeeds == (Fleet.may_be_down never failed)
+
+  for down in outages {
+    if not Fleet.may_be_down(outage_during(wave, down)) { return false }
+  }
+
+  true
 }

@@ -6,6 +6,9 @@ import ./machine { Machine, are_names_of, has_distinct_names, names_of }
 import ./outcome { Obstacle, Status, is_attested }
 import ./settings { Settings }
 
+// That's the checks of two tries at a wave, or of three if there's no operator.
+const recent_check_count = 6
+
 pub type Progress {
   // Each machine whose restart has begun, by its name.
   pub readonly started: Map<Text, Status> = Map(),
@@ -13,6 +16,8 @@ pub type Progress {
   pub readonly trials: Map<Text, Text> = Map(),
   pub readonly waves: List<List<Text>> = [],
   pub readonly containment: Containment,
+  // What the latest health checks reported, newest first.
+  recent_checks: List<List<Text>> = [],
 }
   claim every name: Text { not @containment.fates.has(name) or @started.has(name) }
   claim every _, status in @started { not status.is_untouched() }
@@ -74,7 +79,16 @@ pub fn Progress.end(edit self, wave: [Machine], results: [RestartResult]) {
 pub fn Progress.check_health(edit self) -> Set<Text> {
   reported = Fleet.down()
   @containment.hear_health(reported)
+  @recent_checks.insert(0, reported)
+  @recent_checks.truncate(recent_check_count)
   @counted_as_down(reported)
+}
+
+// Lists what would count as down by each of the latest health checks, without repeats.
+pub fn Progress.recent_outages(self) -> List<Set<Text>> {
+  var outages = List<Set<Text>>()
+  for reported in @recent_checks { _ = outages.push_unique(@counted_as_down(reported)) }
+  outages
 }
 
 pub fn status_after(restart: RestartResult) -> Status {

@@ -1,10 +1,11 @@
 // Plans around the machines that keep getting waves turned away. Each such wave is a setback, which
 // is listed by the name of the machine that stood in its way.
 
+import ./caution { Caution }
 import ./fleet { Fleet }
 import ./forbidden { Forbidden }
 import ./machine { Machine }
-import ./planner { Horizon, Plan, Situation, make_plan, plan_alone }
+import ./planner { Horizon, Plan, Situation, plan_alone }
 import ./report { Report, final_report }
 
 // Without a limit, a tool that kept contradicting itself about one machine would hold up the rest.
@@ -17,6 +18,7 @@ pub fn next_step(
   machines: [Machine],
   setbacks: [Text],
   delay: Duration,
+  caution: Caution,
   horizon: Horizon,
   now: Situation,
   edit forbidden: Forbidden,
@@ -48,11 +50,11 @@ pub fn next_step(
   // next slowest, until the window has closed. So once that happens, a plan allows for the delay.
   if delay > 0s and any_ran_out_of_time(machines, setbacks, now.time_left) {
     later = Situation { ..now, time_left: now.time_left - delay }
-    cautious_plan = make_plan(eligible, later, edit forbidden, horizon)
+    cautious_plan = caution.plan(eligible, later, edit forbidden, horizon)
     if not cautious_plan.waves.is_empty() { return :follow(cautious_plan) }
   }
 
-  plan = make_plan(eligible, now, edit forbidden, horizon)
+  plan = caution.plan(eligible, now, edit forbidden, horizon)
   if not plan.waves.is_empty() { return :follow(plan) }
 
   // The report may find nothing in a machine's way, since it was set aside or the judge has just

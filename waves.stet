@@ -6,6 +6,7 @@ must not panic
 // A run ends whatever the tool answers, even if its clock stands still.
 must terminate
 
+import ./caution { Caution }
 import ./containment { Containment, respects_limits }
 import ./fleet {
   Fleet, all_were_answered, approval_counts_failures, has_failed, is_confirmed, kind_came_back,
@@ -196,7 +197,7 @@ fn run_waves(machines: [Machine], edit progress: Progress, edit forbidden: Forbi
   // it has the most to learn, so it isn't taken as a guide to the others.
   var left_at_first_retry = 0s
 
-  var forecast = Forecast()
+  var forecast = Forecast(), caution = Caution()
 
   loop {
     // Each pass either starts a machine, or uses up one of a machine's tries.
@@ -213,7 +214,8 @@ fn run_waves(machines: [Machine], edit progress: Progress, edit forbidden: Forbi
     if setbacks.size <= 1 { left_at_first_retry = now.time_left }
     delay = left_at_first_retry - now.time_left
     horizon = forecast.horizon(progress)
-    plan = match take retries.next_step(machines, setbacks, delay, horizon, now, edit forbidden) {
+    step = retries.next_step(machines, setbacks, delay, caution, horizon, now, edit forbidden)
+    plan = match take step {
       :follow(plan) => plan
       :stop(report) => {
         prove report.agrees_with(machines, progress)
@@ -264,6 +266,7 @@ fn run_waves(machines: [Machine], edit progress: Progress, edit forbidden: Forbi
           not retries.is_out_of_tries(machine, setbacks) or was_turned_away_alone(machine.name)
         }
 
+        caution.hear_setback()
         setbacks.push(name)
         prove every machine in machines {
           not retries.is_out_of_tries(machine, setbacks) or was_turned_away_alone(machine.name)
@@ -277,6 +280,8 @@ fn run_waves(machines: [Machine], edit progress: Progress, edit forbidden: Forbi
       prove progress.is_record_since(old progress)
       prove progress.containment.is_current(machines, settings)
       proof fewer_are_waiting(machines, earlier, progress, wave[0])
+
+      caution.hear_restart(wave, delay)
 
       // A machine that was set aside gets another chance in the next plan.
       setbacks.clear()
