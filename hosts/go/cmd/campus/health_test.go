@@ -2,6 +2,9 @@ package main
 
 import (
 	"context"
+	"fmt"
+	"slices"
+	"strings"
 	"testing"
 	"time"
 
@@ -14,6 +17,7 @@ type restless struct {
 	health            func() []string
 	checking, judging time.Duration
 	checks, wavesRun  int
+	latestYes         []waves.Machine
 }
 
 func newRestless(t *testing.T, c *campus) *restless {
@@ -49,6 +53,12 @@ func (r *restless) MayBeDown(ctx context.Context, outage []string) (bool, error)
 
 func (r *restless) Restart(ctx context.Context, wave []waves.Machine) ([]error, error) {
 	r.wavesRun++
+	if r.confirm != nil && !slices.Equal(wave, r.latestYes) {
+		r.t.Errorf("wave %d isn't the one that got the latest yes", r.wavesRun)
+	}
+	if slices.ContainsFunc(wave, func(m waves.Machine) bool { return slices.Contains(r.down, m.Name) }) {
+		r.t.Errorf("wave %d has a machine that's down", r.wavesRun)
+	}
 	return r.auditor.Restart(ctx, wave)
 }
 
@@ -94,4 +104,44 @@ func TestMonitorsThatDisagreeLeaveTimeForEveryMachine(t *testing.T) {
 		r.health = func() []string { return other1If(r.checks%2 == 0) }
 		r.expectAllFinish(window)
 	}
+}
+
+// labOnTurn counts its turns from 0, and goes from lab2 to lab240 and round again.
+func labOnTurn(turn int) []string { return []string{fmt.Sprint("lab", 2+turn%239)} }
+
+func campusWithOneLabDown(t *testing.T) *restless {
+	r := newRestless(t, newCampus())
+	start := r.now
+	r.checking, r.judging = time.Second, 100*time.Millisecond
+	r.health = func() []string { return labOnTurn(int(r.now.Sub(start) / (30 * time.Second))) }
+	return r
+}
+
+func (r *restless) expectEveryServerAndLabs(fewestLabs int) {
+	finished := r.run(4 * time.Hour)
+	servers := slices.DeleteFunc(slices.Clone(finished), func(name string) bool { return strings.HasPrefix(name, "lab") })
+	if labs := len(finished) - len(servers); len(servers) != 160 || labs < fewestLabs {
+		r.t.Errorf("%d labs and %d other servers finished", labs, len(servers))
+	}
+}
+
+func TestOneLabDownAtATimeDoesNotStallTheCampus(t *testing.T) {
+	campusWithOneLabDown(t).expectEveryServerAndLabs(235)
+}
+
+func TestOneLabDownAtATimeDoesNotWasteEveryYes(t *testing.T) {
+	r := campusWithOneLabDown(t)
+	r.confirm = func(_ context.Context, wave []waves.Machine) (bool, error) {
+		r.now = r.now.Add(time.Minute)
+		r.latestYes = wave
+		return true, nil
+	}
+	r.expectEveryServerAndLabs(0)
+}
+
+func TestAnotherLabDownAtEachCheckDoesNotStallTheCampus(t *testing.T) {
+	r := newRestless(t, newCampus())
+	r.checking = 5 * time.Second
+	r.health = func() []string { return labOnTurn(r.checks - 1) }
+	r.expectEveryServerAndLabs(235)
 }
