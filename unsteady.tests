@@ -70,3 +70,41 @@ test "whatever monitors disagree about, few retries hold up what could go by the
   expect steady.all(machine => campus.came_back.has(machine.name))
   expect campus.most_retries_before(steady) <= 2
 }
+
+test "labs that go down one after another hold up no server, whatever their types" (seed: u64) {
+  var rng = random.new(seed)
+  webs = pool("web", 20)
+  kind_count = [1, 3, 60][rng.below(3)]
+  labs =
+    List.filled_by(60, i => Machine { name: "lab{i}", kind: "k{i % kind_count}", estimate: 5m })
+  var machines = labs + webs
+  if rng.below(2) == 0 { rng.shuffle(edit machines) }
+  if rng.below(3) == 0 {
+    machines = [webs[0]] + machines.filter(machine => machine != webs[0])
+    for edit machine in machines { machine.kind = "web" }
+  }
+
+  var rota = names_of(labs)
+  if rng.below(2) == 0 { rng.shuffle(edit rota) }
+  settings = Settings { asks_operator: rng.below(2) == 0 }
+  var campus = Campus {
+    settings,
+    services: [Service { members: names_of(webs), spare: 5 }],
+    remaining: 2h,
+    monitors: rota.chunks(1 + rng.below(3)).map(down => copy down),
+    checking_takes: 5s,
+    judging_takes: 100ms,
+    confirming_takes: 1m,
+  }
+
+  report = with Fleet = edit campus { run(machines, settings) }
+  expect webs.all(machine => campus.came_back.has(machine.name))
+  expect campus.most_retries_before(webs) <= if settings.asks_operator { 12 } else { 2 }
+
+  // With no yes to wait for, a lab is only left out if it or its trial is down at the very end.
+  if not settings.asks_operator {
+    expect report.outcomes.all(
+      outcome => outcome.status is :finished | :blocked(:already_down | :trial_down(_))
+    )
+  }
+}
