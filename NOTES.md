@@ -17,6 +17,8 @@ None.
 11. After a no, nothing more is restarted, and the operator isn't asked again.
 12. A machine is called declined only if the operator said no.
 13. If the restart step changes the names or the order of its list, no result of that wave is believed, and nothing more is restarted.
+14. Health that keeps changing doesn't make a run spend its window on retries, while machines wait that could safely go by every answer.
+15. A wave that's been cut down or tried again still passes every check just before it starts, and in a job that asks, it has a yes to exactly its machines.
 
 ## Other rules
 - Every rule is about one run, since the library saves nothing. In the next window, each type gets a new trial, and has no sound machines or casualties.
@@ -28,7 +30,7 @@ None.
 - A failure after a type's trial doesn't hold back the type, unless a limit halts it.
 - A negative number is an error even in a policy for a type that isn't in the job.
 - A casualty limit doesn't make a wave smaller, so one wave can take the casualties past it.
-- If a wave's own health check shows a relapse that makes the wave too large, or halts any of it, the whole wave is turned away and planned again.
+- If a wave's own health check rules out any of its machines, as when one is down or a relapse makes the wave too large, the whole wave is turned away and planned again. But a wary run (see below) cuts those machines out, and goes on to the other checks. It never cuts a wave after the operator's yes, and `OnPlan` doesn't hear of a cut.
 - A run never waits for a machine to recover. It ends as soon as no wave can start.
 - If the judge refuses the machines that are already down, by themselves, everything is blocked, even in other services. A judge that wants work to go on has to allow that.
 - A machine that the judge refuses by itself can be blocked, though it would be allowed with a partner.

@@ -11,13 +11,16 @@ import ./progress { Progress }
 // A wave that's turned away names one machine that stood in its way.
 pub type Launch = ran | turned_away(Text) | declined
 
+// What a round of checks says of a wave.
+type Verdict = approved(List<Machine>) | objection(Text)
+
 // Since a wave last ran, a wave of just this machine has been turned away.
 pub spec fn was_turned_away_alone(name: Text) -> Bool {
-  has_lone_setback(name) and after launch(_, _) returned :ran { has_lone_setback(name) }
+  has_lone_setback(name) and after launch(_, _, _) returned :ran { has_lone_setback(name) }
 }
 
 spec fn has_lone_setback(name: Text) -> Bool {
-  any launch(wave, _) returned :turned_away(_) { wave.size == 1 and wave[0].name == name }
+  any launch(wave, _, _) returned :turned_away(_) { wave.size == 1 and wave[0].name == name }
 }
 
 // A wave's rounds of checks count from 1, and asking the operator ends one.
@@ -29,11 +32,20 @@ spec fn is_round_complete() -> Bool {
     and Fleet.time_left.calls.size == current_round()
 }
 
-pub fn launch(wave: [Machine], edit progress: Progress) -> Launch uses Fleet {
-  require not wave.is_empty()
+spec fn is_cut_from(wave: [Machine], planned: [Machine], may_cut: Bool) -> Bool {
+  not wave.is_empty()
+    and (may_cut or wave == planned)
+    and every machine in wave { planned.has(machine) }
+}
+
+// With `may_cut`, the wave goes without any machines that its first health check rules out.
+pub fn launch(planned: [Machine], edit progress: Progress, may_cut: Bool = false) -> Launch
+    uses Fleet {
+  require not planned.is_empty()
 
   // One set of checks starts one wave.
-  claim before Fleet.restart(started) { started == wave and Fleet.restart.calls.size == 0 }
+  claim before Fleet.restart(_) { Fleet.restart.calls.size == 0 }
+  claim before Fleet.restart(wave) { is_cut_from(wave, planned, may_cut) }
 
   // Any call to the tool may be slow. So a restart directly follows one health check, one question
   // and one look at the time, in that order. If the operator is asked, that follows such a round of
@@ -57,16 +69,16 @@ pub fn launch(wave: [Machine], edit progress: Progress) -> Launch uses Fleet {
   // In a job that asks, and only there, a wave needs a yes of its own.
   spec asks_operator = (old progress).containment.settings.asks_operator
   claim before Fleet.confirm(asked) {
-    asks_operator and asked == wave and Fleet.confirm never called
+    asks_operator and is_cut_from(asked, planned, may_cut) and Fleet.confirm never called
   }
 
-  claim before Fleet.restart(started) { not asks_operator or is_confirmed(started) }
+  claim before Fleet.restart(wave) { not asks_operator or is_confirmed(wave) }
   claim before Fleet.restart(_) { not operator_said_no() }
   claim operator_said_no() == (succeeds and result is :declined)
 
   // The judge's latest answer approved an outage that has the whole wave in it, with every machine
   // that the health check reported, and every one whose restart failed.
-  claim before Fleet.restart(_) {
+  claim before Fleet.restart(wave) {
     last Fleet.down returned reported
       and last Fleet.may_be_down(outage) returned true
       and wave.all(machine => outage.has(machine.name))
@@ -77,7 +89,7 @@ pub fn launch(wave: [Machine], edit progress: Progress) -> Launch uses Fleet {
   }
 
   // It has no others, since a judge needn't allow each part of an outage that it allows.
-  claim before Fleet.restart(_) {
+  claim before Fleet.restart(wave) {
     last Fleet.down returned reported
       and last Fleet.may_be_down(outage) returned true
       and every name in outage {
@@ -88,43 +100,43 @@ pub fn launch(wave: [Machine], edit progress: Progress) -> Launch uses Fleet {
   }
 
   // No machine is restarted while it's reported down.
-  claim before Fleet.restart(_) {
+  claim before Fleet.restart(wave) {
     last Fleet.down returned reported and wave.all(machine => not reported.has(machine.name))
   }
 
   // Nor is it while its type's trial is.
-  claim before Fleet.restart(_) {
+  claim before Fleet.restart(wave) {
     last Fleet.down returned reported and every machine in wave {
       if (old progress).trials.get(machine.kind) is some(trial) { not reported.has(trial) }
     }
   }
 
   // Each machine's estimate fits in the time that was left after the judge had answered.
-  claim before Fleet.restart(_) {
+  claim before Fleet.restart(wave) {
     last Fleet.time_left returned left and wave.all(machine => machine.estimate <= left)
   }
 
   // The wave is within its limits, by all that was heard up to and including that health check.
-  claim before Fleet.restart(started) {
+  claim before Fleet.restart(wave) {
     any heard: Containment {
-      heard.has_only_heard_since((old progress).containment) and heard.allows(started)
+      heard.has_only_heard_since((old progress).containment) and heard.allows(wave)
     }
   }
 
   // A wave is only turned away if one of the checks failed.
   claim if succeeds and result is :turned_away(_) {
-    not (old progress).allows(wave)
-      or not progress.containment.allows(wave)
+    not (old progress).allows(planned)
+      or not progress.containment.allows(planned)
       or Fleet.may_be_down returned false
-      or (last Fleet.time_left returned left and any machine in wave { machine.estimate > left })
-      or (last Fleet.down returned reported and any machine in wave {
+      or (last Fleet.time_left returned left and any machine in planned { machine.estimate > left })
+      or (last Fleet.down returned reported and any machine in planned {
         reported.has(machine.name)
           or ((old progress).trials.get(machine.kind) is some(trial) and reported.has(trial))
       })
   }
 
   // The rules about a whole run, in waves.stet, follow from these.
-  claim before Fleet.restart(started) { (old progress).allows(started) }
+  claim before Fleet.restart(wave) { (old progress).allows(wave) }
   claim before Fleet.restart(_) {
     every name: Text { not has_failed(name) }
   }
@@ -139,29 +151,34 @@ pub fn launch(wave: [Machine], edit progress: Progress) -> Launch uses Fleet {
 
   claim every kind, trial in progress.trials {
     (old progress).trials.has(kind)
-      or any machine in wave { machine.kind == kind and machine.name == trial }
+      or any machine in planned { machine.kind == kind and machine.name == trial }
   }
 
   claim succeeds == tool_never_failed()
   claim if succeeds {
     match result {
-      :ran =>
-        Fleet.restart.calls.size == 1 and (old progress).allows(wave) and progress.has_begun(wave)
+      :ran => last Fleet.restart(wave) returned _
+        and is_cut_from(wave, planned, may_cut)
+        and (old progress).allows(wave)
+        and progress.has_begun(wave)
       :turned_away(name) => progress.has_only_heard_since(old progress)
         and Fleet.restart.calls.size == 0
-        and any machine in wave { machine.name == name }
+        and any machine in planned { machine.name == name }
       :declined => progress.has_only_heard_since(old progress) and Fleet.restart.calls.size == 0
     }
   }
 
-  // The operator is only asked about a wave that could go. But the answer may take any time, so the
-  // checks are made again after it.
-  if progress.containment.settings.asks_operator {
-    if find_objection(wave, edit progress) is some(name) { return :turned_away(name) }
-    if not Fleet.confirm(wave) { return :declined }
+  wave = match take check_wave(planned, edit progress, may_cut) {
+    :approved(wave) => wave
+    :objection(name) => return :turned_away(name)
   }
 
-  if find_objection(wave, edit progress) is some(name) { return :turned_away(name) }
+  // The operator is only asked about a wave that could go. But the answer may take any time, so the
+  // checks are made again after it. A yes is to exactly these machines, so none can be cut then.
+  if progress.containment.settings.asks_operator {
+    if not Fleet.confirm(wave) { return :declined }
+    if check_wave(wave, edit progress) is :objection(name) { return :turned_away(name) }
+  }
 
   prove progress.allows(wave)
   spec checked = progress.containment
@@ -195,47 +212,57 @@ pub fn launch(wave: [Machine], edit progress: Progress) -> Launch uses Fleet {
 }
 
 // Makes each of a wave's checks. If one fails, it returns the name of a machine that's in the way.
-fn find_objection(wave: [Machine], edit progress: Progress) -> Text? {
-  require not wave.is_empty()
+fn check_wave(planned: [Machine], edit progress: Progress, may_cut: Bool = false) -> Verdict {
+  require not planned.is_empty()
   claim progress.has_only_heard_since(old progress)
   claim succeeds == tool_never_failed()
   claim if succeeds {
     match result {
-      none => progress.allows(wave) and progress.containment.allows(wave)
-      some(name) => any machine in wave { machine.name == name }
+      :approved(wave) => is_cut_from(wave, planned, may_cut)
+        and progress.allows(wave)
+        and progress.containment.allows(wave)
+      :objection(name) => any machine in planned { machine.name == name }
     }
   }
 
-  claim if succeeds and result is none {
+  claim if succeeds and result is :approved(wave) {
     last Fleet.down returned reported and wave.all(machine => not reported.has(machine.name))
   }
 
-  claim if succeeds and result is none {
+  claim if succeeds and result is :approved(_) {
     last Fleet.may_be_down(outage) returned true and every name: Text {
       if progress.started.get(name) is some(:failed(_)) { outage.has(name) }
     }
   }
 
-  claim if succeeds and result is none {
+  claim if succeeds and result is :approved(wave) {
     last Fleet.down returned reported and every machine in wave {
       if progress.trials.get(machine.kind) is some(trial) { not reported.has(trial) }
     }
   }
 
   down = progress.check_health()
-  for position, machine in wave {
-    invariant progress.containment.allows(wave[..position])
+  var wave = List<Machine>()
+  for position, machine in planned {
+    invariant progress.allows(wave) and progress.containment.allows(wave)
+    invariant may_cut or wave == planned[..position]
 
-    proof each_has_room(progress.containment, wave, position)
+    proof each_has_room(progress.containment, planned, position)
 
-    if not progress.may_join(machine, wave[..position], down) { return machine.name }
+    if progress.may_join(machine, wave, down) {
+      wave.push(machine)
+    } else if not may_cut {
+      return :objection(machine.name)
+    }
   }
 
+  if wave.is_empty() { return :objection(planned[0].name) }
   if not Fleet.may_be_down(outage_during(wave, down)) {
-    return wave[shortest_refused(names_of(wave), down.keys()) - 1].name
+    return :objection(wave[shortest_refused(names_of(wave), down.keys()) - 1].name)
   }
 
   // The time is read last, since the health check and the judge may be slow.
   time_left = Fleet.time_left()
-  wave.first_where(machine => machine.estimate > time_left)?.name
+  late = wave.first_where(machine => machine.estimate > time_left) else return :approved(wave)
+  :objection(late.name)
 }

@@ -45,3 +45,21 @@ test "results that don't match the wave confirm nothing" {
 
   expect progress.started.values() == [:unconfirmed, :unconfirmed]
 }
+
+test "a wave that may be cut goes without what's down, and the judge is asked about the rest" {
+  Fleet.offline = names("b1")
+  var progress = Progress()
+  expect launch(servers("a1 b1 c1"), edit progress, may_cut: true) == :ran
+  expect Fleet.answered == [:health_check, :question, :clock, :restart]
+  expect progress.waves == [names("a1 c1")] and not progress.trials.has("b")
+  expect launch(servers("b1"), edit progress, may_cut: true) == :turned_away("b1")
+}
+
+test "a wave is only cut before the operator is asked" {
+  Fleet.settings.asks_operator = true
+  Fleet.offline = names("b1")
+  Fleet.surprises_while_asking = [:crash("c1")]
+  var progress = Progress([], Fleet.settings)
+  expect launch(servers("a1 b1 c1"), edit progress, may_cut: true) == :turned_away("c1")
+  expect show(Fleet.asked) == "a1 c1" and Fleet.restart never called
+}

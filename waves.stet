@@ -254,7 +254,7 @@ fn run_waves(machines: [Machine], edit progress: Progress, edit forbidden: Forbi
       prove wave.size == 1
         or every machine in wave { not retries.is_on_last_try(machine.name, setbacks) }
       spec earlier = progress
-      attempt = launch(wave, edit progress)
+      attempt = launch(wave, edit progress, may_cut: caution.is_wary())
       if attempt is :declined { return end_as_declined(machines, progress, forbidden) }
       if attempt is :turned_away(name) {
         prove lists_restarts(progress.waves)
