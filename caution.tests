@@ -1,6 +1,5 @@
-import ./campus { Campus, Service, names, pool, servers, service, show }
+import ./campus { Campus, Service, Surprise, names, pool, service, show }
 import ./machine { names_of }
-import ./settings { Settings }
 import ./waves { run }
 
 with Fleet = Campus {}
@@ -43,4 +42,26 @@ test "a wary run's waves are full again once six health checks have agreed" {
   Fleet.surprises = ["", "", "", "other1", "", "other1", ""].map(down => :only_down(names(down)))
   _ = run(pool("web", 8))
   expect show(Fleet.restarted) == "web1 | web2 | web3 | web4 | web5 web6 | web7 web8"
+}
+
+// As the operator decides on each wave in turn, one of these becomes the only machine that's down.
+fn blips(words: Str) -> List<Surprise> { names(words).map(name => :only_down([name])) }
+
+test "a type that has cost a wary run two yeses waits until the others are done" {
+  Fleet.settings.asks_operator = true
+  Fleet.confirming_takes = 1m
+  Fleet.services = [pool_with_others(3, spare: 1)]
+  Fleet.surprises_while_asking = blips("printer lab2 lab3 lab4 lab5 printer")
+  _ = run(pool("lab", 6) + pool("web", 3), Fleet.settings)
+  expect show(Fleet.asked[3..5]) == "lab4 lab5 lab6 web2 | lab5 lab6 web2"
+  expect show(Fleet.restarted) == "lab1 web1 | web2 | web3 | lab6 | lab2 lab3 lab4 lab5"
+  expect Fleet.asked[5..] == Fleet.restarted[1..]
+}
+
+test "from a wary run's third miss, it tries the half without the machine that was in the way" {
+  Fleet.settings.asks_operator = true
+  Fleet.surprises_while_asking = blips("printer a2 a3 a4 a5 a6 a13 printer")
+  report = run(pool("a", 13), Fleet.settings)
+  expect show(Fleet.asked[5..8]) == "a6 a7 a8 a9 a10 a11 a12 a13 | a10 a11 a12 a13 | a10 a11"
+  expect report.waves.map(wave => wave.size) == [1, 2, 10]
 }

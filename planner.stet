@@ -117,18 +117,21 @@ pub fn plan_alone(machine: Machine, take start: Situation, edit forbidden: Forbi
 
   // As in `pack_by_asking`, one set that's out of date casts doubt on the others.
   if Outage(start.down, forbidden).barred.has(machine.name) { forbidden = Forbidden() }
-  start.suppose_done([machine])
-  Plan { waves: [[machine]], horizon: :next_wave, ending: start }
+  plan_of_one_wave([machine], start)
 }
 
 // Plans one wave that could go by each of the latest health checks, if there is one.
-pub fn plan_steady_wave(machines: [Machine], take start: Situation) -> Plan? {
+pub fn plan_steady_wave(machines: [Machine], start: Situation) -> Plan? {
   claim succeeds == (Fleet.may_be_down never failed)
   claim if succeeds and result is some(plan) { plan.is_drawn_from(machines) }
 
   wave = pack_steady_wave(candidates_for(machines, start), start.progress)
   if wave.is_empty() { return none }
 
+  plan_of_one_wave(wave, start)
+}
+
+fn plan_of_one_wave(wave: [Machine], take start: Situation) -> Plan {
   start.suppose_done(wave)
   Plan { waves: [wave], horizon: :next_wave, ending: start }
 }

@@ -18,6 +18,8 @@ pub type Progress {
   pub readonly containment: Containment,
   // What the latest health checks reported, newest first.
   recent_checks: List<List<Text>> = [],
+  // Each machine that any health check has reported.
+  pub readonly ever_reported: Set<Text> = Set(),
 }
   claim every name: Text { not @containment.fates.has(name) or @started.has(name) }
   claim every _, status in @started { not status.is_untouched() }
@@ -79,6 +81,7 @@ pub fn Progress.end(edit self, wave: [Machine], results: [RestartResult]) {
 pub fn Progress.check_health(edit self) -> Set<Text> {
   reported = Fleet.down()
   @containment.hear_health(reported)
+  @ever_reported.extend(reported)
   @recent_checks.insert(0, reported)
   @recent_checks.truncate(recent_check_count)
   @counted_as_down(reported)

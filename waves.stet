@@ -266,7 +266,7 @@ fn run_waves(machines: [Machine], edit progress: Progress, edit forbidden: Forbi
           not retries.is_out_of_tries(machine, setbacks) or was_turned_away_alone(machine.name)
         }
 
-        caution.hear_setback()
+        caution.hear_setback(wave, name)
         setbacks.push(name)
         prove every machine in machines {
           not retries.is_out_of_tries(machine, setbacks) or was_turned_away_alone(machine.name)
