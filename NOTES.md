@@ -36,7 +36,7 @@ None.
 - A machine that the judge refuses by itself can be blocked, though it would be allowed with a partner.
 - A machine that's both blocked and out of time is reported as blocked.
 - After two waves in a row are turned away, a run is *wary*. It plans one wave at a time, of machines that could go by each of its last six health checks. If there are none, it goes by the latest alone.
-- A run stays wary until it has run a wave, and its waves' estimates add up to ten times what its retries took. That's counted from the health check after the first wave in a row that was turned away.
+- A run stays wary until it has run a wave, and its waves' estimates add up to 50 times what its retries took. That's counted from the health check after the first wave in a row that was turned away.
 - Once two waves have been turned away while a run is wary, a machine gets one mark if it has ever been listed as down, and one if its type stood in the way of two of those waves. It waits for as long as any with fewer marks can go, so it can lose its place as a trial. From the third such wave on, the next try is the half of that wave without the machine that stood in its way. All this is forgotten when the run stops being wary.
 - If waves are turned away twice for one machine, with no wave run in between, it's set aside until another wave has run. If no other wave can start, it gets a last try by itself. If that's turned away too, and nothing then stands in its way, it's postponed as unsettled.
 - A plan is revised after a failed restart or a wave that's turned away. If the health check or the time changes, it's only revised once that would change its next wave, so the later waves that `OnPlan` last heard can be out of date.

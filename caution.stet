@@ -12,7 +12,7 @@ const setbacks_until_wary = 2
 
 // Wary waves can be smaller, which costs time too. So a run only stays wary until it has spent this
 // many times as long on waves as it did on the retries.
-const restart_to_retry_ratio = 10
+const restart_to_retry_ratio = 50
 
 // A miss is a wave that's turned away although the run was wary. One may be bad luck, but more
 // suggest that another machine goes down each time, which recent health checks can't foresee.

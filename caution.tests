@@ -26,9 +26,9 @@ test "machines that one monitor rules out don't take the places of those that ca
   expect show(Fleet.restarted) == "web1 | web6 web7"
 }
 
-test "a run stays wary for ten times as long as its retries took" {
-  // A retry takes two checks, so one wave makes up for it, or four if a check takes a minute.
-  (checking_takes, retries) = each((0s, 16), (15s, 16), (1m, 4))
+test "a run stays wary for 50 times as long as its retries took" {
+  // A retry takes two checks, so one wave makes up for it, or four if a check takes 12 seconds.
+  (checking_takes, retries) = each((0s, 16), (3s, 16), (12s, 4))
   Fleet.checking_takes = checking_takes
   Fleet.services = [pool_with_others(10, spare: 2)]
   Fleet.monitors = [[], names("other1")]

@@ -268,7 +268,7 @@ fn pack_steady_wave(candidates: [Machine], progress: Progress) -> List<Machine> 
     every machine in result { candidates.has(machine) }
   }
 
-  outages = progress.recent_outages()
+  var outages = progress.recent_outages()
   ever_down = Set.of(outages.flat_map(down => down.keys()))
   var wave = List<Machine>(), position = 0, batch_size = 1
   while position < candidates.size {
@@ -280,7 +280,7 @@ fn pack_steady_wave(candidates: [Machine], progress: Progress) -> List<Machine> 
       if progress.may_join(machine, wave, ever_down) { wave.push(machine) }
     }
 
-    if wave.size == approved or is_allowed_with_each(wave, outages) {
+    if wave.size == approved or is_allowed_with_each(wave, edit outages) {
       position += batch.size
       batch_size = 2 * batch.size
     } else {
@@ -293,11 +293,15 @@ fn pack_steady_wave(candidates: [Machine], progress: Progress) -> List<Machine> 
   wave
 }
 
-fn is_allowed_with_each(wave: [Machine], outages: [Set<Text>]) -> Bool {
+// An outage that's refused moves to the front, since it's the likeliest to be refused next time.
+fn is_allowed_with_each(wave: [Machine], edit outages: List<Set<Text>>) -> Bool {
   claim succeeds == (Fleet.may_be_down never failed)
 
-  for down in outages {
-    if not Fleet.may_be_down(outage_during(wave, down)) { return false }
+  for position in 0..outages.size {
+    if not Fleet.may_be_down(outage_during(wave, outages[position])) {
+      outages.swap(0, position)
+      return false
+    }
   }
 
   true

@@ -98,11 +98,16 @@ func TestAnOutsideMachineThatComesAndGoesTakesSecondsOfPlanning(t *testing.T) {
 }
 
 func TestMonitorsThatDisagreeLeaveTimeForEveryMachine(t *testing.T) {
-	for window, checking := range map[time.Duration]time.Duration{4 * time.Hour: time.Second, 12 * time.Hour: 0} {
+	for _, test := range []struct{ window, checking, judging time.Duration }{
+		{4 * time.Hour, time.Second, 0},
+		{12 * time.Hour, 0, 0},
+		{4 * time.Hour, 5 * time.Second, 0},
+		{4 * time.Hour, time.Second, 100 * time.Millisecond},
+	} {
 		r := newRestless(t, webPool(100, 2))
-		r.checking = checking
+		r.checking, r.judging = test.checking, test.judging
 		r.health = func() []string { return other1If(r.checks%2 == 0) }
-		r.expectAllFinish(window)
+		r.expectAllFinish(test.window)
 	}
 }
 
