@@ -59,6 +59,7 @@ pub data Campus {
   since_last_wave: List<Conditions> = [],
   // The time that was left as the last wave ended, and at each announcement since.
   idle_times: List<Duration> = [],
+  last_plan: List<List<Machine>> = [],
   last_question: List<Text> = [],
   last_time_left: Duration = 0s,
 }
@@ -180,6 +181,8 @@ pub Campus is Fleet {
   fn restart(edit self, wave: [Machine]) -> List<RestartResult> fails FleetError {
     @audit(wave)
     if @settings.asks_operator and @asked.last() != wave { panic("started without a yes") }
+    is_planned = @last_plan.any(planned => wave.all(machine => planned.has(machine)))
+    if @answered.has(:announcement) and not is_planned { panic("started outside the latest plan") }
     @restarted.push(wave)
     @since_last_wave.clear()
     @count_answer(:restart)
@@ -196,10 +199,11 @@ pub Campus is Fleet {
     wave.map(machine => if @broken.has(machine.name) { :failed("no boot") } else { :back })
   }
 
-  fn announce(edit self, _waves: [List<Machine>]) fails FleetError {
+  fn announce(edit self, waves: [List<Machine>]) fails FleetError {
     @count_answer(:announcement)
     @remaining -= @announcing_takes
     @idle_times.push(@remaining)
+    @last_plan = waves
   }
 }
 

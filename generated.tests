@@ -234,6 +234,30 @@ test "whatever the operator says, and whatever happens meanwhile, no rule is bro
   }
 }
 
+test "when health changes at every check, no cut or retry breaks a rule" (seed: u64) {
+  var rng = random.new(seed)
+  for _ in 0..20 {
+    machines = any_machines(edit rng)
+    var settings = if rng.below(2) == 0 { any_settings(edit rng) } else { Settings {} }
+    settings.asks_operator = rng.below(2) == 0
+    var campus = Campus {
+      settings,
+      services: any_services(edit rng),
+      remaining: 5m * rng.below(48),
+      broken: any_names(edit rng, 2),
+      monitors: List.filled_by(2 + rng.below(20), _ => any_names(edit rng, 6)),
+      operator_says: List.filled_by(20, _ => rng.below(20) != 0),
+      checking_takes: any_delay(edit rng),
+      confirming_takes: any_delay(edit rng),
+      answers_left: if rng.below(4) == 0 { rng.below(200) } else { none },
+    }
+
+    report = with Fleet = edit campus { run(machines, settings) }
+    expect_truth(report, machines, campus)
+    expect report.conclusion is :ran_its_course or campus.answers_left == 0
+  }
+}
+
 test "an operator who says yes at once changes nothing, and is asked once for each wave" (
   seed: u64,
 ) {
