@@ -5,7 +5,7 @@ import ./fleet {
   Fleet, FleetError, has_failed, has_relapsed, is_confirmed, operator_said_no, tool_never_failed,
 }
 import ./forbidden { shortest_refused }
-import ./machine { Machine, are_names_of, names_of, outage_during }
+import ./machine { Machine, are_names_of, has_distinct_names, names_of, outage_during }
 import ./progress { Progress }
 
 // A wave that's turned away names one machine that stood in its way.
@@ -35,7 +35,22 @@ spec fn is_round_complete() -> Bool {
 spec fn is_cut_from(wave: [Machine], planned: [Machine], may_cut: Bool) -> Bool {
   not wave.is_empty()
     and (may_cut or wave == planned)
+    and (has_distinct_names(wave) or wave == planned)
     and every machine in wave { planned.has(machine) }
+    and every kind: Text {
+      wave.count(machine => machine.kind == kind) <= planned.count(machine => machine.kind == kind)
+    }
+}
+
+spec fn has_failed_a_check(wave: [Machine], progress: Progress) -> Bool {
+  not progress.allows(wave)
+    or not progress.containment.allows(wave)
+    or Fleet.may_be_down returned false
+    or (last Fleet.time_left returned left and any machine in wave { machine.estimate > left })
+    or (last Fleet.down returned reported and any machine in wave {
+      reported.has(machine.name)
+        or (progress.trials.get(machine.kind) is some(trial) and reported.has(trial))
+    })
 }
 
 // With `may_cut`, the wave goes without any machines that its first health check rules out.
@@ -124,16 +139,7 @@ pub fn launch(planned: [Machine], edit progress: Progress, may_cut: Bool = false
   }
 
   // A wave is only turned away if one of the checks failed.
-  claim if succeeds and result is :turned_away(_) {
-    not (old progress).allows(planned)
-      or not progress.containment.allows(planned)
-      or Fleet.may_be_down returned false
-      or (last Fleet.time_left returned left and any machine in planned { machine.estimate > left })
-      or (last Fleet.down returned reported and any machine in planned {
-        reported.has(machine.name)
-          or ((old progress).trials.get(machine.kind) is some(trial) and reported.has(trial))
-      })
-  }
+  claim if succeeds and result is :turned_away(_) { has_failed_a_check(planned, progress) }
 
   // The rules about a whole run, in waves.stet, follow from these.
   claim before Fleet.restart(wave) { (old progress).allows(wave) }
@@ -157,10 +163,9 @@ pub fn launch(planned: [Machine], edit progress: Progress, may_cut: Bool = false
   claim succeeds == tool_never_failed()
   claim if succeeds {
     match result {
-      :ran => last Fleet.restart(wave) returned _
-        and is_cut_from(wave, planned, may_cut)
-        and (old progress).allows(wave)
-        and progress.has_begun(wave)
+      :ran => Fleet.restart.calls.size == 1 and any machine in planned {
+        progress.started.has(machine.name) and not (old progress).started.has(machine.name)
+      }
       :turned_away(name) => progress.has_only_heard_since(old progress)
         and Fleet.restart.calls.size == 0
         and any machine in planned { machine.name == name }
@@ -177,7 +182,11 @@ pub fn launch(planned: [Machine], edit progress: Progress, may_cut: Bool = false
   // checks are made again after it. A yes is to exactly these machines, so none can be cut then.
   if progress.containment.settings.asks_operator {
     if not Fleet.confirm(wave) { return :declined }
-    if check_wave(wave, edit progress) is :objection(name) { return :turned_away(name) }
+    if check_wave(wave, edit progress) is :objection(name) {
+      proof cut_is_allowed(wave, planned, may_cut, progress)
+      prove any machine in planned { machine.name == name }
+      return :turned_away(name)
+    }
   }
 
   prove progress.allows(wave)
@@ -208,6 +217,9 @@ pub fn launch(planned: [Machine], edit progress: Progress, may_cut: Bool = false
   }
 
   prove every name: Text { not has_relapsed(name) }
+  prove planned.has(wave[0])
+    and progress.started.has(wave[0].name)
+    and not (old progress).started.has(wave[0].name)
   :ran
 }
 
@@ -225,6 +237,7 @@ fn check_wave(planned: [Machine], edit progress: Progress, may_cut: Bool = false
     }
   }
 
+  claim if succeeds and result is :objection(_) { has_failed_a_check(planned, progress) }
   claim if succeeds and result is :approved(wave) {
     last Fleet.down returned reported and wave.all(machine => not reported.has(machine.name))
   }
@@ -242,21 +255,16 @@ fn check_wave(planned: [Machine], edit progress: Progress, may_cut: Bool = false
   }
 
   down = progress.check_health()
-  var wave = List<Machine>()
-  for position, machine in planned {
-    invariant progress.allows(wave) and progress.containment.allows(wave)
-    invariant may_cut or wave == planned[..position]
+  wave = if may_cut { cut_down(planned, progress, down) } else { copy planned }
+  proof cut_is_allowed(wave, planned, may_cut, progress)
+  for position, machine in wave {
+    invariant progress.containment.allows(wave[..position])
 
-    proof each_has_room(progress.containment, planned, position)
+    proof each_has_room(progress.containment, wave, position)
 
-    if progress.may_join(machine, wave, down) {
-      wave.push(machine)
-    } else if not may_cut {
-      return :objection(machine.name)
-    }
+    if not progress.may_join(machine, wave[..position], down) { return :objection(machine.name) }
   }
 
-  if wave.is_empty() { return :objection(planned[0].name) }
   if not Fleet.may_be_down(outage_during(wave, down)) {
     return :objection(wave[shortest_refused(names_of(wave), down.keys()) - 1].name)
   }
@@ -265,4 +273,30 @@ fn check_wave(planned: [Machine], edit progress: Progress, may_cut: Bool = false
   time_left = Fleet.time_left()
   late = wave.first_where(machine => machine.estimate > time_left) else return :approved(wave)
   :objection(late.name)
+}
+
+// Leaves out each machine that can't join. If that's all of them, the wave is left to fail its
+// checks.
+fn cut_down(planned: [Machine], progress: Progress, down: Set<Text>) -> List<Machine> {
+  require not planned.is_empty()
+  claim is_cut_from(result, planned, true)
+
+  var wave = List<Machine>()
+  for position, machine in planned {
+    invariant has_distinct_names(wave) and every kept in wave { planned.has(kept) }
+    invariant every kind: Text {
+      wave.count(kept => kept.kind == kind)
+        <= planned[..position].count(other => other.kind == kind)
+    }
+
+    if progress.may_join(machine, wave, down) { wave.push(machine) }
+  }
+
+  if wave.is_empty() { planned } else { wave }
+}
+
+proof fn cut_is_allowed(wave: [Machine], planned: [Machine], may_cut: Bool, progress: Progress) {
+  require is_cut_from(wave, planned, may_cut)
+  claim if progress.allows(planned) { progress.allows(wave) }
+  claim if progress.containment.allows(planned) { progress.containment.allows(wave) }
 }

@@ -98,6 +98,7 @@ pub fn make_plan(
   var waves = List<List<Machine>>(), situation = start
   loop {
     decreases situation.progress.count_waiting(machines)
+    invariant every wave in waves { wave.size <= machines.size }
     invariant if waves.is_empty() { identical(situation, old start) }
 
     wave = pack_wave(candidates_for(machines, situation), situation, edit forbidden)
@@ -105,7 +106,11 @@ pub fn make_plan(
 
     spec earlier = situation.progress
     situation.suppose_done(wave)
-    proof fewer_are_waiting(machines, earlier, situation.progress, wave[0])
+    prove wave.size <= machines.size
+    prove machines.has(wave[0])
+      and situation.progress.started.has(wave[0].name)
+      and not earlier.started.has(wave[0].name)
+    proof fewer_are_waiting(machines, earlier, situation.progress)
     waves.push(wave)
     if horizon is :next_wave { return Plan { waves, horizon, ending: situation } }
   }
@@ -146,6 +151,7 @@ fn Situation.suppose_done(edit self, wave: [Machine]) {
 // trials come first, since others wait for them, and keep the caller's order. The rest go slowest
 // first, so that slow machines share their waves.
 fn candidates_for(machines: [Machine], situation: Situation) -> List<Machine> {
+  claim result.size <= machines.size
   claim every machine in result {
     machines.has(machine) and not situation.progress.started.has(machine.name)
   }
@@ -173,6 +179,7 @@ fn pack_wave(
   situation: Situation,
   edit forbidden: Forbidden,
 ) -> List<Machine> {
+  claim if succeeds { result.size <= candidates.size }
   claim if succeeds and result.is_empty() {
     every machine in candidates { situation.rules_out(machine) }
   }

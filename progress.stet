@@ -196,15 +196,11 @@ pub spec fn Progress.count_waiting(self, machines: [Machine]) -> Int {
   machines.count(machine => not @started.has(machine.name))
 }
 
-pub proof fn fewer_are_waiting(
-  machines: [Machine],
-  earlier: Progress,
-  later: Progress,
-  begun: Machine,
-) {
+pub proof fn fewer_are_waiting(machines: [Machine], earlier: Progress, later: Progress) {
   require every name, _ in earlier.started { later.started.has(name) }
-  require machines.has(begun)
-    and later.started.has(begun.name)
-    and not earlier.started.has(begun.name)
+  require any begun in machines {
+    later.started.has(begun.name) and not earlier.started.has(begun.name)
+  }
+
   claim later.count_waiting(machines) < earlier.count_waiting(machines)
 }

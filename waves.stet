@@ -249,8 +249,16 @@ fn run_waves(machines: [Machine], edit progress: Progress, edit forbidden: Forbi
         has_failed(name) == (progress.started.get(name) is some(:failed(_)))
       }
 
-      prove if progress.allows(wave) { respects_trials(wave) }
-      prove if progress.allows(wave) { repeats_nothing(wave) }
+      prove every part: List<Machine> {
+        if progress.allows(part) and (every machine in part { wave.has(machine) }) {
+          respects_trials(part)
+        }
+      }
+
+      prove every part: List<Machine> {
+        if progress.allows(part) { repeats_nothing(part) }
+      }
+
       prove wave.size == 1
         or every machine in wave { not retries.is_on_last_try(machine.name, setbacks) }
       spec earlier = progress
@@ -279,7 +287,7 @@ fn run_waves(machines: [Machine], edit progress: Progress, edit forbidden: Forbi
       prove lists_restarts(progress.waves)
       prove progress.is_record_since(old progress)
       prove progress.containment.is_current(machines, settings)
-      proof fewer_are_waiting(machines, earlier, progress, wave[0])
+      proof fewer_are_waiting(machines, earlier, progress)
 
       caution.hear_restart(wave, delay)
 
