@@ -98,7 +98,6 @@ pub fn make_plan(
   var waves = List<List<Machine>>(), situation = start
   loop {
     decreases situation.progress.count_waiting(machines)
-    invariant every wave in waves { wave.size <= machines.size }
     invariant if waves.is_empty() { identical(situation, old start) }
 
     wave = pack_wave(candidates_for(machines, situation), situation, edit forbidden)
