@@ -6,7 +6,7 @@ import ./campus { Campus, Service, Surprise, names, servers, service }
 import ./fleet { Fleet }
 import ./forbidden { Forbidden }
 import ./launch { launch }
-import ./machine { Machine }
+import ./machine { Machine, names_of }
 import ./planner { Situation, make_plan }
 import ./progress { Progress }
 import ./report { Report }
@@ -402,4 +402,25 @@ test "a run starts the same waves as if it planned afresh for each" (seed: u64) 
     with Fleet = edit twin { run_with_fresh_plans(machines, settings) }
     expect campus.restarted == twin.restarted
   }
+}
+
+test "so does a run that's too long to keep making whole plans" (seed: u64) {
+  set_time_limit(120s)
+  var rng = random.new(seed)
+  machines = List.filled_by(45, i => {
+    Machine { name: "m{i}", kind: "k{rng.below(2)}", estimate: 5m * (1 + rng.below(4)) }
+  })
+
+  var campus = Campus {
+    services: [Service { members: names_of(machines[8..]), spare: 1 }] + any_services(edit rng),
+    remaining: 7h + 5m * rng.below(24),
+    surprises_in_waves: machines.map(_ => :only_down(names("m{4 + rng.below(4)}"))),
+    pace: 75 + 25 * rng.below(3),
+  }
+
+  var twin = copy campus
+  report = with Fleet = edit campus { run(machines) }
+  with Fleet = edit twin { run_with_fresh_plans(machines, Settings {}) }
+  expect_truth(report, machines, campus)
+  expect campus.restarted == twin.restarted
 }

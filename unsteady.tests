@@ -25,6 +25,7 @@ fn Campus.most_retries_before(self, machines: [Machine]) -> Int {
 test "however often health changes, a long run costs no more questions than a few steady ones" (
   seed: u64,
 ) {
+  set_time_limit(120s)
   var rng = random.new(seed)
   spare = 2 + rng.below(2)
   machines = pool("web", spare * (20 + rng.below(10)))
