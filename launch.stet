@@ -32,6 +32,7 @@ spec fn is_round_complete() -> Bool {
     and Fleet.time_left.calls.size == current_round()
 }
 
+// The wave is the one that was planned, or with `may_cut`, some of its machines.
 spec fn is_cut_from(wave: [Machine], planned: [Machine], may_cut: Bool) -> Bool {
   not wave.is_empty()
     and (may_cut or wave == planned)
@@ -53,7 +54,8 @@ spec fn has_failed_a_check(wave: [Machine], progress: Progress) -> Bool {
     })
 }
 
-// With `may_cut`, the wave goes without any machines that its first health check rules out.
+// With `may_cut`, the wave goes without any machines that its first health check rules out. That
+// has to happen here, since by the time that a new plan is checked, others may be down.
 pub fn launch(planned: [Machine], edit progress: Progress, may_cut: Bool = false) -> Launch
     uses Fleet {
   require not planned.is_empty()
@@ -184,6 +186,9 @@ pub fn launch(planned: [Machine], edit progress: Progress, may_cut: Bool = false
     if not Fleet.confirm(wave) { return :declined }
     if check_wave(wave, edit progress) is :objection(name) {
       proof cut_is_allowed(wave, planned, may_cut, progress)
+      prove every machine in wave { planned.has(machine) }
+      prove has_failed_a_check(wave, progress)
+      prove has_failed_a_check(planned, progress)
       prove any machine in planned { machine.name == name }
       return :turned_away(name)
     }
@@ -275,8 +280,7 @@ fn check_wave(planned: [Machine], edit progress: Progress, may_cut: Bool = false
   :objection(late.name)
 }
 
-// Leaves out each machine that can't join. If that's all of them, the wave is left to fail its
-// checks.
+// Leaves out each machine that can't join. If none can, the wave is left to fail its checks.
 fn cut_down(planned: [Machine], progress: Progress, down: Set<Text>) -> List<Machine> {
   require not planned.is_empty()
   claim is_cut_from(result, planned, true)

@@ -249,6 +249,7 @@ fn run_waves(machines: [Machine], edit progress: Progress, edit forbidden: Forbi
         has_failed(name) == (progress.started.get(name) is some(:failed(_)))
       }
 
+      // The wave may be cut down, so these are about any part of it.
       prove every part: List<Machine> {
         if progress.allows(part) and (every machine in part { wave.has(machine) }) {
           respects_trials(part)
