@@ -147,7 +147,7 @@ A type's trial is the first machine listed that can go, and it may share its wav
 
 Refusals are narrowed down to forbidden sets of up to four machines, which later plans avoid without asking. Larger limits, such as 20 of 120 web servers, are respected but not learned, and `Report.Forbidden` isn't a complete list.
 
-Keep `MayBeDown` quick, since a plan can ask about each waiting machine for each wave, and that time comes out of the window. These runs need one plan. A failed restart or a wave that's turned away costs another, and so does a change in health or time that alters the next wave.
+Keep `MayBeDown` quick, since a plan can ask about each waiting machine for each wave, and that time comes out of the window. These runs need one plan. A failed restart or a wave that's turned away costs another, and so does a change in health or time that alters the next wave. But unless a restart failed, a long plan isn't made again whole. Just its next wave is, so the later waves that `OnPlan` hears can be out of date.
 
 | Fleet | Waves | Questions |
 |-|-:|-:|
@@ -155,12 +155,28 @@ Keep `MayBeDown` quick, since a plan can ask about each waiting machine for each
 | 1,000 in pools of 50 that can each spare 3 | 18 | 18,796 |
 | 500 that have to go one at a time | 500 | 156,629 |
 
+## When health keeps changing
+A wave that fails a check is turned away, and planned again. If that happens twice in a row, the run grows wary:
+- It plans one wave at a time, of machines that could go by each of its last six health checks.
+- If the wave's own health check rules out some of its machines, they're cut out and wait for a later wave. The judge, the clock and the operator are then asked about the rest. Nothing is cut after a yes.
+- If waves are still turned away, the types that were in the way and the machines that have been down wait until the others are done, and the wave is halved until it passes.
+
+Wary waves can be smaller, so if the retries were quick, this only lasts for one wave. [NOTES.md](NOTES.md) has the exact rules.
+
+Here a health check takes a second, and on the campus, the judge takes 100 ms.
+
+| Job | Health | All finish in |
+|-|-|-:|
+| The 400 in cmd/campus | Another lab is down every 30 seconds | 2 h 7 min |
+| The same, with an operator who takes a minute | The same | 3 h 13 min |
+| 100 of 2 minutes, where any two may be down | Every second check lists an outside machine | 3 h 30 min |
+
 ## What's proved
 These hold in one run, whatever your tool answers. They cover the Stet code. The Go package, which passes it your job and your tool's answers and hands back the report, is only tested.
 
 The *health check* is `Down`, and the *judge* is `MayBeDown`. A machine counts as down if the latest health check listed it, or if `Restart` said that it failed. A run only knows what it has been told, so it misses a crash after its last health check, such as one while the operator decides on a no.
 
-These are checked before each wave, and it's proved that no wave starts unless they hold:
+These are checked before each wave, even one that's been cut down or tried again, and it's proved that no wave starts unless they hold:
 - Just before the wave come a health check, the judge's approval and a look at the time, in that order, with no other call to your tool among them. The outage that's approved is exactly the wave and the machines that are down.
 - Each machine's estimate fits in the time that's left.
 - No machine is restarted twice, or while it's down.
@@ -194,11 +210,11 @@ About a run's report:
 
 ## What's only tested
 - The packing, the learned sets, the revising of plans, and how many questions a run takes.
-- That waves grow as fast as they may, and that plans and previews show that growth.
-- That a run doesn't waste the window on plans, or on waves that are turned away. The proofs only look at the time that's left at the end.
+- That waves grow as fast as they may while the run isn't wary, and that plans and previews show that growth.
+- That a run doesn't waste the window on plans, or on waves that are turned away, and all that a wary run chooses to try or to cut. It can only guess which machines will stay up, so with a slow operator and blips in every service, it can still run out of time. The proofs only look at the time that's left at the end.
 - That the operator is only asked about a wave that has passed its checks, and just once for each wave if all goes as planned.
 - That a refusal which leaves a machine out is the judge's latest word on it.
-- That a machine which was set aside rejoins the very next plan after a wave has run.
+- That a machine which was set aside rejoins the very next plan after a wave has run, unless the run is still wary of it.
 - In the report: the forbidden sets, the machines that are named for a refusal, which reason is given when several apply, that an unsettled machine could go at the very end, and, in a run that was cut short or ended by a no, that every halted machine is called so and that the other reasons are true.
 - A preview's report, and that it matches a run's.
 - All of the Go and C code, including its memory, the refusal of negative settings, noticing that `Restart` changed its list, the clock, cancellation and panics in your tool.
