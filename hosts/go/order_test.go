@@ -32,13 +32,45 @@ func TestResultsAreRefusedIfRestartChangesItsList(t *testing.T) {
 	for _, meddle := range []func([]waves.Machine){sortByName, overwriteFirst} {
 		for _, failures := range []map[string]error{web1Fails, nil} {
 			f := &meddlingFleet{fleet{failures: failures}, meddle}
-			report, err := waves.Run(t.Context(), f, jobOf("web1", "web2", "web3", "db1", "db2"))
+			report, err := waves.Run(t.Context(), f, websAndDatabases())
 			expectError(t, err, "Restart changed the names or the order")
 			expectEqual(t, report.Waves, [][]string{{"web1", "db1"}})
 			expectEqual(t, report.Names(waves.Unconfirmed), []string{"web1", "db1"})
 			expectEqual(t, postponedAs(report, waves.Interrupted), []string{"web2", "web3", "db2"})
 		}
 	}
+}
+
+func TestRestartsOwnErrorComesBeforeAChangedList(t *testing.T) {
+	lost := errors.New("link lost")
+	f := &meddlingFleet{meddle: sortByName}
+	f.before = func(method string) error {
+		if method == "Restart" {
+			return lost
+		}
+		return nil
+	}
+
+	report, err := waves.Run(t.Context(), f, websAndDatabases())
+	expectEqual(t, errors.Is(err, lost), true)
+	expectEqual(t, err.Error(), "waves: interrupted: link lost")
+	expectEqual(t, report.Names(waves.Unconfirmed), []string{"web1", "db1"})
+	expectEqual(t, postponedAs(report, waves.Interrupted), []string{"web2", "web3", "db2"})
+}
+
+func TestAListThatIsPutBackIsHarmless(t *testing.T) {
+	reverseTwice := func(wave []waves.Machine) { slices.Reverse(wave); slices.Reverse(wave) }
+	f := &meddlingFleet{fleet{failures: web1Fails}, reverseTwice}
+	report, err := waves.Run(t.Context(), f, websAndDatabases())
+	expectEqual(t, err, nil)
+	expectEqual(t, report.Waves, [][]string{{"web1", "db1"}, {"db2"}})
+	expectEqual(t, report.Outcomes, []waves.Outcome{
+		{Name: "web1", Status: waves.Failed, Message: "no boot"},
+		{Name: "web2", Status: waves.Blocked, Reason: waves.TrialFailed, Blockers: []string{"web1"}},
+		{Name: "web3", Status: waves.Blocked, Reason: waves.TrialFailed, Blockers: []string{"web1"}},
+		{Name: "db1", Status: waves.Finished},
+		{Name: "db2", Status: waves.Finished},
+	})
 }
 
 func TestASortThatMovesNothingIsHarmless(t *testing.T) {

@@ -57,6 +57,22 @@ func jobOf(names ...string) waves.Job {
 	return job
 }
 
+// fiveMinuteJob is like jobOf, but its machines take five minutes each.
+func fiveMinuteJob(names ...string) waves.Job {
+	job := jobOf(names...)
+	for i := range job.Machines {
+		job.Machines[i].Estimate = 5 * time.Minute
+	}
+	return job
+}
+
+func websAndDatabases() waves.Job { return fiveMinuteJob("web1", "web2", "web3", "db1", "db2") }
+
+// neverBoth returns a judge that only refuses an outage with both of these machines.
+func neverBoth(a, b string) func(outage []string) bool {
+	return func(outage []string) bool { return !slices.Contains(outage, a) || !slices.Contains(outage, b) }
+}
+
 func expectEqual[T any](t *testing.T, got, want T) {
 	t.Helper()
 	if !reflect.DeepEqual(got, want) {
@@ -71,7 +87,7 @@ func TestTheWholeReportReachesGo(t *testing.T) {
 	job.OnPlan = func(plan [][]waves.Machine) { plans = append(plans, plan) }
 	f := &fleet{
 		down:     []string{"db2"},
-		judge:    func(outage []string) bool { return !slices.Contains(outage, "db1") || !slices.Contains(outage, "db2") },
+		judge:    neverBoth("db1", "db2"),
 		failures: map[string]error{"mail1": errors.New("no boot \xff")},
 	}
 	f.before = func(method string) error {
@@ -163,6 +179,81 @@ func TestAWindowEndThatIsCenturiesAway(t *testing.T) {
 		expectEqual(t, err, nil)
 		expectEqual(t, report.Names(status), []string{"a1", "a2"})
 	}
+}
+
+func TestAContextsDeadlineIsNotTheWindow(t *testing.T) {
+	ctx, cancel := context.WithTimeout(t.Context(), time.Minute)
+	defer cancel()
+	report, err := waves.Run(ctx, &fleet{}, websAndDatabases())
+	expectEqual(t, err, nil)
+	expectEqual(t, len(report.Waves), 2)
+	expectEqual(t, len(report.Names(waves.Finished)), 5)
+}
+
+func TestAWaveThatOverrunsTheWindowStillFinishes(t *testing.T) {
+	now := time.Now()
+	job := fiveMinuteJob("web1", "web2", "web3")
+	job.WindowEnd = now.Add(10 * time.Minute)
+	job.Now = func() time.Time { return now }
+	f := &fleet{before: func(method string) error {
+		if method == "Restart" {
+			now = now.Add(time.Hour)
+		}
+		return nil
+	}}
+
+	report, err := waves.Run(t.Context(), f, job)
+	expectEqual(t, err, nil)
+	expectEqual(t, report.Names(waves.Finished), []string{"web1"})
+	expectEqual(t, postponedAs(report, waves.NoTime), []string{"web2", "web3"})
+}
+
+func TestAnotherTypesTrialCanDisplaceTheFirstMachineListed(t *testing.T) {
+	f := &fleet{judge: neverBoth("web1", "db1")}
+	report, err := waves.Run(t.Context(), f, fiveMinuteJob("web1", "web2", "db1", "db2"))
+	expectEqual(t, err, nil)
+	expectEqual(t, report.Waves, [][]string{{"web1", "db2"}, {"web2", "db1"}})
+}
+
+func TestAServiceThatIsAlreadyOutBlocksEverything(t *testing.T) {
+	databases := []string{"db1", "db2"}
+	f := &fleet{down: databases, judge: neverBoth("db1", "db2")}
+	report, err := waves.Run(t.Context(), f, fiveMinuteJob("web1", "web2", "web3"))
+	expectEqual(t, err, nil)
+	expectEqual(t, f.restarted, nil)
+	expectEqual(t, report.Outcomes, []waves.Outcome{
+		{Name: "web1", Status: waves.Blocked, Reason: waves.Refused, Blockers: databases},
+		{Name: "web2", Status: waves.Blocked, Reason: waves.Refused, Blockers: databases},
+		{Name: "web3", Status: waves.Blocked, Reason: waves.Refused, Blockers: databases},
+	})
+}
+
+func TestNamesAndTypesAreComparedExactly(t *testing.T) {
+	job := fiveMinuteJob(numbered("web", 1, 4)...)
+	job.TypePolicies = map[string]waves.Policy{"Web": {Growth: 1}}
+	report, err := waves.Run(t.Context(), &fleet{down: []string{"WEB1"}}, job)
+	expectEqual(t, err, nil)
+	expectEqual(t, report.Waves, [][]string{{"web1"}, numbered("web", 2, 4)})
+	expectEqual(t, report.Names(waves.Finished), numbered("web", 1, 4))
+	expectEqual(t, report.Relapsed, nil)
+}
+
+func TestTheJudgeAndOnPlanMayOverwriteTheirLists(t *testing.T) {
+	job := websAndDatabases()
+	job.OnPlan = func(plan [][]waves.Machine) {
+		for _, wave := range plan {
+			clear(wave)
+		}
+	}
+	f := &fleet{judge: func(outage []string) bool {
+		defer clear(outage)
+		return len(outage) <= 2
+	}}
+
+	report, err := waves.Run(t.Context(), f, job)
+	expectEqual(t, err, nil)
+	expectEqual(t, report.Waves, [][]string{{"web1", "db1"}, {"web2", "web3"}, {"db2"}})
+	expectEqual(t, len(report.Names(waves.Finished)), 5)
 }
 
 type recordingFleet struct {
