@@ -58,7 +58,7 @@ test "a type that has cost a wary run two yeses waits until the others are done"
   expect Fleet.asked[5..] == Fleet.restarted[1..]
 }
 
-test "from a wary run's third miss, it tries the half without the machine that was in the way" {
+test "once three wary waves are turned away, the next is the half without the machine in the way" {
   Fleet.settings.asks_operator = true
   Fleet.surprises_while_asking = blips("printer a2 a3 a4 a5 a6 a13 printer")
   report = run(pool("a", 13), Fleet.settings)

@@ -12,14 +12,15 @@ import ./progress { Progress }
 pub type Launch = ran | turned_away(Text) | declined
 
 // What a round of checks says of a wave.
-type Verdict = approved(List<Machine>) | objection(Text)
+type Verdict = approved(List<Machine>) | turned_away(Text)
 
 // Since a wave last ran, a wave of just this machine has been turned away.
 pub spec fn was_turned_away_alone(name: Text) -> Bool {
-  has_lone_setback(name) and after launch(_, _, _) returned :ran { has_lone_setback(name) }
+  was_ever_turned_away_alone(name)
+    and after launch(_, _, _) returned :ran { was_ever_turned_away_alone(name) }
 }
 
-spec fn has_lone_setback(name: Text) -> Bool {
+spec fn was_ever_turned_away_alone(name: Text) -> Bool {
   any launch(wave, _, _) returned :turned_away(_) { wave.size == 1 and wave[0].name == name }
 }
 
@@ -177,14 +178,14 @@ pub fn launch(planned: [Machine], edit progress: Progress, may_cut: Bool = false
 
   wave = match take check_wave(planned, edit progress, may_cut) {
     :approved(wave) => wave
-    :objection(name) => return :turned_away(name)
+    :turned_away(name) => return :turned_away(name)
   }
 
   // The operator is only asked about a wave that could go. But the answer may take any time, so the
   // checks are made again after it. A yes is to exactly these machines, so none can be cut then.
   if progress.containment.settings.asks_operator {
     if not Fleet.confirm(wave) { return :declined }
-    if check_wave(wave, edit progress) is :objection(name) {
+    if check_wave(wave, edit progress) is :turned_away(name) {
       proof cut_is_allowed(wave, planned, may_cut, progress)
       prove every machine in wave { planned.has(machine) }
       prove has_failed_a_check(wave, progress)
@@ -238,11 +239,11 @@ fn check_wave(planned: [Machine], edit progress: Progress, may_cut: Bool = false
       :approved(wave) => is_cut_from(wave, planned, may_cut)
         and progress.allows(wave)
         and progress.containment.allows(wave)
-      :objection(name) => any machine in planned { machine.name == name }
+      :turned_away(name) => any machine in planned { machine.name == name }
     }
   }
 
-  claim if succeeds and result is :objection(_) { has_failed_a_check(planned, progress) }
+  claim if succeeds and result is :turned_away(_) { has_failed_a_check(planned, progress) }
   claim if succeeds and result is :approved(wave) {
     last Fleet.down returned reported and wave.all(machine => not reported.has(machine.name))
   }
@@ -267,17 +268,17 @@ fn check_wave(planned: [Machine], edit progress: Progress, may_cut: Bool = false
 
     proof each_has_room(progress.containment, wave, position)
 
-    if not progress.may_join(machine, wave[..position], down) { return :objection(machine.name) }
+    if not progress.may_join(machine, wave[..position], down) { return :turned_away(machine.name) }
   }
 
   if not Fleet.may_be_down(outage_during(wave, down)) {
-    return :objection(wave[shortest_refused(names_of(wave), down.keys()) - 1].name)
+    return :turned_away(wave[shortest_refused(names_of(wave), down.keys()) - 1].name)
   }
 
   // The time is read last, since the health check and the judge may be slow.
   time_left = Fleet.time_left()
   late = wave.first_where(machine => machine.estimate > time_left) else return :approved(wave)
-  :objection(late.name)
+  :turned_away(late.name)
 }
 
 // Leaves out each machine that can't join. If none can, the wave is left to fail its checks.

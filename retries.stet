@@ -1,60 +1,93 @@
-// Plans around the machines that keep getting waves turned away. Each such wave is a setback, which
-// is listed by the name of the machine that stood in its way.
+// Keeps account of the waves that were turned away, and plans around the machines that were in
+// their way.
 
 import ./caution { Caution }
 import ./fleet { Fleet }
 import ./forbidden { Forbidden }
 import ./machine { Machine }
-import ./planner { Horizon, Plan, Situation, plan_alone }
+import ./planner { Horizon, Plan, Situation, make_plan, plan_alone }
 import ./report { Report, final_report }
 
+// One wave that's turned away is most likely a crash, for which a new plan is the best answer.
+const turned_away_until_wary = 2
+
 // Without a limit, a tool that kept contradicting itself about one machine would hold up the rest.
-const max_setbacks = 2
+const turned_away_until_set_aside = 2
+
+pub type Retries {
+  // For each wave that was turned away since one last ran, the machine that stood in its way.
+  blamed: List<Text> = [],
+  // The time that was left after the first of those, and how much has gone since. A first plan is
+  // often much the slowest, since it has the most to learn, so it isn't a guide to the others.
+  left_at_first: Duration = 0s,
+  delay: Duration = 0s,
+  // A run has this for as long as it's wary.
+  caution: Caution? = none,
+}
 
 pub type Step = follow(Plan) | stop(Report)
 
-// `delay` is how much of the window has gone on plans and checks since the first setback.
-pub fn next_step(
+pub fn Retries.new() -> Retries { Retries {} }
+
+pub fn Retries.hear_turned_away(edit self, wave: [Machine], blamed: Text) {
+  proved require any machine in wave { machine.name == blamed }
+  claim @has_one_more_for(blamed, old self)
+
+  @blamed.push(blamed)
+  if edit @caution is some(caution) {
+    caution.hear_turned_away(wave, blamed)
+  } else if @blamed.size >= turned_away_until_wary {
+    @caution = Caution()
+  }
+}
+
+pub fn Retries.hear_ran(edit self, wave: [Machine]) {
+  // A machine that was set aside gets another chance in the next plan.
+  @blamed.clear()
+  edit caution = @caution else return
+  caution.hear_ran(wave, @delay)
+  if caution.is_paid_off() { @caution = none }
+}
+
+pub fn Retries.is_wary(self) -> Bool { @caution is not none }
+
+pub fn Retries.is_set_aside(self, name: Text) -> Bool {
+  @times_blamed(name) >= turned_away_until_set_aside
+}
+
+pub fn Retries.next_step(
+  edit self,
   machines: [Machine],
-  setbacks: [Text],
-  delay: Duration,
-  caution: Caution,
   horizon: Horizon,
   now: Situation,
   edit forbidden: Forbidden,
 ) -> Step {
   claim succeeds == (Fleet.may_be_down never failed)
   claim if succeeds and result is :follow(plan) {
-    not plan.waves.is_empty() and every wave in plan.waves {
-      not wave.is_empty() and every machine in wave {
-        machines.has(machine) and count_setbacks(machine, setbacks) <= max_setbacks
-      }
-    }
-  }
-
-  claim if succeeds and result is :follow(plan) {
-    every wave in plan.waves {
-      wave.size == 1 or every machine in wave { not is_on_last_try(machine.name, setbacks) }
-    }
+    not plan.waves.is_empty()
+      and plan.is_drawn_from(machines)
+      and every wave in plan.waves { @has_tries_for(wave) }
   }
 
   claim if succeeds and result is :stop(report) {
-    report.is_final(machines, now) and every i, machine in machines {
-      report.outcomes[i].status != :postponed(:unsettled) or is_out_of_tries(machine, setbacks)
+    report.is_final(machines, now) and every outcome in report.outcomes {
+      outcome.status != :postponed(:unsettled) or @is_out_of_tries(outcome.name)
     }
   }
 
-  eligible = machines.filter(machine => not is_set_aside(machine, setbacks))
+  if @blamed.size <= 1 { @left_at_first = now.time_left }
+  @delay = @left_at_first - now.time_left
+  eligible = machines.filter(machine => not @is_set_aside(machine.name))
 
   // A machine that only just fits can run out of time before its wave starts, and then so can the
   // next slowest, until the window has closed. So once that happens, a plan allows for the delay.
-  if delay > 0s and any_ran_out_of_time(machines, setbacks, now.time_left) {
-    later = Situation { ..now, time_left: now.time_left - delay }
-    cautious_plan = caution.plan(eligible, later, edit forbidden, horizon)
-    if not cautious_plan.waves.is_empty() { return :follow(cautious_plan) }
+  if @delay > 0s and @any_ran_out_of_time(machines, now.time_left) {
+    later = Situation { ..now, time_left: now.time_left - @delay }
+    padded_plan = @plan(eligible, later, edit forbidden, horizon)
+    if not padded_plan.waves.is_empty() { return :follow(padded_plan) }
   }
 
-  plan = caution.plan(eligible, now, edit forbidden, horizon)
+  plan = @plan(eligible, now, edit forbidden, horizon)
   if not plan.waves.is_empty() { return :follow(plan) }
 
   // The report may find nothing in a machine's way, since it was set aside or the judge has just
@@ -62,7 +95,7 @@ pub fn next_step(
   report = final_report(machines, now, edit forbidden)
   for position, machine in machines {
     is_free = report.outcomes[position].status is :postponed(:unsettled)
-    if is_free and count_setbacks(machine, setbacks) <= max_setbacks {
+    if is_free and @times_blamed(machine.name) <= turned_away_until_set_aside {
       return :follow(plan_alone(machine, now, edit forbidden))
     }
   }
@@ -70,42 +103,64 @@ pub fn next_step(
   :stop(report)
 }
 
-pub fn is_set_aside(machine: Machine, setbacks: [Text]) -> Bool {
-  count_setbacks(machine, setbacks) >= max_setbacks
+fn Retries.plan(
+  self,
+  machines: [Machine],
+  start: Situation,
+  edit forbidden: Forbidden,
+  horizon: Horizon,
+) -> Plan {
+  caution = @caution else return make_plan(machines, start, edit forbidden, horizon)
+  caution.plan(machines, start, edit forbidden)
 }
 
-fn any_ran_out_of_time(machines: [Machine], setbacks: [Text], time_left: Duration) -> Bool {
-  machines.any(machine => machine.estimate > time_left and setbacks.has(machine.name))
+fn Retries.any_ran_out_of_time(self, machines: [Machine], time_left: Duration) -> Bool {
+  machines.any(machine => machine.estimate > time_left and @blamed.has(machine.name))
 }
 
-fn count_setbacks(machine: Machine, setbacks: [Text]) -> Int {
-  setbacks.count(name => name == machine.name)
+fn Retries.times_blamed(self, name: Text) -> Int { @blamed.count(other => other == name) }
+
+// These are for claims.
+
+pub spec fn Retries.is_on_last_try(self, name: Text) -> Bool {
+  @blamed.count(other => other == name) == turned_away_until_set_aside
 }
 
-pub spec fn is_on_last_try(name: Text, setbacks: [Text]) -> Bool {
-  setbacks.count(other => other == name) == max_setbacks
+pub spec fn Retries.is_out_of_tries(self, name: Text) -> Bool {
+  @blamed.count(other => other == name) > turned_away_until_set_aside
 }
 
-pub spec fn is_out_of_tries(machine: Machine, setbacks: [Text]) -> Bool {
-  setbacks.count(name => name == machine.name) > max_setbacks
+// Each machine of the wave has a try left, and one that's on its last has the wave to itself.
+pub spec fn Retries.has_tries_for(self, wave: [Machine]) -> Bool {
+  every machine in wave {
+    not @is_out_of_tries(machine.name) and (wave.size == 1 or not @is_on_last_try(machine.name))
+  }
 }
 
-pub spec fn tries_left(machines: [Machine], setbacks: [Text]) -> Int {
+pub spec fn Retries.tries_left(self, machines: [Machine]) -> Int {
   claim result >= 0
 
-  machines.sum(machine => max(0, max_setbacks + 1 - setbacks.count(name => name == machine.name)))
+  machines.sum(machine => {
+    max(0, turned_away_until_set_aside + 1 - @blamed.count(name => name == machine.name))
+  })
 }
 
-pub proof fn setback_uses_a_try(machines: [Machine], setbacks: [Text], blamed: Text) {
+// This is `earlier`, after one more wave was turned away for the machine.
+pub spec fn Retries.has_one_more_for(self, blamed: Text, earlier: Retries) -> Bool {
+  @blamed == earlier.blamed + [blamed]
+}
+
+pub proof fn blame_uses_a_try(machines: [Machine], earlier: Retries, later: Retries, blamed: Text) {
+  require later.has_one_more_for(blamed, earlier)
   require any machine in machines { machine.name == blamed }
-  require setbacks.count(name => name == blamed) <= max_setbacks
-  claim tries_left(machines, setbacks + [blamed]) < tries_left(machines, setbacks)
+  require not earlier.is_out_of_tries(blamed)
+  claim later.tries_left(machines) < earlier.tries_left(machines)
   claim every machine in machines {
-    is_out_of_tries(machine, setbacks + [blamed])
+    later.is_out_of_tries(machine.name)
       == if machine.name == blamed {
-        is_on_last_try(blamed, setbacks)
+        earlier.is_on_last_try(blamed)
       } else {
-        is_out_of_tries(machine, setbacks)
+        earlier.is_out_of_tries(machine.name)
       }
   }
 }

@@ -6,7 +6,6 @@ must not panic
 // A run ends whatever the tool answers, even if its clock stands still.
 must terminate
 
-import ./caution { Caution }
 import ./containment { Containment, respects_limits }
 import ./fleet {
   Fleet, all_were_answered, approval_counts_failures, has_failed, is_confirmed, kind_came_back,
@@ -21,7 +20,7 @@ import ./outcome { is_attested }
 import ./planner { Plan, Situation, make_plan }
 import ./progress { Progress, fewer_are_waiting }
 import ./report { Conclusion, Report, early_report, final_report, is_true_reason }
-import ./retries
+import ./retries { Retries, blame_uses_a_try }
 import ./settings { Settings }
 
 // So every wave gets the checks that `launch` claims.
@@ -190,31 +189,21 @@ fn run_waves(machines: [Machine], edit progress: Progress, edit forbidden: Forbi
     }
   }
 
-  // The machines that waves were turned away for, since one last ran.
-  var setbacks = List<Text>()
-
-  // The time that was left after the first of those. A first plan is often much the slowest, since
-  // it has the most to learn, so it isn't taken as a guide to the others.
-  var left_at_first_retry = 0s
-
-  var forecast = Forecast(), caution = Caution()
+  var forecast = Forecast(), retries = Retries()
 
   loop {
     // Each pass either starts a machine, or uses up one of a machine's tries.
-    decreases (progress.count_waiting(machines), retries.tries_left(machines, setbacks))
+    decreases (progress.count_waiting(machines), retries.tries_left(machines))
     invariant progress.is_record_since(old progress) and tool_never_failed()
     invariant progress.containment.is_current(machines, settings)
     invariant lists_restarts(progress.waves)
     invariant not operator_said_no()
     invariant every machine in machines {
-      not retries.is_out_of_tries(machine, setbacks) or was_turned_away_alone(machine.name)
+      not retries.is_out_of_tries(machine.name) or was_turned_away_alone(machine.name)
     }
 
     now = observe(edit progress)
-    if setbacks.size <= 1 { left_at_first_retry = now.time_left }
-    delay = left_at_first_retry - now.time_left
-    horizon = forecast.horizon(progress)
-    step = retries.next_step(machines, setbacks, delay, caution, horizon, now, edit forbidden)
+    step = retries.next_step(machines, forecast.horizon(progress), now, edit forbidden)
     plan = match take step {
       :follow(plan) => plan
       :stop(report) => {
@@ -227,12 +216,17 @@ fn run_waves(machines: [Machine], edit progress: Progress, edit forbidden: Forbi
 
     Fleet.announce(forecast.revise(plan, now))
     is_partial =
-      plan.horizon is :next_wave or machines.any(machine => retries.is_set_aside(machine, setbacks))
+      plan.horizon is :next_wave or machines.any(machine => retries.is_set_aside(machine.name))
     spec waiting = progress.count_waiting(machines)
-    spec first_setbacks = setbacks
+    spec first_retries = retries
     for position, wave in plan.waves {
       invariant progress.count_waiting(machines) <= waiting - position
-      invariant if position == 0 { setbacks == first_setbacks } else { setbacks.is_empty() }
+      invariant if position == 0 {
+        identical(retries, first_retries)
+      } else {
+        every name: Text { not retries.is_set_aside(name) }
+      }
+
       invariant progress.is_record_since(old progress) and tool_never_failed()
       invariant progress.containment.is_current(machines, settings)
       invariant lists_restarts(progress.waves)
@@ -260,27 +254,18 @@ fn run_waves(machines: [Machine], edit progress: Progress, edit forbidden: Forbi
         if progress.allows(part) { repeats_nothing(part) }
       }
 
-      prove wave.size == 1
-        or every machine in wave { not retries.is_on_last_try(machine.name, setbacks) }
+      prove wave.size == 1 or every machine in wave { not retries.is_on_last_try(machine.name) }
       spec earlier = progress
-      attempt = launch(wave, edit progress, may_cut: caution.is_wary())
+      attempt = launch(wave, edit progress, may_cut: retries.is_wary())
       if attempt is :declined { return end_as_declined(machines, progress, forbidden) }
       if attempt is :turned_away(name) {
         prove lists_restarts(progress.waves)
         prove progress.is_record_since(old progress)
         prove progress.containment.is_current(machines, settings)
-        proof retries.setback_uses_a_try(machines, setbacks, name)
         prove if wave.size == 1 { was_turned_away_alone(name) }
-        prove every machine in machines {
-          not retries.is_out_of_tries(machine, setbacks) or was_turned_away_alone(machine.name)
-        }
-
-        caution.hear_setback(wave, name)
-        setbacks.push(name)
-        prove every machine in machines {
-          not retries.is_out_of_tries(machine, setbacks) or was_turned_away_alone(machine.name)
-        }
-
+        spec earlier_retries = retries
+        retries.hear_turned_away(wave, name)
+        proof blame_uses_a_try(machines, earlier_retries, retries, name)
         break
       }
 
@@ -290,10 +275,7 @@ fn run_waves(machines: [Machine], edit progress: Progress, edit forbidden: Forbi
       prove progress.containment.is_current(machines, settings)
       proof fewer_are_waiting(machines, earlier, progress)
 
-      caution.hear_restart(wave, delay)
-
-      // A machine that was set aside gets another chance in the next plan.
-      setbacks.clear()
+      retries.hear_ran(wave)
       if is_partial { break }
       if plan.is_overtaken(position, machines, observe(edit progress), edit forbidden) { break }
     }
