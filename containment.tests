@@ -51,10 +51,10 @@ test "a relapse is listed wherever the run is then cut short" {
 }
 
 test "waves grow with the sound machines, in one plan, and the preview agrees" {
-  forecast = preview(pool("lab", 240), by_default(growth: 2))
+  previewed = preview(pool("lab", 240), by_default(growth: 2))
   report = run(pool("lab", 240), by_default(growth: 2))
   expect report.wave_sizes("lab") == [1, 2, 6, 18, 54, 159]
-  expect forecast == report
+  expect previewed == report
   expect Fleet.announce.calls.map(call => show(call.args.waves)) == [show(Fleet.restarted), ""]
 }
 

@@ -351,12 +351,12 @@ test "on a calm campus, the run matches its preview and leaves out nothing that 
       if rng.below(2) == 0 { :crash(printer) } else { :recovery(printer) }
     })
 
-    (forecast, report) = with Fleet = edit campus {
+    (previewed, report) = with Fleet = edit campus {
       (preview(machines, settings), run(machines, settings))
     }
 
     expect_truth(report, machines, campus)
-    expect report.waves == forecast.waves and report.outcomes == forecast.outcomes
+    expect report.waves == previewed.waves and report.outcomes == previewed.outcomes
     expect report.outcomes.all(outcome => outcome.status != :postponed(:unsettled))
     expect report.forbidden.all(set => not campus.is_available(set))
 

@@ -18,13 +18,13 @@ fn Report.having(self, status: Status) -> List<Text> {
 }
 
 test "the operator is asked once about each wave, and never by a preview" {
-  forecast = preview(pool("web", 10), growing)
+  previewed = preview(pool("web", 10), growing)
   expect Fleet.confirm never called
 
   report = run(pool("web", 10), growing)
   expect show(Fleet.asked) == "web1 | web2 web3 | web4 web5 web6 web7 web8 web9 | web10"
   expect Fleet.restarted == Fleet.asked
-  expect report.having(:finished).size == 10 and report == forecast
+  expect report.having(:finished).size == 10 and report == previewed
 }
 
 test "a no ends the run, and isn't an error" {

@@ -42,39 +42,6 @@ pub spec fn Plan.is_drawn_from(self, machines: [Machine]) -> Bool {
   }
 }
 
-// Whether it's time for a new plan, once the wave at `position` has run. A plan costs many
-// questions, so unless a restart failed, it stands for as long as its next wave would be the same.
-pub fn Plan.is_overtaken(
-  self,
-  position: Size,
-  machines: [Machine],
-  now: Situation,
-  edit forbidden: Forbidden,
-) -> Bool {
-  require position < @waves.size
-  claim succeeds == (Fleet.may_be_down never failed)
-
-  if @waves[position].any(machine => now.progress.started.get(machine.name) != :finished) {
-    return true
-  }
-
-  remaining = @waves[position + 1..]
-  next_wave = remaining.first() else return true
-
-  // A relapse can rule the wave out, even if that machine is up again by now.
-  if not now.progress.containment.admits(next_wave) { return true }
-
-  var expected_time_left = @ending.time_left
-  for wave in remaining { expected_time_left += estimate_of(wave) }
-  same_machines_fit = machines.all(machine => {
-    now.progress.started.has(machine.name)
-      or (machine.estimate <= expected_time_left) == (machine.estimate <= now.time_left)
-  })
-
-  if same_machines_fit and now.down == @ending.down { return false }
-  pack_wave(candidates_for(machines, now), now, edit forbidden) != next_wave
-}
-
 pub fn make_plan(
   machines: [Machine],
   take start: Situation,
@@ -100,7 +67,7 @@ pub fn make_plan(
     decreases situation.progress.count_waiting(machines)
     invariant if waves.is_empty() { identical(situation, old start) }
 
-    wave = pack_wave(candidates_for(machines, situation), situation, edit forbidden)
+    wave = pack_next_wave(machines, situation, edit forbidden)
     if wave.is_empty() { return Plan { waves, horizon, ending: situation } }
 
     spec earlier = situation.progress
@@ -113,6 +80,15 @@ pub fn make_plan(
     waves.push(wave)
     if horizon is :next_wave { return Plan { waves, horizon, ending: situation } }
   }
+}
+
+// Gives the wave that a new plan would start with, which is empty if no machine can go.
+pub fn pack_next_wave(
+  machines: [Machine],
+  situation: Situation,
+  edit forbidden: Forbidden,
+) -> List<Machine> {
+  pack_wave(candidates_for(machines, situation), situation, edit forbidden)
 }
 
 // Plans a wave of one machine, which the judge has just allowed with those that are down.

@@ -13,7 +13,7 @@ import ./fleet {
   tool_never_failed, was_started,
 }
 import ./forbidden { Forbidden }
-import ./forecast { Forecast }
+import ./schedule { Schedule }
 import ./launch { launch, was_turned_away_alone }
 import ./machine { InvalidMachine, Machine, check_machines, is_valid_list }
 import ./outcome { is_attested }
@@ -189,7 +189,7 @@ fn run_waves(machines: [Machine], edit progress: Progress, edit forbidden: Forbi
     }
   }
 
-  var forecast = Forecast(), retries = Retries()
+  var schedule = Schedule(), retries = Retries()
 
   loop {
     // Each pass either starts a machine, or uses up one of a machine's tries.
@@ -203,7 +203,7 @@ fn run_waves(machines: [Machine], edit progress: Progress, edit forbidden: Forbi
     }
 
     now = observe(edit progress)
-    step = retries.next_step(machines, forecast.horizon(progress), now, edit forbidden)
+    step = retries.next_step(machines, schedule.horizon(progress), now, edit forbidden)
     plan = match take step {
       :follow(plan) => plan
       :stop(report) => {
@@ -214,7 +214,7 @@ fn run_waves(machines: [Machine], edit progress: Progress, edit forbidden: Forbi
       }
     }
 
-    Fleet.announce(forecast.revise(plan, now))
+    Fleet.announce(schedule.revise(plan, now))
     is_partial =
       plan.horizon is :next_wave or machines.any(machine => retries.is_set_aside(machine.name))
     spec waiting = progress.count_waiting(machines)
@@ -277,7 +277,7 @@ fn run_waves(machines: [Machine], edit progress: Progress, edit forbidden: Forbi
 
       retries.hear_ran(wave)
       if is_partial { break }
-      if plan.is_overtaken(position, machines, observe(edit progress), edit forbidden) { break }
+      if schedule.is_overtaken(position, machines, observe(edit progress), edit forbidden) { break }
     }
   }
 }

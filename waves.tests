@@ -206,9 +206,9 @@ test "a preview restarts nothing, and gives the report of a run that goes as est
   Fleet.services = [service("a1 a2 a3", 1), service("core1", 0)]
   Fleet.remaining = 25m
   machines = servers("a1 a2 a3 core1") + [server("b1", 15m)]
-  forecast = preview(machines)
+  previewed = preview(machines)
   expect Fleet.restarted.is_empty()
-  expect run(machines) == forecast
+  expect run(machines) == previewed
   expect show(Fleet.restarted) == "a1 b1 | a2"
 }
 

@@ -27,13 +27,13 @@ func waveSizes(report waves.Report) (sizes []int) {
 func TestWavesGrowInARunAndItsPreview(t *testing.T) {
 	job := jobOf(numbered("lab", 1, 240)...)
 	job.DefaultPolicy.Growth = 2
-	forecast, err := waves.Preview(t.Context(), &fleet{}, job)
+	previewed, err := waves.Preview(t.Context(), &fleet{}, job)
 	expectEqual(t, err, nil)
 	report, err := waves.Run(t.Context(), &fleet{}, job)
 	expectEqual(t, err, nil)
 	expectEqual(t, waveSizes(report), []int{1, 2, 6, 18, 54, 159})
 	expectEqual(t, report.Relapsed, nil)
-	expectEqual(t, forecast, report)
+	expectEqual(t, previewed, report)
 }
 
 func TestEachTypeGetsItsOwnPolicy(t *testing.T) {

@@ -36,7 +36,7 @@ func postponedAs(report waves.Report, reason waves.Reason) (names []string) {
 
 func TestARunAsksAboutEachWaveAndAPreviewNeverDoes(t *testing.T) {
 	job, asked := askingJob(func(int) (bool, error) { return true, nil })
-	forecast, err := waves.Preview(t.Context(), &fleet{}, job)
+	previewed, err := waves.Preview(t.Context(), &fleet{}, job)
 	expectEqual(t, err, nil)
 	expectEqual(t, *asked, nil)
 
@@ -45,7 +45,7 @@ func TestARunAsksAboutEachWaveAndAPreviewNeverDoes(t *testing.T) {
 	expectEqual(t, *asked, [][]string{{"web1"}, {"web2", "web3"}, numbered("web", 4, 9), {"web10"}})
 	expectEqual(t, report.Waves, *asked)
 	expectEqual(t, report.Names(waves.Finished), numbered("web", 1, 10))
-	expectEqual(t, forecast, report)
+	expectEqual(t, previewed, report)
 }
 
 func TestANoEndsTheRunWithoutAnError(t *testing.T) {

@@ -1,0 +1,94 @@
+// Keeps the plan that a run is following, and decides when and how far to revise it. A whole plan
+// asks about each waiting machine for each wave, so a long run can't afford one for every change.
+
+import ./fleet { Fleet }
+import ./forbidden { Forbidden }
+import ./machine { Machine, estimate_of }
+import ./planner { Horizon, Plan, Situation, pack_next_wave }
+import ./progress { Progress }
+
+// This lets a plan of eight waves be made afresh after every one of them.
+const max_discarded_waves = 32
+
+pub type Schedule {
+  // The latest whole plan.
+  waves: List<List<Machine>> = [],
+  // What it supposes: the restarts that have failed, what's down, and the time left at its end.
+  failures: Size = 0,
+  down: Set<Text> = Set(),
+  spare_time: Duration = 0s,
+  // How many more planned waves the run may throw away.
+  allowance: Size = max_discarded_waves,
+}
+
+pub fn Schedule.new() -> Schedule { Schedule {} }
+
+// Whether it's time for a new plan, once the wave at `position` has run. A plan costs many
+// questions, so unless a restart failed, it stands for as long as its next wave would be the same.
+pub fn Schedule.is_overtaken(
+  self,
+  position: Size,
+  machines: [Machine],
+  now: Situation,
+  edit forbidden: Forbidden,
+) -> Bool {
+  require position < @waves.size
+  claim succeeds == (Fleet.may_be_down never failed)
+
+  if @waves[position].any(machine => now.progress.started.get(machine.name) != :finished) {
+    return true
+  }
+
+  remaining = @waves[position + 1..]
+  next_wave = remaining.first() else return true
+
+  // A relapse can rule the wave out, even if that machine is up again by now.
+  if not now.progress.containment.admits(next_wave) { return true }
+
+  var expected_time_left = @spare_time
+  for wave in remaining { expected_time_left += estimate_of(wave) }
+  same_machines_fit = machines.all(machine => {
+    now.progress.started.has(machine.name)
+      or (machine.estimate <= expected_time_left) == (machine.estimate <= now.time_left)
+  })
+
+  if same_machines_fit and now.down == @down { return false }
+  pack_next_wave(machines, now, edit forbidden) != next_wave
+}
+
+// How far ahead the next plan should look.
+pub fn Schedule.horizon(self, progress: Progress) -> Horizon {
+  if count_failures(progress) > @failures or @count_unfinished(progress) <= @allowance {
+    :whole_run
+  } else {
+    :next_wave
+  }
+}
+
+// Takes in a new plan, and returns the waves to announce. If it's only of the next wave, the others
+// are what's left of the latest whole plan.
+pub fn Schedule.revise(edit self, plan: Plan, now: Situation) -> List<List<Machine>> {
+  if plan.horizon is :whole_run {
+    @allowance = max(@allowance - @count_unfinished(now.progress), 0)
+    @failures = count_failures(now.progress)
+    @down = now.down
+    @spare_time = plan.ending.time_left
+    @waves = plan.waves
+    return plan.waves
+  }
+
+  afterward = plan.ending.progress
+  later_waves = @waves.map(wave => wave.filter(machine => {
+    not afterward.started.has(machine.name) and afterward.obstacle(machine, now.down) is none
+  }))
+
+  plan.waves + later_waves.filter(wave => not wave.is_empty())
+}
+
+fn Schedule.count_unfinished(self, progress: Progress) -> Size {
+  @waves.count(wave => wave.any(machine => not progress.started.has(machine.name)))
+}
+
+fn count_failures(progress: Progress) -> Size {
+  progress.started.count((_, status) => status is :failed(_))
+}
