@@ -61,6 +61,11 @@ pub spec fn are_names_of(names: [Text], machines: [Machine]) -> Bool {
   names.size == machines.size and every i, machine in machines { names[i] == machine.name }
 }
 
+// The wave has at least one of these machines, and no others.
+pub spec fn is_wave_from(wave: [Machine], machines: [Machine]) -> Bool {
+  not wave.is_empty() and every machine in wave { machines.has(machine) }
+}
+
 pub spec fn is_valid_list(machines: [Machine]) -> Bool {
   has_distinct_names(machines) and every machine in machines {
     machine.name != "" and machine.kind != "" and machine.estimate > 0s

@@ -2,7 +2,7 @@
 
 import ./fleet { Fleet, RestartResult, counts_as_down, was_refused_alone }
 import ./forbidden { Forbidden, Outage }
-import ./machine { Machine, estimate_of, outage_during }
+import ./machine { Machine, estimate_of, is_wave_from, outage_during }
 import ./progress { Progress, fewer_are_waiting }
 
 // Learning a set can take 30 questions, where turning one machine down takes one. So while a wave
@@ -35,11 +35,16 @@ pub spec fn Situation.rules_out(self, machine: Machine) -> Bool {
     or was_refused_alone(machine.name, @down)
 }
 
-// Each wave has at least one of these machines, and no others.
 pub spec fn Plan.is_drawn_from(self, machines: [Machine]) -> Bool {
-  every wave in @waves {
-    not wave.is_empty() and every machine in wave { machines.has(machine) }
-  }
+  every wave in @waves { is_wave_from(wave, machines) }
+}
+
+// Checks health, and then looks at the time.
+pub fn observe(edit progress: Progress) -> Situation {
+  claim progress.has_only_heard_since(old progress)
+
+  down = progress.check_health()
+  Situation { progress, down, time_left: Fleet.time_left() }
 }
 
 pub fn make_plan(
@@ -50,9 +55,7 @@ pub fn make_plan(
 ) -> Plan {
   claim succeeds == (Fleet.may_be_down never failed)
   claim if succeeds {
-    every wave in result.waves {
-      0 < wave.size <= machines.size and every machine in wave { machines.has(machine) }
-    }
+    result.is_drawn_from(machines) and every wave in result.waves { wave.size <= machines.size }
   }
 
   claim if succeeds and result.waves.is_empty() { identical(result.ending, start) }

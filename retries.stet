@@ -1,12 +1,8 @@
-// Keeps account of the waves that were turned away, and plans around the machines that were in
-// their way.
+// Keeps account of the waves that were turned away: which machines were in their way, how much time
+// they cost, and whether they've made the run wary.
 
 import ./caution { Caution }
-import ./fleet { Fleet }
-import ./forbidden { Forbidden }
 import ./machine { Machine }
-import ./planner { Horizon, Plan, Situation, make_plan, plan_alone }
-import ./report { Report, final_report }
 
 // One wave that's turned away is most likely a crash, for which a new plan is the best answer.
 const turned_away_until_wary = 2
@@ -22,10 +18,8 @@ pub type Retries {
   left_at_first: Duration = 0s,
   delay: Duration = 0s,
   // A run has this for as long as it's wary.
-  caution: Caution? = none,
+  pub readonly caution: Caution? = none,
 }
-
-pub type Step = follow(Plan) | stop(Report)
 
 pub fn Retries.new() -> Retries { Retries {} }
 
@@ -49,73 +43,33 @@ pub fn Retries.hear_ran(edit self, wave: [Machine]) {
   if caution.is_paid_off() { @caution = none }
 }
 
+// Takes in the time that's left as a new plan is begun.
+pub fn Retries.hear_time_left(edit self, time_left: Duration) {
+  if @blamed.size <= 1 { @left_at_first = time_left }
+  @delay = @left_at_first - time_left
+}
+
+// Whether the latest wave was turned away.
+pub fn Retries.is_retrying(self) -> Bool { not @blamed.is_empty() }
+
 pub fn Retries.is_wary(self) -> Bool { @caution is not none }
 
 pub fn Retries.is_set_aside(self, name: Text) -> Bool {
   @times_blamed(name) >= turned_away_until_set_aside
 }
 
-pub fn Retries.next_step(
-  edit self,
-  machines: [Machine],
-  horizon: Horizon,
-  now: Situation,
-  edit forbidden: Forbidden,
-) -> Step {
-  claim succeeds == (Fleet.may_be_down never failed)
-  claim if succeeds and result is :follow(plan) {
-    not plan.waves.is_empty()
-      and plan.is_drawn_from(machines)
-      and every wave in plan.waves { @has_tries_for(wave) }
-  }
-
-  claim if succeeds and result is :stop(report) {
-    report.is_final(machines, now) and every outcome in report.outcomes {
-      outcome.status != :postponed(:unsettled) or @is_out_of_tries(outcome.name)
-    }
-  }
-
-  if @blamed.size <= 1 { @left_at_first = now.time_left }
-  @delay = @left_at_first - now.time_left
-  eligible = machines.filter(machine => not @is_set_aside(machine.name))
-
-  // A machine that only just fits can run out of time before its wave starts, and then so can the
-  // next slowest, until the window has closed. So once that happens, a plan allows for the delay.
-  if @delay > 0s and @any_ran_out_of_time(machines, now.time_left) {
-    later = Situation { ..now, time_left: now.time_left - @delay }
-    padded_plan = @plan(eligible, later, edit forbidden, horizon)
-    if not padded_plan.waves.is_empty() { return :follow(padded_plan) }
-  }
-
-  plan = @plan(eligible, now, edit forbidden, horizon)
-  if not plan.waves.is_empty() { return :follow(plan) }
-
-  // The report may find nothing in a machine's way, since it was set aside or the judge has just
-  // relented. It then gets a try by itself, where it can't be refused on account of others.
-  report = final_report(machines, now, edit forbidden)
-  for position, machine in machines {
-    is_free = report.outcomes[position].status is :postponed(:unsettled)
-    if is_free and @times_blamed(machine.name) <= turned_away_until_set_aside {
-      return :follow(plan_alone(machine, now, edit forbidden))
-    }
-  }
-
-  :stop(report)
+// A machine that's set aside still has one last try.
+pub fn Retries.has_try_left(self, name: Text) -> Bool {
+  @times_blamed(name) <= turned_away_until_set_aside
 }
 
-fn Retries.plan(
-  self,
-  machines: [Machine],
-  start: Situation,
-  edit forbidden: Forbidden,
-  horizon: Horizon,
-) -> Plan {
-  caution = @caution else return make_plan(machines, start, edit forbidden, horizon)
-  caution.plan(machines, start, edit forbidden)
-}
+// A machine that only just fits can run out of time before its wave starts, and then so can the
+// next slowest, until the window has closed. So once that happens, a plan allows for the delay.
+pub fn Retries.delay_to_allow_for(self, machines: [Machine], time_left: Duration) -> Duration? {
+  if @delay <= 0s { return none }
 
-fn Retries.any_ran_out_of_time(self, machines: [Machine], time_left: Duration) -> Bool {
-  machines.any(machine => machine.estimate > time_left and @blamed.has(machine.name))
+  any_ran_out = machines.any(machine => machine.estimate > time_left and @blamed.has(machine.name))
+  if any_ran_out { @delay } else { none }
 }
 
 fn Retries.times_blamed(self, name: Text) -> Int { @blamed.count(other => other == name) }
@@ -143,6 +97,10 @@ pub spec fn Retries.tries_left(self, machines: [Machine]) -> Int {
   machines.sum(machine => {
     max(0, turned_away_until_set_aside + 1 - @blamed.count(name => name == machine.name))
   })
+}
+
+pub spec fn Retries.has_same_tries(self, earlier: Retries) -> Bool {
+  identical(@blamed, earlier.blamed)
 }
 
 // This is `earlier`, after one more wave was turned away for the machine.

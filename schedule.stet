@@ -12,27 +12,84 @@ const max_discarded_waves = 32
 
 pub type Schedule {
   // The latest whole plan.
-  waves: List<List<Machine>> = [],
+  pub readonly waves: List<List<Machine>> = [],
   // What it supposes: the restarts that have failed, what's down, and the time left at its end.
   failures: Size = 0,
   down: Set<Text> = Set(),
   spare_time: Duration = 0s,
+  // Which of its waves was last tried, unless a plan of one wave has taken its place.
+  position: Size? = none,
   // How many more planned waves the run may throw away.
   allowance: Size = max_discarded_waves,
 }
+  claim if @position is some(position) { position < @waves.size }
 
 pub fn Schedule.new() -> Schedule { Schedule {} }
 
-// Whether it's time for a new plan, once the wave at `position` has run. A plan costs many
-// questions, so unless a restart failed, it stands for as long as its next wave would be the same.
-pub fn Schedule.is_overtaken(
+pub fn Schedule.is_followed(self) -> Bool { @position is not none }
+
+// Once a wave has run, this moves on to the next. It returns none if it's time for a new plan.
+pub fn Schedule.advance(
+  edit self,
+  machines: [Machine],
+  now: Situation,
+  edit forbidden: Forbidden,
+) -> List<Machine>? {
+  claim succeeds == (Fleet.may_be_down never failed)
+  claim if succeeds and result is some(wave) { @waves.has(wave) }
+
+  position = try @position
+  if position + 1 == @waves.size or @is_overtaken(position, machines, now, edit forbidden) {
+    return none
+  }
+
+  @position = position + 1
+  @waves[position + 1]
+}
+
+// How far ahead the next plan should look.
+pub fn Schedule.horizon(self, progress: Progress) -> Horizon {
+  if count_failures(progress) > @failures or @count_unfinished(progress) <= @allowance {
+    :whole_run
+  } else {
+    :next_wave
+  }
+}
+
+// Takes in a new plan, whose first wave is about to be tried, and returns the waves to announce. If
+// it's only of that wave, the others are what's left of the latest whole plan.
+pub fn Schedule.revise(edit self, plan: Plan, now: Situation) -> List<List<Machine>> {
+  require not plan.waves.is_empty()
+
+  if plan.horizon is :whole_run {
+    @allowance = max(@allowance - @count_unfinished(now.progress), 0)
+    @failures = count_failures(now.progress)
+    @down = now.down
+    @spare_time = plan.ending.time_left
+    @waves = plan.waves
+    @position = 0
+    return plan.waves
+  }
+
+  @position = none
+  afterward = plan.ending.progress
+  later_waves = @waves.map(wave => wave.filter(machine => {
+    not afterward.started.has(machine.name) and afterward.obstacle(machine, now.down) is none
+  }))
+
+  plan.waves + later_waves.filter(wave => not wave.is_empty())
+}
+
+// Whether events have overtaken the waves after the one at `position`. A plan costs many questions,
+// so unless a restart failed, it stands for as long as its next wave would be the same.
+fn Schedule.is_overtaken(
   self,
   position: Size,
   machines: [Machine],
   now: Situation,
   edit forbidden: Forbidden,
 ) -> Bool {
-  require position < @waves.size
+  require position + 1 < @waves.size
   claim succeeds == (Fleet.may_be_down never failed)
 
   if @waves[position].any(machine => now.progress.started.get(machine.name) != :finished) {
@@ -40,7 +97,7 @@ pub fn Schedule.is_overtaken(
   }
 
   remaining = @waves[position + 1..]
-  next_wave = remaining.first() else return true
+  next_wave = remaining[0]
 
   // A relapse can rule the wave out, even if that machine is up again by now.
   if not now.progress.containment.admits(next_wave) { return true }
@@ -54,35 +111,6 @@ pub fn Schedule.is_overtaken(
 
   if same_machines_fit and now.down == @down { return false }
   pack_next_wave(machines, now, edit forbidden) != next_wave
-}
-
-// How far ahead the next plan should look.
-pub fn Schedule.horizon(self, progress: Progress) -> Horizon {
-  if count_failures(progress) > @failures or @count_unfinished(progress) <= @allowance {
-    :whole_run
-  } else {
-    :next_wave
-  }
-}
-
-// Takes in a new plan, and returns the waves to announce. If it's only of the next wave, the others
-// are what's left of the latest whole plan.
-pub fn Schedule.revise(edit self, plan: Plan, now: Situation) -> List<List<Machine>> {
-  if plan.horizon is :whole_run {
-    @allowance = max(@allowance - @count_unfinished(now.progress), 0)
-    @failures = count_failures(now.progress)
-    @down = now.down
-    @spare_time = plan.ending.time_left
-    @waves = plan.waves
-    return plan.waves
-  }
-
-  afterward = plan.ending.progress
-  later_waves = @waves.map(wave => wave.filter(machine => {
-    not afterward.started.has(machine.name) and afterward.obstacle(machine, now.down) is none
-  }))
-
-  plan.waves + later_waves.filter(wave => not wave.is_empty())
 }
 
 fn Schedule.count_unfinished(self, progress: Progress) -> Size {

@@ -13,11 +13,11 @@ import ./fleet {
   tool_never_failed, was_started,
 }
 import ./forbidden { Forbidden }
-import ./schedule { Schedule }
+import ./scheduler { Scheduler }
 import ./launch { launch, was_turned_away_alone }
 import ./machine { InvalidMachine, Machine, check_machines, is_valid_list }
 import ./outcome { is_attested }
-import ./planner { Plan, Situation, make_plan }
+import ./planner { make_plan, observe }
 import ./progress { Progress, fewer_are_waiting }
 import ./report { Conclusion, Report, early_report, final_report, is_true_reason }
 import ./retries { Retries, blame_uses_a_try }
@@ -146,8 +146,7 @@ export fn preview(machines: [Machine], settings: Settings = Settings {}) -> Repo
   }
 }
 
-// Follows a plan until events overtake it, and then makes another, until no machine can go or the
-// operator says no.
+// Tries one wave after another, until no machine can go or the operator says no.
 fn run_waves(machines: [Machine], edit progress: Progress, edit forbidden: Forbidden) -> Report {
   proved require progress.started.is_empty() and progress.trials.is_empty()
   proved require progress.waves.is_empty() and progress.containment.fates.is_empty()
@@ -169,9 +168,7 @@ fn run_waves(machines: [Machine], edit progress: Progress, edit forbidden: Forbi
   claim before Fleet.confirm(_) { settings.asks_operator and not operator_said_no() }
   claim if succeeds { result.shows_answer(operator_said_no()) } else { not operator_said_no() }
 
-  claim progress.is_record_since(old progress)
-  claim progress.containment.is_current(machines, settings)
-  claim lists_restarts(progress.waves)
+  claim is_true_record(progress, old progress)
   claim (succeeds and result.conclusion is :ran_its_course) == tool_never_failed()
   claim if succeeds { result.agrees_with(machines, progress) }
   claim if succeeds { result.shows(machines, progress.containment) }
@@ -189,95 +186,36 @@ fn run_waves(machines: [Machine], edit progress: Progress, edit forbidden: Forbi
     }
   }
 
-  var schedule = Schedule(), retries = Retries()
-
+  var scheduler = Scheduler()
   loop {
     // Each pass either starts a machine, or uses up one of a machine's tries.
-    decreases (progress.count_waiting(machines), retries.tries_left(machines))
-    invariant progress.is_record_since(old progress) and tool_never_failed()
-    invariant progress.containment.is_current(machines, settings)
-    invariant lists_restarts(progress.waves)
-    invariant not operator_said_no()
-    invariant every machine in machines {
-      not retries.is_out_of_tries(machine.name) or was_turned_away_alone(machine.name)
+    decreases (progress.count_waiting(machines), scheduler.retries.tries_left(machines))
+    invariant is_true_record(progress, old progress)
+    invariant tool_never_failed() and not operator_said_no()
+    invariant scheduler.draws_from(machines) and last_tries_were_alone(scheduler.retries, machines)
+
+    step = scheduler.next_wave(machines, edit progress, edit forbidden)
+    prove is_true_record(progress, old progress)
+    wave = match take step {
+      :go_on(wave) => wave
+      :stop(report) => return report
     }
 
-    now = observe(edit progress)
-    step = retries.next_step(machines, schedule.horizon(progress), now, edit forbidden)
-    plan = match take step {
-      :follow(plan) => plan
-      :stop(report) => {
-        prove report.agrees_with(machines, progress)
-        prove report.shows(machines, progress.containment)
-        Fleet.announce([])
-        return report
+    prove knows_trials_and_failures(progress, wave)
+    prove checks_suffice(progress, wave)
+    spec earlier = progress
+    spec earlier_retries = scheduler.retries
+    match launch(wave, edit progress, may_cut: scheduler.retries.is_wary()) {
+      :ran => {
+        scheduler.retries.hear_ran(wave)
+        proof fewer_are_waiting(machines, earlier, progress)
       }
-    }
-
-    Fleet.announce(schedule.revise(plan, now))
-    is_partial =
-      plan.horizon is :next_wave or machines.any(machine => retries.is_set_aside(machine.name))
-    spec waiting = progress.count_waiting(machines)
-    spec first_retries = retries
-    for position, wave in plan.waves {
-      invariant progress.count_waiting(machines) <= waiting - position
-      invariant if position == 0 {
-        identical(retries, first_retries)
-      } else {
-        every name: Text { not retries.is_set_aside(name) }
-      }
-
-      invariant progress.is_record_since(old progress) and tool_never_failed()
-      invariant progress.containment.is_current(machines, settings)
-      invariant lists_restarts(progress.waves)
-      invariant not operator_said_no()
-
-      prove every machine in wave {
-        match progress.trials.get(machine.kind) {
-          some(trial) => progress.started.get(trial) != :finished or kind_came_back(machine.kind)
-          none => not kind_was_started(machine.kind)
-        }
-      }
-
-      prove every name: Text {
-        has_failed(name) == (progress.started.get(name) is some(:failed(_)))
-      }
-
-      // The wave may be cut down, so these are about any part of it.
-      prove every part: List<Machine> {
-        if progress.allows(part) and (every machine in part { wave.has(machine) }) {
-          respects_trials(part)
-        }
-      }
-
-      prove every part: List<Machine> {
-        if progress.allows(part) { repeats_nothing(part) }
-      }
-
-      prove wave.size == 1 or every machine in wave { not retries.is_on_last_try(machine.name) }
-      spec earlier = progress
-      attempt = launch(wave, edit progress, may_cut: retries.is_wary())
-      if attempt is :declined { return end_as_declined(machines, progress, forbidden) }
-      if attempt is :turned_away(name) {
-        prove lists_restarts(progress.waves)
-        prove progress.is_record_since(old progress)
-        prove progress.containment.is_current(machines, settings)
+      :turned_away(name) => {
+        scheduler.retries.hear_turned_away(wave, name)
         prove if wave.size == 1 { was_turned_away_alone(name) }
-        spec earlier_retries = retries
-        retries.hear_turned_away(wave, name)
-        proof blame_uses_a_try(machines, earlier_retries, retries, name)
-        break
+        proof blame_uses_a_try(machines, earlier_retries, scheduler.retries, name)
       }
-
-      prove progress.waves.size == earlier.waves.size + 1
-      prove lists_restarts(progress.waves)
-      prove progress.is_record_since(old progress)
-      prove progress.containment.is_current(machines, settings)
-      proof fewer_are_waiting(machines, earlier, progress)
-
-      retries.hear_ran(wave)
-      if is_partial { break }
-      if schedule.is_overtaken(position, machines, observe(edit progress), edit forbidden) { break }
+      :declined => return end_as_declined(machines, progress, forbidden)
     }
   }
 }
@@ -293,9 +231,44 @@ fn end_as_declined(machines: [Machine], progress: Progress, forbidden: Forbidden
   early_report(machines, progress, forbidden, :declined, conclusion)
 }
 
-fn observe(edit progress: Progress) -> Situation {
-  claim progress.has_only_heard_since(old progress)
+// These are for the proof of `run_waves`.
 
-  down = progress.check_health()
-  Situation { progress, down, time_left: Fleet.time_left() }
+// `progress` has all that the tool has done and said since `start`, and nothing else.
+spec fn is_true_record(progress: Progress, start: Progress) -> Bool {
+  progress.is_record_since(start)
+    and progress.containment.is_current(
+      start.containment.machines.value, start.containment.settings,
+    )
+    and lists_restarts(progress.waves)
+}
+
+// A machine only runs out of tries in a wave of its own.
+spec fn last_tries_were_alone(retries: Retries, machines: [Machine]) -> Bool {
+  every machine in machines {
+    not retries.is_out_of_tries(machine.name) or was_turned_away_alone(machine.name)
+  }
+}
+
+// `progress` agrees with the tool about the trials of the wave's types, and about what has failed.
+spec fn knows_trials_and_failures(progress: Progress, wave: [Machine]) -> Bool {
+  knows_trials = every machine in wave {
+    match progress.trials.get(machine.kind) {
+      some(trial) => progress.started.get(trial) != :finished or kind_came_back(machine.kind)
+      none => not kind_was_started(machine.kind)
+    }
+  }
+
+  knows_trials and every name: Text {
+    has_failed(name) == (progress.started.get(name) is some(:failed(_)))
+  }
+}
+
+// What `launch` checks against `progress` is true of the whole run. The wave may be cut down, so
+// this is about any part of it.
+spec fn checks_suffice(progress: Progress, wave: [Machine]) -> Bool {
+  every part: List<Machine> {
+    if progress.allows(part) and (every machine in part { wave.has(machine) }) {
+      respects_trials(part) and repeats_nothing(part)
+    }
+  }
 }
