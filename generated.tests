@@ -5,6 +5,7 @@ import random
 import ./campus { Campus, Service, Surprise, names, servers, service }
 import ./fleet { Fleet }
 import ./forbidden { Forbidden }
+import ./health { HealthLog }
 import ./launch { launch }
 import ./machine { Machine, names_of }
 import ./planner { Situation, make_plan }
@@ -367,14 +368,14 @@ test "on a calm campus, the run matches its preview and leaves out nothing that 
 
 // A slow model of a run, which makes a new plan for every wave.
 fn run_with_fresh_plans(machines: [Machine], settings: Settings) {
-  var progress = Progress(machines, settings)
+  var progress = Progress(machines, settings), health = HealthLog()
   loop {
     var forbidden = Forbidden()
-    down = progress.check_health()
+    down = progress.check_health(edit health)
     start = Situation { progress, down, time_left: Fleet.time_left() }
     plan = make_plan(machines, start, edit forbidden)
     wave = plan.waves.first() else return
-    expect launch(wave, edit progress) == :ran
+    expect launch(wave, edit progress, edit health) == :ran
   }
 }
 

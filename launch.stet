@@ -5,6 +5,7 @@ import ./fleet {
   Fleet, FleetError, has_failed, has_relapsed, is_confirmed, operator_said_no, tool_never_failed,
 }
 import ./forbidden { shortest_refused }
+import ./health { HealthLog }
 import ./machine { Machine, are_names_of, has_distinct_names, names_of, outage_during }
 import ./progress { Progress }
 
@@ -17,11 +18,11 @@ type Verdict = approved(List<Machine>) | turned_away(Text)
 // Since a wave last ran, a wave of just this machine has been turned away.
 pub spec fn was_turned_away_alone(name: Text) -> Bool {
   was_ever_turned_away_alone(name)
-    and after launch(_, _, _) returned :ran { was_ever_turned_away_alone(name) }
+    and after launch returned :ran { was_ever_turned_away_alone(name) }
 }
 
 spec fn was_ever_turned_away_alone(name: Text) -> Bool {
-  any launch(wave, _, _) returned :turned_away(_) { wave.size == 1 and wave[0].name == name }
+  any launch(planned: wave) returned :turned_away(_) { wave.size == 1 and wave[0].name == name }
 }
 
 // A wave's rounds of checks count from 1, and asking the operator ends one.
@@ -57,8 +58,12 @@ spec fn has_failed_a_check(wave: [Machine], progress: Progress) -> Bool {
 
 // With `may_cut`, the wave goes without any machines that its first health check rules out. That
 // has to happen here, since by the time that a new plan is checked, others may be down.
-pub fn launch(planned: [Machine], edit progress: Progress, may_cut: Bool = false) -> Launch
-    uses Fleet {
+pub fn launch(
+  planned: [Machine],
+  edit progress: Progress,
+  edit health: HealthLog,
+  may_cut: Bool = false,
+) -> Launch uses Fleet {
   require not planned.is_empty()
 
   // One set of checks starts one wave.
@@ -176,7 +181,7 @@ pub fn launch(planned: [Machine], edit progress: Progress, may_cut: Bool = false
     }
   }
 
-  wave = match take check_wave(planned, edit progress, may_cut) {
+  wave = match take check_wave(planned, edit progress, edit health, may_cut) {
     :approved(wave) => wave
     :turned_away(name) => return :turned_away(name)
   }
@@ -185,7 +190,7 @@ pub fn launch(planned: [Machine], edit progress: Progress, may_cut: Bool = false
   // checks are made again after it. A yes is to exactly these machines, so none can be cut then.
   if progress.containment.settings.asks_operator {
     if not Fleet.confirm(wave) { return :declined }
-    if check_wave(wave, edit progress) is :turned_away(name) {
+    if check_wave(wave, edit progress, edit health) is :turned_away(name) {
       proof cut_is_allowed(wave, planned, may_cut, progress)
       prove every machine in wave { planned.has(machine) }
       prove has_failed_a_check(wave, progress)
@@ -230,7 +235,12 @@ pub fn launch(planned: [Machine], edit progress: Progress, may_cut: Bool = false
 }
 
 // Makes each of a wave's checks. If one fails, it returns the name of a machine that's in the way.
-fn check_wave(planned: [Machine], edit progress: Progress, may_cut: Bool = false) -> Verdict {
+fn check_wave(
+  planned: [Machine],
+  edit progress: Progress,
+  edit health: HealthLog,
+  may_cut: Bool = false,
+) -> Verdict {
   require not planned.is_empty()
   claim progress.has_only_heard_since(old progress)
   claim succeeds == tool_never_failed()
@@ -260,7 +270,7 @@ fn check_wave(planned: [Machine], edit progress: Progress, may_cut: Bool = false
     }
   }
 
-  down = progress.check_health()
+  down = progress.check_health(edit health)
   wave = if may_cut { cut_down(planned, progress, down) } else { copy planned }
   proof cut_is_allowed(wave, planned, may_cut, progress)
   for position, machine in wave {

@@ -2,6 +2,7 @@
 
 import ./fleet { Fleet, RestartResult, counts_as_down, was_refused_alone }
 import ./forbidden { Forbidden, Outage }
+import ./health { HealthLog }
 import ./machine { Machine, estimate_of, is_wave_from, outage_during }
 import ./progress { Progress, fewer_are_waiting }
 
@@ -40,10 +41,10 @@ pub spec fn Plan.is_drawn_from(self, machines: [Machine]) -> Bool {
 }
 
 // Checks health, and then looks at the time.
-pub fn observe(edit progress: Progress) -> Situation {
+pub fn observe(edit progress: Progress, edit health: HealthLog) -> Situation {
   claim progress.has_only_heard_since(old progress)
 
-  down = progress.check_health()
+  down = progress.check_health(edit health)
   Situation { progress, down, time_left: Fleet.time_left() }
 }
 
@@ -103,18 +104,7 @@ pub fn plan_alone(machine: Machine, take start: Situation, edit forbidden: Forbi
   plan_of_one_wave([machine], start)
 }
 
-// Plans one wave that could go by each of the latest health checks, if there is one.
-pub fn plan_steady_wave(machines: [Machine], start: Situation) -> Plan? {
-  claim succeeds == (Fleet.may_be_down never failed)
-  claim if succeeds and result is some(plan) { plan.is_drawn_from(machines) }
-
-  wave = pack_steady_wave(candidates_for(machines, start), start.progress)
-  if wave.is_empty() { return none }
-
-  plan_of_one_wave(wave, start)
-}
-
-fn plan_of_one_wave(wave: [Machine], take start: Situation) -> Plan {
+pub fn plan_of_one_wave(wave: [Machine], take start: Situation) -> Plan {
   start.suppose_done(wave)
   Plan { waves: [wave], horizon: :next_wave, ending: start }
 }
@@ -128,7 +118,7 @@ fn Situation.suppose_done(edit self, wave: [Machine]) {
 // Lists the waiting machines that there's time for, in the order to offer them a place. Possible
 // trials come first, since others wait for them, and keep the caller's order. The rest go slowest
 // first, so that slow machines share their waves.
-fn candidates_for(machines: [Machine], situation: Situation) -> List<Machine> {
+pub fn candidates_for(machines: [Machine], situation: Situation) -> List<Machine> {
   claim result.size <= machines.size
   claim every machine in result {
     machines.has(machine) and not situation.progress.started.has(machine.name)
@@ -243,51 +233,4 @@ fn pack_by_asking(
   }
 
   wave
-}
-
-// Takes each candidate that could join those before it by every recent health check. That's a
-// question for each check, so candidates are offered in batches, which double until one is refused.
-fn pack_steady_wave(candidates: [Machine], progress: Progress) -> List<Machine> {
-  claim succeeds == (Fleet.may_be_down never failed)
-  claim if succeeds {
-    every machine in result { candidates.has(machine) }
-  }
-
-  var outages = progress.recent_outages()
-  ever_down = Set.of(outages.flat_map(down => down.keys()))
-  var wave = List<Machine>(), position = 0, batch_size = 1
-  while position < candidates.size {
-    decreases (candidates.size - position, batch_size)
-
-    batch = candidates[position..].first_items(batch_size)
-    approved = wave.size
-    for machine in batch {
-      if progress.may_join(machine, wave, ever_down) { wave.push(machine) }
-    }
-
-    if wave.size == approved or is_allowed_with_each(wave, edit outages) {
-      position += batch.size
-      batch_size = 2 * batch.size
-    } else {
-      wave.truncate(approved)
-      if batch_size == 1 { position += 1 }
-      batch_size = 1
-    }
-  }
-
-  wave
-}
-
-// An outage that's refused moves to the front, since it's the likeliest to be refused next time.
-fn is_allowed_with_each(wave: [Machine], edit outages: List<Set<Text>>) -> Bool {
-  claim succeeds == (Fleet.may_be_down never failed)
-
-  for position in 0..outages.size {
-    if not Fleet.may_be_down(outage_during(wave, outages[position])) {
-      outages.swap(0, position)
-      return false
-    }
-  }
-
-  true
 }

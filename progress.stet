@@ -2,12 +2,10 @@
 
 import ./containment { Containment, fate_after_restart }
 import ./fleet { Fleet, RestartResult, has_failed, kind_came_back }
+import ./health { HealthLog }
 import ./machine { Machine, are_names_of, has_distinct_names, names_of }
 import ./outcome { Obstacle, Status, is_attested }
 import ./settings { Settings }
-
-// That's the checks of two tries at a wave, or of three if there's no operator.
-const recent_check_count = 6
 
 pub type Progress {
   // Each machine whose restart has begun, by its name.
@@ -16,10 +14,6 @@ pub type Progress {
   pub readonly trials: Map<Text, Text> = Map(),
   pub readonly waves: List<List<Text>> = [],
   pub readonly containment: Containment,
-  // What the latest health checks reported, newest first.
-  recent_checks: List<List<Text>> = [],
-  // Each machine that any health check has reported.
-  pub readonly ever_reported: Set<Text> = Set(),
 }
   claim every name: Text { not @containment.fates.has(name) or @started.has(name) }
   claim every _, status in @started { not status.is_untouched() }
@@ -78,20 +72,11 @@ pub fn Progress.end(edit self, wave: [Machine], results: [RestartResult]) {
 }
 
 // Every health check goes through here, so that no relapse is missed. Returns what counts as down.
-pub fn Progress.check_health(edit self) -> Set<Text> {
+pub fn Progress.check_health(edit self, edit health: HealthLog) -> Set<Text> {
   reported = Fleet.down()
   @containment.hear_health(reported)
-  @ever_reported.extend(reported)
-  @recent_checks.insert(0, reported)
-  @recent_checks.truncate(recent_check_count)
+  health.add(reported)
   @counted_as_down(reported)
-}
-
-// Lists what would count as down by each of the latest health checks, without repeats.
-pub fn Progress.recent_outages(self) -> List<Set<Text>> {
-  var outages = List<Set<Text>>()
-  for reported in @recent_checks { _ = outages.push_unique(@counted_as_down(reported)) }
-  outages
 }
 
 pub fn status_after(restart: RestartResult) -> Status {

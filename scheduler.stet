@@ -3,6 +3,7 @@
 
 import ./fleet { Fleet, tool_never_failed }
 import ./forbidden { Forbidden }
+import ./health { HealthLog }
 import ./machine { Machine, is_wave_from }
 import ./planner { Plan, Situation, make_plan, observe, plan_alone }
 import ./progress { Progress }
@@ -10,7 +11,11 @@ import ./report { Report, final_report }
 import ./retries { Retries }
 import ./schedule { Schedule }
 
-pub type Scheduler { pub retries: Retries = Retries(), schedule: Schedule = Schedule() }
+pub type Scheduler {
+  pub retries: Retries = Retries(),
+  pub health: HealthLog = HealthLog(),
+  schedule: Schedule = Schedule(),
+}
 
 // A run goes on with a wave or a plan, or else stops, since no machine can go.
 pub type Step<Work: Owned> = go_on(Work) | stop(Report)
@@ -39,11 +44,11 @@ pub fn Scheduler.next_wave(
   }
 
   if @schedule.is_followed() and not @retries.is_retrying() {
-    next = @schedule.advance(machines, observe(edit progress), edit forbidden)
+    next = @schedule.advance(machines, observe(edit progress, edit @health), edit forbidden)
     if next is some(wave) { return :go_on(wave) }
   }
 
-  now = observe(edit progress)
+  now = observe(edit progress, edit @health)
   @retries.hear_time_left(now.time_left)
   match take @next_plan(machines, now, edit forbidden) {
     :go_on(plan) => {
@@ -99,7 +104,7 @@ fn Scheduler.plan(self, machines: [Machine], start: Situation, edit forbidden: F
   claim if succeeds { result.is_drawn_from(machines) }
 
   match @retries.caution {
-    some(caution) => caution.plan(machines, start, edit forbidden)
+    some(caution) => caution.plan(machines, start, @health, edit forbidden)
     none => make_plan(machines, start, edit forbidden, @schedule.horizon(start.progress))
   }
 }

@@ -14,6 +14,7 @@ import ./fleet {
 }
 import ./forbidden { Forbidden }
 import ./scheduler { Scheduler }
+import ./health { HealthLog }
 import ./launch { launch, was_turned_away_alone }
 import ./machine { InvalidMachine, Machine, check_machines, is_valid_list }
 import ./outcome { is_attested }
@@ -137,9 +138,9 @@ export fn preview(machines: [Machine], settings: Settings = Settings {}) -> Repo
   claim succeeds == is_valid_list(machines)
 
   check_machines(machines)
-  var progress = Progress(machines, settings), forbidden = Forbidden()
+  var progress = Progress(machines, settings), health = HealthLog(), forbidden = Forbidden()
   {
-    plan = make_plan(machines, observe(edit progress), edit forbidden)
+    plan = make_plan(machines, observe(edit progress, edit health), edit forbidden)
     final_report(machines, plan.ending, edit forbidden)
   } catch error {
     early_report(machines, progress, forbidden, :interrupted, :cut_short(error))
@@ -205,7 +206,7 @@ fn run_waves(machines: [Machine], edit progress: Progress, edit forbidden: Forbi
     prove checks_suffice(progress, wave)
     spec earlier = progress
     spec earlier_retries = scheduler.retries
-    match launch(wave, edit progress, may_cut: scheduler.retries.is_wary()) {
+    match launch(wave, edit progress, edit scheduler.health, may_cut: scheduler.retries.is_wary()) {
       :ran => {
         scheduler.retries.hear_ran(wave)
         proof fewer_are_waiting(machines, earlier, progress)
