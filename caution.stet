@@ -100,7 +100,7 @@ fn pack_steady_wave(candidates: [Machine], progress: Progress, health: HealthLog
     batch = candidates[position..].first_items(batch_size)
     approved = wave.size
     for machine in batch {
-      if progress.may_join(machine, wave, recently_down) { wave.push(machine) }
+      if progress.meets_rules_to_join(machine, wave, recently_down) { wave.push(machine) }
     }
 
     if wave.size == approved or is_allowed_with_each(wave, edit outages) {

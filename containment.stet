@@ -64,8 +64,8 @@ pub fn Containment.hear_health(edit self, reported: [Text]) {
 }
 
 // Whether the halts and the type's growth let one more of its machines into the wave.
-pub fn Containment.has_room(self, kind: Text, wave: [Machine]) -> Bool {
-  claim result == @permits(kind, wave.count(machine => machine.kind == kind) + 1)
+pub fn Containment.has_room_for_one_more(self, kind: Text, wave: [Machine]) -> Bool {
+  claim result == @is_count_within_limits(kind, wave.count(machine => machine.kind == kind) + 1)
 
   if @is_type_halted(kind) or @is_job_halted() { return false }
 
@@ -76,9 +76,10 @@ pub fn Containment.has_room(self, kind: Text, wave: [Machine]) -> Bool {
   wave.count(machine => machine.kind == kind) < max(1, i128(growth) * sound)
 }
 
-pub fn Containment.admits(self, wave: [Machine]) -> Bool {
+// Whether the halts and each type's growth let in every machine of the wave.
+pub fn Containment.has_room_for_all(self, wave: [Machine]) -> Bool {
   for position, machine in wave {
-    if not @has_room(machine.kind, wave[..position]) { return false }
+    if not @has_room_for_one_more(machine.kind, wave[..position]) { return false }
   }
 
   true
@@ -131,21 +132,23 @@ fn tally_up(machines: [Machine], fates: Map<Text, Fate>) -> Tally {
 
 // By all that the tool has said, no type in the wave is halted, or has more than its growth allows.
 pub spec fn respects_limits(wave: [Machine], machines: [Machine], settings: Settings) -> Bool {
-  any heard: Containment { heard.is_current(machines, settings) and heard.allows(wave) }
+  any heard: Containment {
+    heard.is_current(machines, settings) and heard.is_wave_within_limits(wave)
+  }
 }
 
-// A wave may hold this many machines of the type.
-pub spec fn Containment.permits(self, kind: Text, size: Int) -> Bool {
+// The type isn't halted, and its growth lets a wave hold this many of its machines.
+pub spec fn Containment.is_count_within_limits(self, kind: Text, size: Int) -> Bool {
   opaque
   growth = @settings.policy_for(kind).growth
   not @is_halted(kind)
     and (growth == 0 or size <= max(1, growth * count_sound(kind, @machines.value, @fates)))
 }
 
-pub spec fn Containment.allows(self, wave: [Machine]) -> Bool {
+pub spec fn Containment.is_wave_within_limits(self, wave: [Machine]) -> Bool {
   opaque
   every machine in wave {
-    @permits(machine.kind, wave.count(other => other.kind == machine.kind))
+    @is_count_within_limits(machine.kind, wave.count(other => other.kind == machine.kind))
   }
 }
 
@@ -248,8 +251,11 @@ spec fn casualties_of(kind: Text, machines: [Machine], fates: Map<Text, Fate>) -
 
 pub proof fn each_has_room(containment: Containment, wave: [Machine], position: Int) {
   require 0 <= position < wave.size
-  claim if containment.allows(wave) {
+  claim if containment.is_wave_within_limits(wave) {
     kind = wave[position].kind
-    containment.permits(kind, wave[..position].count(machine => machine.kind == kind) + 1)
+    containment.is_count_within_limits(
+      kind,
+      wave[..position].count(machine => machine.kind == kind) + 1,
+    )
   }
 }

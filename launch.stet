@@ -46,8 +46,8 @@ spec fn is_cut_from(wave: [Machine], planned: [Machine], may_cut: Bool) -> Bool 
 }
 
 spec fn has_failed_a_check(wave: [Machine], progress: Progress) -> Bool {
-  not progress.allows(wave)
-    or not progress.containment.allows(wave)
+  not progress.is_fresh_and_follows_trials(wave)
+    or not progress.containment.is_wave_within_limits(wave)
     or Fleet.may_be_down returned false
     or (last Fleet.time_left returned left and any machine in wave { machine.estimate > left })
     or (last Fleet.down returned reported and any machine in wave {
@@ -142,7 +142,7 @@ pub fn launch(
   // The wave is within its limits, by all that was heard up to and including that health check.
   claim before Fleet.restart(wave) {
     any heard: Containment {
-      heard.has_only_heard_since((old progress).containment) and heard.allows(wave)
+      heard.has_only_heard_since((old progress).containment) and heard.is_wave_within_limits(wave)
     }
   }
 
@@ -150,7 +150,7 @@ pub fn launch(
   claim if succeeds and result is :turned_away(_) { has_failed_a_check(planned, progress) }
 
   // The rules about a whole run, in waves.stet, follow from these.
-  claim before Fleet.restart(wave) { (old progress).allows(wave) }
+  claim before Fleet.restart(wave) { (old progress).is_fresh_and_follows_trials(wave) }
   claim before Fleet.restart(_) {
     every name: Text { not has_failed(name) }
   }
@@ -191,7 +191,7 @@ pub fn launch(
   if progress.containment.settings.asks_operator {
     if not Fleet.confirm(wave) { return :declined }
     if check_wave(wave, edit progress, edit health) is :turned_away(name) {
-      proof cut_is_allowed(wave, planned, may_cut, progress)
+      proof cut_keeps_rules(wave, planned, may_cut, progress)
       prove every machine in wave { planned.has(machine) }
       prove has_failed_a_check(wave, progress)
       prove has_failed_a_check(planned, progress)
@@ -200,10 +200,10 @@ pub fn launch(
     }
   }
 
-  prove progress.allows(wave)
+  prove progress.is_fresh_and_follows_trials(wave)
   spec checked = progress.containment
   prove checked.is_record_since((old progress).containment)
-  prove checked.allows(wave)
+  prove checked.is_wave_within_limits(wave)
   prove every machine in wave { not (old progress).containment.fates.has(machine.name) }
 
   // This comes first, so that a wave is on record even if the tool fails in the middle of it.
@@ -247,8 +247,8 @@ fn check_wave(
   claim if succeeds {
     match result {
       :approved(wave) => is_cut_from(wave, planned, may_cut)
-        and progress.allows(wave)
-        and progress.containment.allows(wave)
+        and progress.is_fresh_and_follows_trials(wave)
+        and progress.containment.is_wave_within_limits(wave)
       :turned_away(name) => any machine in planned { machine.name == name }
     }
   }
@@ -272,13 +272,15 @@ fn check_wave(
 
   down = progress.check_health(edit health)
   wave = if may_cut { cut_down(planned, progress, down) } else { copy planned }
-  proof cut_is_allowed(wave, planned, may_cut, progress)
+  proof cut_keeps_rules(wave, planned, may_cut, progress)
   for position, machine in wave {
-    invariant progress.containment.allows(wave[..position])
+    invariant progress.containment.is_wave_within_limits(wave[..position])
 
     proof each_has_room(progress.containment, wave, position)
 
-    if not progress.may_join(machine, wave[..position], down) { return :turned_away(machine.name) }
+    if not progress.meets_rules_to_join(machine, wave[..position], down) {
+      return :turned_away(machine.name)
+    }
   }
 
   if not Fleet.may_be_down(outage_during(wave, down)) {
@@ -304,14 +306,19 @@ fn cut_down(planned: [Machine], progress: Progress, down: Set<Text>) -> List<Mac
         <= planned[..position].count(other => other.kind == kind)
     }
 
-    if progress.may_join(machine, wave, down) { wave.push(machine) }
+    if progress.meets_rules_to_join(machine, wave, down) { wave.push(machine) }
   }
 
   if wave.is_empty() { planned } else { wave }
 }
 
-proof fn cut_is_allowed(wave: [Machine], planned: [Machine], may_cut: Bool, progress: Progress) {
+proof fn cut_keeps_rules(wave: [Machine], planned: [Machine], may_cut: Bool, progress: Progress) {
   require is_cut_from(wave, planned, may_cut)
-  claim if progress.allows(planned) { progress.allows(wave) }
-  claim if progress.containment.allows(planned) { progress.containment.allows(wave) }
+  claim if progress.is_fresh_and_follows_trials(planned) {
+    progress.is_fresh_and_follows_trials(wave)
+  }
+
+  claim if progress.containment.is_wave_within_limits(planned) {
+    progress.containment.is_wave_within_limits(wave)
+  }
 }

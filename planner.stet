@@ -171,7 +171,7 @@ fn pack_from_memory(
   var wave = List<Machine>(), outage = Outage(situation.down, forbidden)
   for machine in candidates {
     if outage.barred.has(machine.name) { continue }
-    if not situation.progress.may_join(machine, wave, situation.down) { continue }
+    if not situation.progress.meets_rules_to_join(machine, wave, situation.down) { continue }
     outage.add(machine.name, forbidden)
     wave.push(machine)
   }
@@ -209,7 +209,7 @@ fn pack_by_asking(
     // A judge can change its mind, so memory alone never leaves a wave empty.
     is_barred = outage.barred.has(machine.name)
     if is_barred and not wave.is_empty() { continue }
-    if not situation.progress.may_join(machine, wave, situation.down) { continue }
+    if not situation.progress.meets_rules_to_join(machine, wave, situation.down) { continue }
 
     proposal = outage.plus(machine.name)
     if not Fleet.may_be_down(proposal) {

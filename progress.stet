@@ -109,10 +109,16 @@ pub fn Progress.obstacle(self, machine: Machine, down: Set<Text>) -> Obstacle? {
   if down.has(machine.name) { :already_down } else { none }
 }
 
-// Whether the machine may be added to the wave, leaving aside the judge and the time.
-pub fn Progress.may_join(self, machine: Machine, wave: [Machine], down: Set<Text>) -> Bool {
+// Whether the machine may be added to the wave by every rule but the judge's and the window's. It
+// has to be up, not yet started, within its limits, and either a trial or after a good one.
+pub fn Progress.meets_rules_to_join(
+  self,
+  machine: Machine,
+  wave: [Machine],
+  down: Set<Text>,
+) -> Bool {
   // This comes first, since a halt's obstacle has a copy of every casualty's name.
-  if not @containment.has_room(machine.kind, wave) { return false }
+  if not @containment.has_room_for_one_more(machine.kind, wave) { return false }
   if @started.has(machine.name) or @obstacle(machine, down) is not none { return false }
   if wave.any(other => other.name == machine.name) { return false }
 
@@ -132,7 +138,7 @@ pub spec fn Progress.holds_back(self, machine: Machine, down: Set<Text>) -> Bool
 }
 
 // No machine of the wave has been started, and each follows a good trial or is its type's only one.
-pub spec fn Progress.allows(self, wave: [Machine]) -> Bool {
+pub spec fn Progress.is_fresh_and_follows_trials(self, wave: [Machine]) -> Bool {
   has_distinct_names(wave)
     and every machine in wave { not @started.has(machine.name) }
     and every i, machine in wave {

@@ -8,20 +8,20 @@ fn after_trial(restart: RestartResult?) -> Progress {
 }
 
 test "a trial shares its wave only with other types" {
-  expect Progress().may_join(server("web1"), servers("mail1"), Set())
-  expect not Progress().may_join(server("web2"), servers("mail1 web1"), Set())
+  expect Progress().meets_rules_to_join(server("web1"), servers("mail1"), Set())
+  expect not Progress().meets_rules_to_join(server("web2"), servers("mail1 web1"), Set())
 }
 
 test "after a good trial, the rest of the type may go together, and each only once" {
   progress = after_trial(:back)
-  expect progress.may_join(server("web3"), servers("web2"), Set())
-  expect not progress.may_join(server(each("web1", "web2")), servers("web2"), Set())
+  expect progress.meets_rules_to_join(server("web3"), servers("web2"), Set())
+  expect not progress.meets_rules_to_join(server(each("web1", "web2")), servers("web2"), Set())
 }
 
 test "a trial that hasn't finished holds back its own type alone" {
   progress = after_trial(each(:failed("no boot"), none))
-  expect not progress.may_join(server(each("web1", "web2")), [], Set())
-  expect progress.may_join(server("mail1"), [], Set())
+  expect not progress.meets_rules_to_join(server(each("web1", "web2")), [], Set())
+  expect progress.meets_rules_to_join(server("mail1"), [], Set())
 }
 
 test "a trial that goes down later holds back its type" {
@@ -35,6 +35,6 @@ test "a failure after the trial counts as down, and doesn't hold back the type" 
   progress.end(servers("web2"), [:failed("no boot")])
   down = progress.counted_as_down(names("web4"))
   expect down == Set.of(names("web2 web4"))
-  expect progress.may_join(server("web3"), [], down)
+  expect progress.meets_rules_to_join(server("web3"), [], down)
   expect progress.obstacle(server("web4"), down) == :already_down
 }

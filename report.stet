@@ -152,8 +152,10 @@ fn why_left_out(machine: Machine, ending: Situation, edit forbidden: Forbidden) 
   :postponed(if machine.estimate > ending.time_left { :no_time } else { :unsettled })
 }
 
+// A run that stops early doesn't know what would have been down at a machine's turn. So only a
+// failed trial or a halt blocks one, since those last whatever a health check says.
 fn why_not_reached(machine: Machine, progress: Progress, reason: Delay) -> Status {
-  match progress.obstacle(machine, Set()) {
+  match progress.obstacle(machine, down: Set()) {
     some(obstacle) => :blocked(obstacle)
     none => :postponed(reason)
   }

@@ -100,7 +100,7 @@ fn Schedule.is_overtaken(
   next_wave = remaining[0]
 
   // A relapse can rule the wave out, even if that machine is up again by now.
-  if not now.progress.containment.admits(next_wave) { return true }
+  if not now.progress.containment.has_room_for_all(next_wave) { return true }
 
   var expected_time_left = @spare_time
   for wave in remaining { expected_time_left += estimate_of(wave) }

@@ -268,7 +268,8 @@ spec fn knows_trials_and_failures(progress: Progress, wave: [Machine]) -> Bool {
 // this is about any part of it.
 spec fn checks_suffice(progress: Progress, wave: [Machine]) -> Bool {
   every part: List<Machine> {
-    if progress.allows(part) and (every machine in part { wave.has(machine) }) {
+    if progress.is_fresh_and_follows_trials(part)
+        and (every machine in part { wave.has(machine) }) {
       respects_trials(part) and repeats_nothing(part)
     }
   }
