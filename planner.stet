@@ -29,6 +29,16 @@ pub spec fn Situation.is_current(self) -> Bool {
     and every name: Text { @down.has(name) == counts_as_down(name) }
 }
 
+// It has the latest health check and look at the time, and the failures that its own record has.
+pub spec fn Situation.is_latest(self) -> Bool {
+  last Fleet.time_left returned left
+    and left == @time_left
+    and last Fleet.down returned reported
+    and every name: Text {
+      @down.has(name) == (reported.has(name) or @progress.started.get(name) is some(:failed(_)))
+    }
+}
+
 // The machine can't go even in a wave of its own.
 pub spec fn Situation.rules_out(self, machine: Machine) -> Bool {
   @progress.holds_back(machine, @down)

@@ -67,6 +67,11 @@ pub fn Progress.end(edit self, wave: [Machine], results: [RestartResult]) {
     (any machine in wave { machine.name == name }) or @started.get(name) == (old @started).get(name)
   }
 
+  claim every name: Text {
+    (any machine in wave { machine.name == name })
+      or @containment.fates.get(name) == (old @containment).fates.get(name)
+  }
+
   for position, machine in wave { @started[machine.name] = status_after(results[position]) }
   @containment.hear_results(wave, results)
 }

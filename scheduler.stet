@@ -33,12 +33,14 @@ pub fn Scheduler.next_wave(
   claim @draws_from(machines) and @retries.has_same_tries(old @retries)
   claim progress.has_only_heard_since(old progress)
   claim succeeds == tool_never_failed()
+  claim never uses Fleet except [Fleet.down, Fleet.may_be_down, Fleet.time_left, Fleet.announce]
   claim if succeeds and result is :go_on(wave) {
     is_wave_from(wave, machines) and @retries.has_tries_for(wave)
   }
 
   claim if succeeds and result is :stop(report) {
     last observe returned ending
+      and ending.is_latest()
       and identical(ending.progress, progress)
       and @may_stop_with(report, machines, ending)
   }

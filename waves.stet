@@ -152,23 +152,9 @@ fn run_waves(machines: [Machine], edit progress: Progress, edit forbidden: Forbi
   proved require progress.started.is_empty() and progress.trials.is_empty()
   proved require progress.waves.is_empty() and progress.containment.fates.is_empty()
   proved require progress.containment.machines.value == machines
-  spec settings = (old progress).containment.settings
 
-  // The claims of `run` follow from these.
-  claim before Fleet.restart(wave) { respects_trials(wave) }
-  claim before Fleet.restart(_) { approval_counts_failures() }
-  claim before Fleet.restart(wave) { repeats_nothing(wave) }
-  claim before Fleet.restart(_) { all_were_answered() }
-  claim before Fleet.restart(wave) { respects_limits(wave, machines, settings) }
-  claim before Fleet.restart(wave) {
-    every machine in wave { machines.has(machine) }
-  }
-
-  claim before Fleet.restart(wave) { not settings.asks_operator or is_confirmed(wave) }
-  claim before Fleet.restart(_) { not operator_said_no() }
-  claim before Fleet.confirm(_) { settings.asks_operator and not operator_said_no() }
+  // What `run` claims of its report follows from these. Its rules on calls cover this function too.
   claim if succeeds { result.shows_answer(operator_said_no()) } else { not operator_said_no() }
-
   claim is_true_record(progress, old progress)
   claim (succeeds and result.conclusion is :ran_its_course) == tool_never_failed()
   claim if succeeds { result.agrees_with(machines, progress) }
@@ -196,14 +182,13 @@ fn run_waves(machines: [Machine], edit progress: Progress, edit forbidden: Forbi
     invariant scheduler.draws_from(machines) and last_tries_were_alone(scheduler.retries, machines)
 
     step = scheduler.next_wave(machines, edit progress, edit forbidden)
-    prove is_true_record(progress, old progress)
+    prove is_true_record(progress, old progress) and knows_failures(progress)
     wave = match take step {
       :go_on(wave) => wave
       :stop(report) => return report
     }
 
-    prove knows_trials_and_failures(progress, wave)
-    prove checks_suffice(progress, wave)
+    prove checks_suffice(progress, wave) by { prove knows_trials(progress, wave) }
     spec earlier = progress
     spec earlier_retries = scheduler.retries
     match launch(wave, edit progress, edit scheduler.health, may_cut: scheduler.retries.is_wary()) {
@@ -250,17 +235,19 @@ spec fn last_tries_were_alone(retries: Retries, machines: [Machine]) -> Bool {
   }
 }
 
-// `progress` agrees with the tool about the trials of the wave's types, and about what has failed.
-spec fn knows_trials_and_failures(progress: Progress, wave: [Machine]) -> Bool {
-  knows_trials = every machine in wave {
+spec fn knows_failures(progress: Progress) -> Bool {
+  every name: Text {
+    has_failed(name) == (progress.started.get(name) is some(:failed(_)))
+  }
+}
+
+// `progress` agrees with the tool about the trial of each type in the wave.
+spec fn knows_trials(progress: Progress, wave: [Machine]) -> Bool {
+  every machine in wave {
     match progress.trials.get(machine.kind) {
       some(trial) => progress.started.get(trial) != :finished or kind_came_back(machine.kind)
       none => not kind_was_started(machine.kind)
     }
-  }
-
-  knows_trials and every name: Text {
-    has_failed(name) == (progress.started.get(name) is some(:failed(_)))
   }
 }
 
