@@ -2,27 +2,12 @@ package waves_test
 
 import (
 	"errors"
-	"fmt"
 	"math"
 	"slices"
 	"testing"
 
 	"waves"
 )
-
-func numbered(kind string, first, last int) (names []string) {
-	for i := first; i <= last; i++ {
-		names = append(names, fmt.Sprint(kind, i))
-	}
-	return names
-}
-
-func waveSizes(report waves.Report) (sizes []int) {
-	for _, wave := range report.Waves {
-		sizes = append(sizes, len(wave))
-	}
-	return sizes
-}
 
 func TestWavesGrowInARunAndItsPreview(t *testing.T) {
 	job := jobOf(numbered("lab", 1, 240)...)

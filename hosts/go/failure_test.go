@@ -5,20 +5,12 @@ import (
 	"errors"
 	"fmt"
 	"runtime"
-	"strings"
 	"sync"
 	"testing"
 	"time"
 
 	"waves"
 )
-
-func expectError(t *testing.T, err error, words string) {
-	t.Helper()
-	if err == nil || !strings.Contains(err.Error(), words) {
-		t.Errorf("got the error %v, and wanted one with %q", err, words)
-	}
-}
 
 func TestABadJobIsRefusedBeforeTheFleetIsAsked(t *testing.T) {
 	for words, spoil := range map[string]func(*waves.Job){
@@ -114,12 +106,8 @@ func TestNoWaveStartsAfterACancelWhileTheTimeIsRead(t *testing.T) {
 	expectEqual(t, report.Names(waves.Postponed), []string{"a1"})
 }
 
-type silentFleet struct{ fleet }
-
-func (*silentFleet) Restart(context.Context, []waves.Machine) ([]error, error) { return nil, nil }
-
 func TestMissingResultsAreNotSuccess(t *testing.T) {
-	report, err := waves.Run(t.Context(), &silentFleet{}, jobOf("a1", "a2"))
+	report, err := waves.Run(t.Context(), &fleet{isSilent: true}, jobOf("a1", "a2"))
 	expectError(t, err, "a wave of 1 got 0 results")
 	expectEqual(t, report.Names(waves.Unconfirmed), []string{"a1"})
 }

@@ -1,7 +1,6 @@
 package waves_test
 
 import (
-	"fmt"
 	"runtime"
 	"testing"
 
@@ -27,19 +26,10 @@ func growStack(depth int) {
 	}
 }
 
-func largeJob() waves.Job {
-	var names []string
-	for i := range 400 {
-		names = append(names, fmt.Sprint("a", i))
-	}
-	job := jobOf(names...)
-	job.OnPlan = func([][]waves.Machine) { growStack(5000) }
-	return job
-}
-
 func TestAReportSurvivesTheGarbageCollector(t *testing.T) {
 	collectConstantly(t)
-	job := largeJob()
+	job := jobOf(numbered("a", 1, 400)...)
+	job.OnPlan = func([][]waves.Machine) { growStack(5000) }
 	for range 3000 {
 		report, err := waves.Run(t.Context(), &fleet{}, job)
 		expectEqual(t, err, nil)

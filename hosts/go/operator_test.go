@@ -25,15 +25,6 @@ func askingJob(answer func(question int) (bool, error)) (job waves.Job, asked *[
 	return job, asked
 }
 
-func postponedAs(report waves.Report, reason waves.Reason) (names []string) {
-	for _, outcome := range report.Outcomes {
-		if outcome.Status == waves.Postponed && outcome.Reason == reason {
-			names = append(names, outcome.Name)
-		}
-	}
-	return names
-}
-
 func TestARunAsksAboutEachWaveAndAPreviewNeverDoes(t *testing.T) {
 	job, asked := askingJob(func(int) (bool, error) { return true, nil })
 	previewed, err := waves.Preview(t.Context(), &fleet{}, job)
@@ -110,7 +101,7 @@ func TestTheOperatorGetsTheListedMachinesAndCannotChangeTheWave(t *testing.T) {
 		return true, nil
 	}
 
-	f := &recordingFleet{}
+	f := &fleet{}
 	_, err := waves.Run(t.Context(), f, job)
 	expectEqual(t, err, nil)
 	expectEqual(t, f.given, job.Machines)

@@ -1,7 +1,6 @@
 package waves_test
 
 import (
-	"context"
 	"errors"
 	"slices"
 	"strings"
@@ -9,17 +8,6 @@ import (
 
 	"waves"
 )
-
-// A meddlingFleet edits each wave in place, and then answers in the new order.
-type meddlingFleet struct {
-	fleet
-	meddle func(wave []waves.Machine)
-}
-
-func (f *meddlingFleet) Restart(ctx context.Context, wave []waves.Machine) ([]error, error) {
-	f.meddle(wave)
-	return f.fleet.Restart(ctx, wave)
-}
 
 func sortByName(wave []waves.Machine) {
 	slices.SortFunc(wave, func(a, b waves.Machine) int { return strings.Compare(a.Name, b.Name) })
@@ -31,7 +19,7 @@ func TestResultsAreRefusedIfRestartChangesItsList(t *testing.T) {
 	overwriteFirst := func(wave []waves.Machine) { wave[0] = wave[len(wave)-1] }
 	for _, meddle := range []func([]waves.Machine){sortByName, overwriteFirst} {
 		for _, failures := range []map[string]error{web1Fails, nil} {
-			f := &meddlingFleet{fleet{failures: failures}, meddle}
+			f := &fleet{failures: failures, meddle: meddle}
 			report, err := waves.Run(t.Context(), f, websAndDatabases())
 			expectError(t, err, "Restart changed the names or the order")
 			expectEqual(t, report.Waves, [][]string{{"web1", "db1"}})
@@ -43,7 +31,7 @@ func TestResultsAreRefusedIfRestartChangesItsList(t *testing.T) {
 
 func TestRestartsOwnErrorComesBeforeAChangedList(t *testing.T) {
 	lost := errors.New("link lost")
-	f := &meddlingFleet{meddle: sortByName}
+	f := &fleet{meddle: sortByName}
 	f.before = func(method string) error {
 		if method == "Restart" {
 			return lost
@@ -60,7 +48,7 @@ func TestRestartsOwnErrorComesBeforeAChangedList(t *testing.T) {
 
 func TestAListThatIsPutBackIsHarmless(t *testing.T) {
 	reverseTwice := func(wave []waves.Machine) { slices.Reverse(wave); slices.Reverse(wave) }
-	f := &meddlingFleet{fleet{failures: web1Fails}, reverseTwice}
+	f := &fleet{failures: web1Fails, meddle: reverseTwice}
 	report, err := waves.Run(t.Context(), f, websAndDatabases())
 	expectEqual(t, err, nil)
 	expectEqual(t, report.Waves, [][]string{{"web1", "db1"}, {"db2"}})
@@ -74,7 +62,7 @@ func TestAListThatIsPutBackIsHarmless(t *testing.T) {
 }
 
 func TestASortThatMovesNothingIsHarmless(t *testing.T) {
-	f := &meddlingFleet{fleet{failures: web1Fails}, sortByName}
+	f := &fleet{failures: web1Fails, meddle: sortByName}
 	report, err := waves.Run(t.Context(), f, jobOf("db1", "db2", "web1", "web2", "web3"))
 	expectEqual(t, err, nil)
 	expectEqual(t, report.Waves, [][]string{{"db1", "web1"}, {"db2"}})
@@ -94,7 +82,7 @@ func TestAWavesResultsAreBelievedExactlyIfItsNamesStayInPlace(t *testing.T) {
 	n := len(choices)
 	for edit := range n * n * n {
 		left := []string{choices[edit%n], choices[edit/n%n], choices[edit/n/n]}
-		f := &meddlingFleet{fleet: fleet{failures: map[string]error{"a3": errors.New("no boot")}}}
+		f := &fleet{failures: map[string]error{"a3": errors.New("no boot")}}
 		f.meddle = func(wave []waves.Machine) {
 			if wave[0].Name == "a2" {
 				for i, name := range left {

@@ -5,7 +5,6 @@ import (
 	"errors"
 	"fmt"
 	"math/rand/v2"
-	"reflect"
 	"slices"
 	"strings"
 	"testing"
@@ -13,72 +12,6 @@ import (
 
 	"waves"
 )
-
-// A fleet allows every outage and succeeds in every restart, unless its fields say otherwise.
-type fleet struct {
-	down      []string
-	judge     func(outage []string) bool
-	failures  map[string]error
-	before    func(method string) error
-	restarted []string
-}
-
-func (f *fleet) enter(method string) error {
-	if f.before == nil {
-		return nil
-	}
-	return f.before(method)
-}
-
-func (f *fleet) Down(context.Context) ([]string, error) {
-	err := f.enter("Down")
-	return f.down, err
-}
-
-func (f *fleet) MayBeDown(_ context.Context, outage []string) (bool, error) {
-	return f.judge == nil || f.judge(outage), f.enter("MayBeDown")
-}
-
-func (f *fleet) Restart(_ context.Context, wave []waves.Machine) (results []error, _ error) {
-	for _, machine := range wave {
-		f.restarted = append(f.restarted, machine.Name)
-		results = append(results, f.failures[machine.Name])
-	}
-	return results, f.enter("Restart")
-}
-
-// A machine's type is its name without the number.
-func jobOf(names ...string) waves.Job {
-	job := waves.Job{WindowEnd: time.Now().Add(time.Hour)}
-	for _, name := range names {
-		machine := waves.Machine{Name: name, Type: strings.TrimRight(name, "0123456789"), Estimate: time.Minute}
-		job.Machines = append(job.Machines, machine)
-	}
-	return job
-}
-
-// fiveMinuteJob is like jobOf, but its machines take five minutes each.
-func fiveMinuteJob(names ...string) waves.Job {
-	job := jobOf(names...)
-	for i := range job.Machines {
-		job.Machines[i].Estimate = 5 * time.Minute
-	}
-	return job
-}
-
-func websAndDatabases() waves.Job { return fiveMinuteJob("web1", "web2", "web3", "db1", "db2") }
-
-// neverBoth returns a judge that only refuses an outage with both of these machines.
-func neverBoth(a, b string) func(outage []string) bool {
-	return func(outage []string) bool { return !slices.Contains(outage, a) || !slices.Contains(outage, b) }
-}
-
-func expectEqual[T any](t *testing.T, got, want T) {
-	t.Helper()
-	if !reflect.DeepEqual(got, want) {
-		t.Errorf("got  %+v\nwant %+v", got, want)
-	}
-}
 
 func TestTheWholeReportReachesGo(t *testing.T) {
 	job := jobOf("web1", "web2", "mail1", "mail2", "db1", "db2", "dns1", "dns2", "tape1")
@@ -256,16 +189,6 @@ func TestTheJudgeAndOnPlanMayOverwriteTheirLists(t *testing.T) {
 	expectEqual(t, len(report.Names(waves.Finished)), 5)
 }
 
-type recordingFleet struct {
-	fleet
-	given []waves.Machine
-}
-
-func (f *recordingFleet) Restart(ctx context.Context, wave []waves.Machine) ([]error, error) {
-	f.given = append(f.given, wave...)
-	return f.fleet.Restart(ctx, wave)
-}
-
 func TestEveryMachineIsHandedBackAsItWasListed(t *testing.T) {
 	rng := rand.New(rand.NewPCG(1, 2))
 	anyText := func() string { return string([]rune{rng.Int32N(3), rng.Int32N(0xD800)}) }
@@ -278,22 +201,14 @@ func TestEveryMachineIsHandedBackAsItWasListed(t *testing.T) {
 		want[machine] = 2 // Once in the plan, and once in a wave.
 	}
 
-	f := &recordingFleet{}
-	job.OnPlan = func(plan [][]waves.Machine) { f.given = append(f.given, slices.Concat(plan...)...) }
+	f := &fleet{}
+	var planned []waves.Machine
+	job.OnPlan = func(plan [][]waves.Machine) { planned = append(planned, slices.Concat(plan...)...) }
 	_, err := waves.Run(t.Context(), f, job)
 	expectEqual(t, err, nil)
 	got := map[waves.Machine]int{}
-	for _, machine := range f.given {
+	for _, machine := range slices.Concat(planned, f.given) {
 		got[machine]++
 	}
 	expectEqual(t, got, want)
-}
-
-func TestRestartGetsTheMachineThatWasListed(t *testing.T) {
-	job := jobOf("a1")
-	job.Machines[0].Estimate = 10 * time.Minute / 7 // An average is seldom a whole microsecond.
-	f := &recordingFleet{}
-	_, err := waves.Run(t.Context(), f, job)
-	expectEqual(t, err, nil)
-	expectEqual(t, f.given, job.Machines)
 }
