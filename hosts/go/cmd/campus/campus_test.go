@@ -7,7 +7,6 @@ import (
 	"io"
 	"math/rand/v2"
 	"os"
-	"slices"
 	"strings"
 	"testing"
 	"testing/iotest"
@@ -112,34 +111,6 @@ func TestUnreadableInputIsAnError(t *testing.T) {
 	}
 }
 
-// An auditor counts the questions, and checks each wave as it starts.
-type auditor struct {
-	*campus
-	t         *testing.T
-	questions int
-	restarted map[string]bool
-}
-
-func (a *auditor) MayBeDown(ctx context.Context, outage []string) (bool, error) {
-	a.questions++
-	return a.campus.MayBeDown(ctx, outage)
-}
-
-func (a *auditor) Restart(ctx context.Context, wave []waves.Machine) ([]error, error) {
-	outage := slices.Clone(a.down)
-	for _, machine := range wave {
-		if a.restarted[machine.Name] {
-			a.t.Errorf("%s was restarted twice", machine.Name)
-		}
-		a.restarted[machine.Name] = true
-		outage = append(outage, machine.Name)
-	}
-	if isAllowed, _ := a.campus.MayBeDown(ctx, outage); !isAllowed {
-		a.t.Errorf("a service was out while %v were down", outage)
-	}
-	return a.campus.Restart(ctx, wave)
-}
-
 // pools makes a shuffled campus of one type, with a service for each pool.
 func pools(count, size, spare int) *campus {
 	c := &campus{services: map[string][]service{}}
@@ -170,16 +141,11 @@ func TestLargeFleetsTakeTheFewestWaves(t *testing.T) {
 		{"500 in single file", pools(1, 500, 1), 500, 160_000},
 	} {
 		t.Run(test.name, func(t *testing.T) {
-			a := &auditor{campus: test.campus, t: t, restarted: map[string]bool{}}
-			report, err := waves.Run(t.Context(), a, waves.Job{
-				Machines:  a.machines,
-				WindowEnd: a.now.Add(24 * time.Hour),
-				Now:       func() time.Time { return a.now },
-			})
-			if err != nil || len(a.restarted) != len(a.machines) {
-				t.Fatalf("restarted %d of %d, with the error %v", len(a.restarted), len(a.machines), err)
+			a := newAuditor(t, test.campus)
+			report := a.run(t.Context(), 24*time.Hour)
+			if len(a.restarted) != len(a.machines) {
+				t.Fatalf("restarted %d of %d", len(a.restarted), len(a.machines))
 			}
-			t.Logf("took %d waves and %d questions", len(report.Waves), a.questions)
 			if len(report.Waves) != test.waves || a.questions > test.maxQuestions {
 				t.Errorf("wanted %d waves and at most %d questions", test.waves, test.maxQuestions)
 			}
