@@ -1,11 +1,11 @@
-import ./campus { Campus, Service, Surprise, names, pool, service, show }
-import ./machine { names_of }
+import ./fleet { Campus, Service, Surprise, service, service_of }
+import ./machine { names, names_of, pool, show }
 import ./waves { run }
 
 with Fleet = Campus {}
 
 fn pool_with_others(size: Size, spare: Int) -> Service {
-  Service { members: names_of(pool("web", size)) + names("other1 other2 other3"), spare }
+  service_of(pool("web", size), spare, others: names("other1 other2 other3"))
 }
 
 test "a wary wave is safe by each health check, though not by all of them added together" {

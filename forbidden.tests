@@ -1,4 +1,5 @@
-import ./campus { Campus, Service, names, service }
+import ./fleet { Campus, Service, service }
+import ./machine { names }
 
 with Fleet = Campus {}
 

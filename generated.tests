@@ -2,12 +2,11 @@
 // compare the report with what the fake saw.
 
 import random
-import ./campus { Campus, Service, Surprise, names, servers, service }
-import ./fleet { Fleet }
+import ./fleet { Campus, Fleet, Service, Surprise, service, service_of }
 import ./forbidden { Forbidden }
 import ./health { HealthLog }
 import ./launch { launch }
-import ./machine { Machine, names_of }
+import ./machine { Machine, names, names_of, servers }
 import ./planner { Situation, make_plan }
 import ./progress { Progress }
 import ./report { Report }
@@ -413,7 +412,7 @@ test "so does a run that's too long to keep making whole plans" (seed: u64) {
   })
 
   var campus = Campus {
-    services: [Service { members: names_of(machines[8..]), spare: 1 }] + any_services(edit rng),
+    services: [service_of(machines[8..], spare: 1)] + any_services(edit rng),
     remaining: 7h + 5m * rng.below(24),
     surprises_in_waves: machines.map(_ => :only_down(names("m{4 + rng.below(4)}"))),
     pace: 75 + 25 * rng.below(3),

@@ -1,4 +1,5 @@
-import ./campus { Campus, names, server, servers, service, show }
+import ./fleet { Campus, service }
+import ./machine { names, server, servers, show }
 
 with Fleet = Campus {}
 

@@ -1,10 +1,9 @@
 // Whole runs, in which the operator has the last word on each wave.
 
-import ./campus { Campus, Surprise, names, pool, server, servers, service, show }
-import ./fleet { Fleet, FleetError }
-import ./machine { names_of }
+import ./fleet { Campus, Fleet, FleetError, Surprise, service }
+import ./machine { names, names_of, pool, server, servers, show }
 import ./outcome { Status }
-import ./report { Report }
+import ./report { names_with }
 import ./settings { KindPolicy, Policy, Settings }
 import ./waves { preview, run }
 
@@ -13,10 +12,6 @@ const growing = Settings { asks_operator: true, default_policy: Policy { growth:
 
 with Fleet = Campus { settings: asking }
 
-fn Report.having(self, status: Status) -> List<Text> {
-  @outcomes.filter(outcome => outcome.status == status).map(outcome => outcome.name)
-}
-
 test "the operator is asked once about each wave, and never by a preview" {
   previewed = preview(pool("web", 10), growing)
   expect Fleet.confirm never called
@@ -24,7 +19,7 @@ test "the operator is asked once about each wave, and never by a preview" {
   report = run(pool("web", 10), growing)
   expect show(Fleet.asked) == "web1 | web2 web3 | web4 web5 web6 web7 web8 web9 | web10"
   expect Fleet.restarted == Fleet.asked
-  expect report.having(:finished).size == 10 and report == previewed
+  expect names_with(report, :finished).size == 10 and report == previewed
 }
 
 test "a no ends the run, and isn't an error" {
@@ -33,8 +28,8 @@ test "a no ends the run, and isn't an error" {
   machines = pool("web", 10)
   report = run(machines, growing)
   expect show(Fleet.restarted) == waves and report.waves.size == yeses
-  expect report.having(:finished) == names_of(machines[..finished])
-  expect report.having(:postponed(:declined)) == names_of(machines[finished..])
+  expect names_with(report, :finished) == names_of(machines[..finished])
+  expect names_with(report, :postponed(:declined)) == names_of(machines[finished..])
   expect report.conclusion is :ran_its_course
   expect Fleet.answered.last_items(2) == [:confirmation, :announcement]
   expect Fleet.announce.calls.map(call => call.args.waves.size) == [4, 0]
@@ -46,8 +41,8 @@ test "an error in place of an answer cuts the run short, and leaves that wave un
   report = run(pool("web", 10), growing)
   expect Fleet.confirm failed _ and Fleet.asked.size == 2
   expect report.conclusion == :cut_short(FleetError { message: "link lost" })
-  expect report.waves == [names("web1")] and report.having(:finished) == names("web1")
-  expect report.having(:postponed(:interrupted)).size == 9
+  expect report.waves == [names("web1")] and names_with(report, :finished) == names("web1")
+  expect names_with(report, :postponed(:interrupted)).size == 9
 }
 
 test "a no stands, even if the tool fails as it hears that the run is ending" {
@@ -55,7 +50,7 @@ test "a no stands, even if the tool fails as it hears that the run is ending" {
   Fleet.answers_left = 8
   report = run(servers("a1"), asking)
   expect Fleet.announce failed _ and report.conclusion is :cut_short(_)
-  expect report.having(:postponed(:declined)) == names("a1")
+  expect names_with(report, :postponed(:declined)) == names("a1")
 }
 
 test "a failed trial comes before a no" {
@@ -63,9 +58,9 @@ test "a failed trial comes before a no" {
   Fleet.operator_says = [true, false]
   report = run(pool("a", 3) + pool("b", 3), asking)
   expect show(Fleet.asked) == "a1 b1 | b2 b3"
-  expect report.having(:finished) == names("b1")
-  expect report.having(:blocked(:trial_failed("a1"))) == names("a2 a3")
-  expect report.having(:postponed(:declined)) == names("b2 b3")
+  expect names_with(report, :finished) == names("b1")
+  expect names_with(report, :blocked(:trial_failed("a1"))) == names("a2 a3")
+  expect names_with(report, :postponed(:declined)) == names("b2 b3")
 }
 
 test "a halt comes before a no, and the other reasons come after it" {
@@ -75,8 +70,8 @@ test "a halt comes before a no, and the other reasons come after it" {
   Fleet.operator_says = [true, false]
   report = run(servers("a1 a2 b1 b2 c1 c2 c3 core1") + [server("tape1", 9h)], Fleet.settings)
   expect show(Fleet.asked) == "a1 b1 c1 | c2"
-  expect report.having(:blocked(:type_halted(names("a1")))) == names("a2")
-  expect report.having(:postponed(:declined)) == names("b2 c2 c3 core1 tape1")
+  expect names_with(report, :blocked(:type_halted(names("a1")))) == names("a2")
+  expect names_with(report, :postponed(:declined)) == names("b2 c2 c3 core1 tape1")
   expect report.relapsed == names("a1 b1")
 }
 
@@ -84,13 +79,13 @@ test "the operator isn't asked about a wave that the judge now refuses" {
   Fleet.surprises_in_waves = [:new_rules([service("web3", 0)])]
   report = run(pool("web", 3), asking)
   expect show(Fleet.asked) == "web1 | web2"
-  expect report.having(:finished) == names("web1 web2")
-  expect report.having(:blocked(:refused(names("web3")))) == names("web3")
+  expect names_with(report, :finished) == names("web1 web2")
+  expect names_with(report, :blocked(:refused(names("web3")))) == names("web3")
 }
 
 test "the operator isn't asked if there's no time" {
   Fleet.remaining = 4m
-  expect run(pool("web", 3), asking).having(:postponed(:no_time)).size == 3
+  expect names_with(run(pool("web", 3), asking), :postponed(:no_time)).size == 3
   expect Fleet.confirm never called
 }
 
@@ -132,6 +127,6 @@ test "a slow operator isn't asked about one machine after another that only just
 test "a wave that's turned away after a yes needs another yes" {
   Fleet.surprises = [:calm, :calm, :crash("a1"), :recovery("a1")]
   Fleet.operator_says = [true, false]
-  expect run(servers("a1"), asking).having(:postponed(:declined)) == names("a1")
+  expect names_with(run(servers("a1"), asking), :postponed(:declined)) == names("a1")
   expect show(Fleet.asked) == "a1 | a1"
 }

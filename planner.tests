@@ -1,4 +1,5 @@
-import ./campus { Campus, Service, names, server, servers, service, show }
+import ./fleet { Campus, Service, service, service_of }
+import ./machine { names, server, servers, show }
 
 with Fleet = Campus {}
 
@@ -68,7 +69,7 @@ test "what was learned is dropped when the judge changes its mind" {
 
 test "a large pool is packed tightly, without a search through its forbidden sets" {
   machines = List.filled_by(101, i => server("web{i}"))
-  Fleet.services = [Service { members: machine.names_of(machines), spare: 10 }]
+  Fleet.services = [service_of(machines, spare: 10)]
   var forbidden = Forbidden()
   expect planned(machines, edit forbidden).split('|').count() == 11
   expect Fleet.may_be_down.calls.size < 700

@@ -1,4 +1,4 @@
-import ./campus { names, server, servers }
+import ./machine { names, server, servers }
 
 fn after_trial(restart: RestartResult?) -> Progress {
   var progress = Progress()

@@ -1,10 +1,9 @@
-import ./campus { Campus, Service, names, pool, show }
-import ./fleet { Fleet }
-import ./machine { names_of }
+import ./fleet { Campus, Fleet, Service, service_of }
+import ./machine { names, names_of, pool, show }
 import ./waves { run }
 
 with Fleet = Campus {
-  services: [Service { members: names_of(pool("web", 69)) + names("other1"), spare: 2 }],
+  services: [service_of(pool("web", 69), spare: 2, others: names("other1"))],
   surprises_in_waves: [:crash("other1"), :recovery("other1")],
 }
 

@@ -1,9 +1,8 @@
 // Long runs on generated campuses, whose health keeps changing. These look at what that costs.
 
 import random
-import ./campus { Campus, Service, names, pool }
-import ./fleet { Fleet }
-import ./machine { Machine, names_of }
+import ./fleet { Campus, Fleet, Service, service_of }
+import ./machine { Machine, names, names_of, pool }
 import ./settings { Settings }
 import ./waves { run }
 
@@ -30,7 +29,7 @@ test "however often health changes, a long run costs no more questions than a fe
   spare = 2 + rng.below(2)
   machines = pool("web", spare * (20 + rng.below(10)))
   others = names("other1 other2")[..spare - 1]
-  var campus = Campus { services: [Service { members: names_of(machines) + others, spare }] }
+  var campus = Campus { services: [service_of(machines, spare, others)] }
   var at_worst = Campus { ..campus, offline: others }
   campus.surprises_in_waves = machines.map(_ => :only_down(others.filter(_ => rng.below(2) == 0)))
 
@@ -47,7 +46,7 @@ test "whatever monitors disagree about, few retries hold up what could go by the
 
   // The trials can always go, so that a machine's own health and the judge settle whether it can.
   unsure = names_of(machines[2..])
-  everything = Service { members: names_of(machines) + others, spare: 4 }
+  everything = service_of(machines, spare: 4, others: others)
   var campus = Campus {
     settings: Settings { asks_operator: rng.below(2) == 0 },
     services: [everything] + List.filled_by(rng.below(3), _ => {
@@ -90,7 +89,7 @@ test "labs that go down one after another hold up no server, whatever their type
   settings = Settings { asks_operator: rng.below(2) == 0 }
   var campus = Campus {
     settings,
-    services: [Service { members: names_of(webs), spare: 5 }],
+    services: [service_of(webs, spare: 5)],
     remaining: 2h,
     monitors: rota.chunks(1 + rng.below(3)).map(down => copy down),
     checking_takes: 5s,

@@ -1,12 +1,9 @@
-import ./campus { Campus, Service, names, server, servers, service, show }
-import ./fleet { FleetError, RestartResult }
+import ./fleet { Campus, FleetError, RestartResult, Service, service, service_of }
+import ./machine { names, server, servers, show }
 import ./outcome { Status }
+import ./report { status_of }
 
 with Fleet = Campus {}
-
-fn Report.status(self, name: Str) -> Status {
-  (@outcomes.first_where(outcome => outcome.name == name) else panic("it isn't listed")).status
-}
 
 test "everything is restarted, trials first" {
   Fleet.services = [service("auth1 auth2 auth3", 1)]
@@ -28,15 +25,15 @@ test "a failed trial holds back its own type" {
   Fleet.broken = names("mail1")
   report = run(servers("mail1 mail2 web1 web2"))
   expect show(Fleet.restarted) == "mail1 web1 | web2"
-  expect report.status("mail1") == :failed("no boot")
-  expect report.status("mail2") == :blocked(:trial_failed("mail1"))
+  expect status_of(report, "mail1") == :failed("no boot")
+  expect status_of(report, "mail2") == :blocked(:trial_failed("mail1"))
 }
 
 test "a trial that comes back and then crashes holds back its type" {
   Fleet.surprises = [:calm, :calm, :crash("mail1")]
   report = run(servers("mail1 mail2"))
-  expect report.status("mail1") == :finished
-  expect report.status("mail2") == :blocked(:trial_down("mail1"))
+  expect status_of(report, "mail1") == :finished
+  expect status_of(report, "mail2") == :blocked(:trial_down("mail1"))
 }
 
 test "the remaining waves are revised after a failure" {
@@ -54,7 +51,7 @@ test "a failed machine blocks its partner, even while the health check shows it 
   Fleet.health_lags = true
   report = run(servers("db1 db2 db3"))
   expect show(Fleet.restarted) == "db1 | db2"
-  expect report.status("db3") == :blocked(:refused(names("db2 db3")))
+  expect status_of(report, "db3") == :blocked(:refused(names("db2 db3")))
 }
 
 test "a crash between the plan and the wave blocks the partner" {
@@ -62,8 +59,8 @@ test "a crash between the plan and the wave blocks the partner" {
   Fleet.surprises = [:calm, :crash("db2")]
   report = run(servers("db1 db2 web1"))
   expect show(Fleet.restarted) == "web1"
-  expect report.status("db1") == :blocked(:refused(names("db1 db2")))
-  expect report.status("db2") == :blocked(:already_down)
+  expect status_of(report, "db1") == :blocked(:refused(names("db1 db2")))
+  expect status_of(report, "db2") == :blocked(:already_down)
 }
 
 test "a machine is restarted once its partner recovers" {
@@ -78,7 +75,7 @@ test "a slow wave postpones the next, and a quick one makes room for it" {
   (pace, window, status) = each((101, 20m, Status.postponed(:no_time)), (50, 15m, Status.finished))
   Fleet.pace = pace
   Fleet.remaining = window
-  expect run(servers("a1 a2")).status("a2") == status
+  expect status_of(run(servers("a1 a2")), "a2") == status
 }
 
 test "when a slow judge uses up a slow machine's time, a quick one still goes" {
@@ -87,7 +84,7 @@ test "when a slow judge uses up a slow machine's time, a quick one still goes" {
   report = run([server("tape1", 30m), server("web1")])
   expect Fleet.announce.calls.map(call => show(call.args.waves)) == ["tape1 web1", "web1", ""]
   expect show(Fleet.restarted) == "web1"
-  expect report.status("tape1") == :postponed(:no_time)
+  expect status_of(report, "tape1") == :postponed(:no_time)
 }
 
 test "slow checks don't use up the window on one machine after another that only just fits" {
@@ -96,7 +93,9 @@ test "slow checks don't use up the window on one machine after another that only
   Fleet.remaining = 1h
   Fleet.checking_takes = 1m
   report = run(machines)
-  expect machines.all(machine => machine.estimate > 35m or report.status(machine.name) == :finished)
+  expect machines.all(
+    machine => machine.estimate > 35m or status_of(report, machine.name) == :finished
+  )
 }
 
 test "machines that only just fit still go together when no other could go in their place" {
@@ -110,7 +109,7 @@ test "machines that only just fit still go together when no other could go in th
 test "neither a slow machine nor an outage elsewhere costs a pool its turns" {
   // The window has room for the pool's nine waves and about two plans.
   pool = List.filled_by(40, i => server("web{i}", 1m))
-  Fleet.services = [Service { members: machine.names_of(pool), spare: 5 }]
+  Fleet.services = [service_of(pool, spare: 5)]
   Fleet.remaining = 20m
   Fleet.judging_takes = 1s
   if each(false, true) {
@@ -118,15 +117,15 @@ test "neither a slow machine nor an outage elsewhere costs a pool its turns" {
   }
 
   report = run(if each(false, true) { pool + [server("tape1", 9h)] } else { pool })
-  expect pool.all(machine => report.status(machine.name) == :finished)
+  expect pool.all(machine => status_of(report, machine.name) == :finished)
 }
 
 test "in a closed window, a machine that could never go is blocked and not postponed" {
   Fleet.services = [service("core1", 0)]
   Fleet.remaining = -1h
   report = run(servers("core1 web1"))
-  expect report.status("core1") == :blocked(:refused(names("core1")))
-  expect report.status("web1") == :postponed(:no_time)
+  expect status_of(report, "core1") == :blocked(:refused(names("core1")))
+  expect status_of(report, "web1") == :postponed(:no_time)
 }
 
 test "a health check that flaps sets one machine aside, and the rest go on" {
@@ -134,7 +133,7 @@ test "a health check that flaps sets one machine aside, and the rest go on" {
   for _ in 0..50 { Fleet.surprises.append([:recovery("db2"), :crash("db2")]) }
   report = run(servers("db1 web1 web2"))
   expect show(Fleet.restarted) == "web1 | web2"
-  expect report.status("db1") == :postponed(:unsettled)
+  expect status_of(report, "db1") == :postponed(:unsettled)
 }
 
 test "a machine that's turned away once keeps its place" {
@@ -159,16 +158,16 @@ test "a machine that was only ever refused beside another gets a last try by its
   Fleet.remaining = 64m
   Fleet.checking_takes = 1m
   report = run([server("app1", 1h), server("db1")])
-  expect report.status("app1") == :postponed(:no_time)
-  expect report.status("db1") == :finished
+  expect status_of(report, "app1") == :postponed(:no_time)
+  expect status_of(report, "db1") == :finished
 }
 
 test "a machine that can't have its last try doesn't use up another's" {
   Fleet.surprises =
     ["", "a1", "", "a1", "", "b1", "", "b1", "a1"].map(down => :only_down(names(down)))
   report = run(servers("a1 b1"))
-  expect report.status("a1") == :blocked(:already_down)
-  expect report.status("b1") == :finished
+  expect status_of(report, "a1") == :blocked(:already_down)
+  expect status_of(report, "b1") == :finished
 }
 
 test "a judge that relents as the run is about to end still gets its machines restarted" {
@@ -183,7 +182,7 @@ test "a judge that relents as the run is about to end still gets its machines re
 test "what was learned is dropped when the judge relents at the end" {
   for _ in 0..2 { Fleet.may_be_down.answer_next(false) }
   report = run(servers("a1"))
-  expect report.status("a1") == :finished and report.forbidden.is_empty()
+  expect status_of(report, "a1") == :finished and report.forbidden.is_empty()
 }
 
 test "a run that's cut short in a wave still reports its failed trials and what it learned" {
@@ -216,5 +215,5 @@ test "a preview that's cut short says so" {
   Fleet.answers_left = 2
   report = preview(servers("a1"))
   expect report.conclusion == :cut_short(FleetError { message: "link lost" })
-  expect report.status("a1") == :postponed(:interrupted)
+  expect status_of(report, "a1") == :postponed(:interrupted)
 }

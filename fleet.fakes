@@ -1,11 +1,17 @@
-// A fake of the caller's tool, for the other tests.
+// A fake of the caller's tool, which audits each wave. Tests import it from ./fleet.
 
-import ./fleet { Fleet, FleetError, RestartResult }
-import ./machine { Machine }
+import ./machine { Machine, names }
 import ./settings { Policy, Settings }
 
 // A service stays available with up to `spare` of its members down.
 pub data Service { members: List<Text>, spare: Int }
+
+pub fn service(members: Str, spare: Int) -> Service { Service { members: names(members), spare } }
+
+// The service of a whole pool. `others` names any members that aren't in the job.
+pub fn service_of(pool: [Machine], spare: Int, others: [Text] = []) -> Service {
+  Service { members: pool.map(machine => machine.name) + others, spare }
+}
 
 // Something that happens just before a health check, during a wave, or as the operator decides.
 pub type Surprise =
@@ -205,26 +211,4 @@ pub Campus is Fleet {
     @idle_times.push(@remaining)
     @last_plan = waves
   }
-}
-
-// Shows waves as "a b | c".
-pub fn show(waves: [List<Machine>]) -> Text {
-  waves.map(wave => wave.map(machine => machine.name).join(" ")).join(" | ")
-}
-
-pub fn names(words: Str) -> List<Text> { words.words().map(word => copy word) }
-
-pub fn service(members: Str, spare: Int) -> Service { Service { members: names(members), spare } }
-
-// A machine's type is its name without the number.
-pub fn server(name: Str, estimate: Duration = 10m) -> Machine {
-  Machine { name, kind: name.trim_chars(digits), estimate }
-}
-
-const digits = ascii_set("0123456789")
-
-pub fn servers(words: Str) -> List<Machine> { words.words().map(name => server(name)) }
-
-pub fn pool(kind: Str, size: Size) -> List<Machine> {
-  List.filled_by(size, i => server("{kind}{i + 1}", 5m))
 }
