@@ -53,6 +53,8 @@ pub data Campus {
   pace: Int = 100,
   // The tool fails once it has answered this many calls.
   answers_left: Int? = none,
+  // Or it fails from this call on, where `(:restart, 2)` is the second restart.
+  fails_from: (Call, Int)? = none,
   restarted: List<List<Machine>> = [],
   asked: List<List<Machine>> = [],
   has_declined: Bool = false,
@@ -102,6 +104,10 @@ pub fn Campus.is_job_halted(self) -> Bool {
 }
 
 fn Campus.count_answer(edit self, call: Call) {
+  if @fails_from is some((failing, number)) and failing == call {
+    if @answered.count(earlier => earlier == call) + 1 == number { @answers_left = 0 }
+  }
+
   if @answers_left == 0 { fail FleetError { message: "link lost" } }
   @answers_left = @answers_left.map(left => left - 1)
   @answered.push(call)

@@ -36,8 +36,7 @@ test "a no ends the run, and isn't an error" {
 }
 
 test "an error in place of an answer cuts the run short, and leaves that wave untouched" {
-  // The first wave and its plan take 15 calls, and five more lead up to the second question.
-  Fleet.answers_left = 20
+  Fleet.fails_from = (:confirmation, 2)
   report = run(pool("web", 10), growing)
   expect Fleet.confirm failed _ and Fleet.asked.size == 2
   expect report.conclusion == :cut_short(FleetError { message: "link lost" })
@@ -47,7 +46,7 @@ test "an error in place of an answer cuts the run short, and leaves that wave un
 
 test "a no stands, even if the tool fails as it hears that the run is ending" {
   Fleet.operator_says = [false]
-  Fleet.answers_left = 8
+  Fleet.fails_from = (:announcement, 2)
   report = run(servers("a1"), asking)
   expect Fleet.announce failed _ and report.conclusion is :cut_short(_)
   expect names_with(report, :postponed(:declined)) == names("a1")
