@@ -38,6 +38,10 @@ fn any_surprise(edit rng: random.Rng) -> Surprise {
   }
 }
 
+fn any_surprises(edit rng: random.Rng, most: Int) -> List<Surprise> {
+  List.filled_by(rng.below(most + 1), _ => any_surprise(edit rng))
+}
+
 fn any_delay(edit rng: random.Rng) -> Duration { [0s, 0s, 5s, 1m][rng.below(4)] }
 
 // A run checks health once for a plan and again for its first wave. So these alternate between two
@@ -72,6 +76,10 @@ fn any_settings(edit rng: random.Rng) -> Settings {
     kind_policies: kinds.map(kind => KindPolicy { kind, policy: any_policy(edit rng) }),
     casualty_limit: rng.below(6),
   }
+}
+
+fn any_settings_if(has_settings: Bool, edit rng: random.Rng) -> Settings {
+  if has_settings { any_settings(edit rng) } else { Settings {} }
 }
 
 fn expect_truth(report: Report, machines: [Machine], campus: Campus) {
@@ -137,111 +145,95 @@ fn expect_truth(report: Report, machines: [Machine], campus: Campus) {
   }
 }
 
-test "whatever happens, no rule is broken and the report is true" (seed: u64) {
+// Runs a job with the campus's settings. Its report has to be true, and it may only be cut short if
+// the tool failed.
+fn checked_run(machines: [Machine], edit campus: Campus) -> Report {
+  settings = campus.settings
+  report = with Fleet = edit campus { run(machines, settings) }
+  expect_truth(report, machines, campus)
+  expect report.conclusion is :ran_its_course or campus.answers_left == 0
+  report
+}
+
+fn for_each_job<E>(seed: u64, try_job: fn([Machine], edit random.Rng) fails E) {
   var rng = random.new(seed)
-  has_settings = each(false, true)
   for _ in 0..20 {
     machines = any_machines(edit rng)
-    settings = if has_settings { any_settings(edit rng) } else { Settings {} }
-    var campus = Campus {
-      settings,
-      services: any_services(edit rng),
-      offline: any_names(edit rng, 2),
-      remaining: 5m * rng.below(24),
-      broken: any_names(edit rng, 3),
-      health_lags: rng.below(2) == 0,
-      surprises: List.filled_by(rng.below(20), _ => any_surprise(edit rng)),
-      checking_takes: any_delay(edit rng),
-      judging_takes: any_delay(edit rng),
-      announcing_takes: any_delay(edit rng),
-      pace: 50 * rng.below(5),
-      answers_left: if rng.below(3) == 0 { rng.below(50) } else { none },
-    }
-
-    report = with Fleet = edit campus { run(machines, settings) }
-    expect_truth(report, machines, campus)
-    expect report.conclusion is :ran_its_course or campus.answers_left == 0
+    try_job(machines, edit rng)
   }
+}
+
+fn check_runs_on(seed: u64, draw_campus: fn(edit random.Rng) -> Campus) {
+  for_each_job(seed, (machines, edit rng) => {
+    var campus = draw_campus(edit rng)
+    _ = checked_run(machines, edit campus)
+  })
+}
+
+test "whatever happens, no rule is broken and the report is true" (seed: u64) {
+  has_settings = each(false, true)
+  check_runs_on(seed, (edit rng) => Campus {
+    settings: any_settings_if(has_settings, edit rng),
+    services: any_services(edit rng),
+    offline: any_names(edit rng, 2),
+    remaining: 5m * rng.below(24),
+    broken: any_names(edit rng, 3),
+    health_lags: rng.below(2) == 0,
+    surprises: any_surprises(edit rng, 19),
+    checking_takes: any_delay(edit rng),
+    judging_takes: any_delay(edit rng),
+    announcing_takes: any_delay(edit rng),
+    pace: 50 * rng.below(5),
+    answers_left: if rng.below(3) == 0 { rng.below(50) } else { none },
+  })
 }
 
 test "when answers flap, no machine is left out that could have gone all along" (seed: u64) {
-  var rng = random.new(seed)
   has_settings = each(false, true)
-  for _ in 0..20 {
-    machines = any_machines(edit rng)
-    settings = if has_settings { any_settings(edit rng) } else { Settings {} }
-    var campus = Campus {
-      settings,
-      services: any_services(edit rng),
-      remaining: 5m * rng.below(24),
-      judging_takes: any_delay(edit rng),
-    }
-
-    for _ in 0..rng.below(6) {
-      campus.surprises.append(any_flapping(edit rng))
-      campus.surprises.push(any_surprise(edit rng))
-    }
-
-    report = with Fleet = edit campus { run(machines, settings) }
-    expect_truth(report, machines, campus)
-    expect report.conclusion is :ran_its_course
-  }
+  check_runs_on(seed, (edit rng) => Campus {
+    settings: any_settings_if(has_settings, edit rng),
+    services: any_services(edit rng),
+    remaining: 5m * rng.below(24),
+    judging_takes: any_delay(edit rng),
+    surprises: List
+      .filled_by(rng.below(6), _ => any_flapping(edit rng) + [any_surprise(edit rng)])
+      .flat_map(spell => spell),
+  })
 }
 
 test "a bad patch is contained, whenever its machines fail, relapse and recover" (seed: u64) {
-  var rng = random.new(seed)
-  for _ in 0..20 {
-    machines = any_machines(edit rng)
-    settings = any_settings(edit rng)
-    var campus = Campus {
-      settings,
-      broken: any_names(edit rng, 4),
-      health_lags: rng.below(2) == 0,
-      answers_left: if rng.below(3) == 0 { rng.below(60) } else { none },
-    }
-
-    campus.surprises = List.filled_by(40, _ => {
+  check_runs_on(seed, (edit rng) => Campus {
+    settings: any_settings(edit rng),
+    broken: any_names(edit rng, 4),
+    health_lags: rng.below(2) == 0,
+    answers_left: if rng.below(3) == 0 { rng.below(60) } else { none },
+    surprises: List.filled_by(40, _ => {
       :only_down(if rng.below(3) == 0 { any_names(edit rng, 4) } else { [] })
-    })
-
-    report = with Fleet = edit campus { run(machines, settings) }
-    expect_truth(report, machines, campus)
-    expect report.conclusion is :ran_its_course or campus.answers_left == 0
-  }
+    }),
+  })
 }
 
 test "whatever the operator says, and whatever happens meanwhile, no rule is broken" (seed: u64) {
-  var rng = random.new(seed)
-  for _ in 0..20 {
-    machines = any_machines(edit rng)
-    settings = Settings { ..any_settings(edit rng), asks_operator: true }
-    var campus = Campus {
-      settings,
-      services: any_services(edit rng),
-      remaining: 5m * rng.below(24),
-      broken: any_names(edit rng, 3),
-      health_lags: rng.below(2) == 0,
-      surprises: List.filled_by(rng.below(20), _ => any_surprise(edit rng)),
-      surprises_while_asking: List.filled_by(rng.below(8), _ => any_surprise(edit rng)),
-      operator_says: List.filled_by(8, _ => rng.below(6) != 0),
-      confirming_takes: any_delay(edit rng) * 5,
-      answers_left: if rng.below(3) == 0 { rng.below(80) } else { none },
-    }
-
-    report = with Fleet = edit campus { run(machines, settings) }
-    expect_truth(report, machines, campus)
-    expect report.conclusion is :ran_its_course or campus.answers_left == 0
-  }
+  check_runs_on(seed, (edit rng) => Campus {
+    settings: Settings { ..any_settings(edit rng), asks_operator: true },
+    services: any_services(edit rng),
+    remaining: 5m * rng.below(24),
+    broken: any_names(edit rng, 3),
+    health_lags: rng.below(2) == 0,
+    surprises: any_surprises(edit rng, 19),
+    surprises_while_asking: any_surprises(edit rng, 7),
+    operator_says: List.filled_by(8, _ => rng.below(6) != 0),
+    confirming_takes: any_delay(edit rng) * 5,
+    answers_left: if rng.below(3) == 0 { rng.below(80) } else { none },
+  })
 }
 
 test "when health changes at every check, no cut or retry breaks a rule" (seed: u64) {
-  var rng = random.new(seed)
-  for _ in 0..20 {
-    machines = any_machines(edit rng)
-    var settings = if rng.below(2) == 0 { any_settings(edit rng) } else { Settings {} }
-    settings.asks_operator = rng.below(2) == 0
-    var campus = Campus {
-      settings,
+  check_runs_on(seed, (edit rng) => {
+    has_settings = rng.below(2) == 0
+    settings = any_settings_if(has_settings, edit rng)
+    Campus {
+      settings: Settings { ..settings, asks_operator: rng.below(2) == 0 },
       services: any_services(edit rng),
       remaining: 5m * rng.below(48),
       broken: any_names(edit rng, 2),
@@ -251,35 +243,27 @@ test "when health changes at every check, no cut or retry breaks a rule" (seed: 
       confirming_takes: any_delay(edit rng),
       answers_left: if rng.below(4) == 0 { rng.below(200) } else { none },
     }
-
-    report = with Fleet = edit campus { run(machines, settings) }
-    expect_truth(report, machines, campus)
-    expect report.conclusion is :ran_its_course or campus.answers_left == 0
-  }
+  })
 }
 
 test "an operator who says yes at once changes nothing, and is asked once for each wave" (
   seed: u64,
 ) {
-  var rng = random.new(seed)
-  for _ in 0..20 {
-    machines = any_machines(edit rng)
-    settings = any_settings(edit rng)
+  for_each_job(seed, (machines, edit rng) => {
     var campus = Campus {
-      settings,
+      settings: any_settings(edit rng),
       services: any_services(edit rng),
       remaining: 5m * rng.below(24),
       broken: any_names(edit rng, 3),
-      surprises_in_waves: List.filled_by(rng.below(8), _ => any_surprise(edit rng)),
+      surprises_in_waves: any_surprises(edit rng, 7),
       pace: 25 * rng.below(8),
     }
 
-    asking = Settings { ..settings, asks_operator: true }
-    var twin = Campus { ..campus, settings: asking }
-    report = with Fleet = edit campus { run(machines, settings) }
-    confirmed = with Fleet = edit twin { run(machines, asking) }
-    expect confirmed == report and twin.asked == twin.restarted
-  }
+    var twin = copy campus
+    twin.settings.asks_operator = true
+    expect checked_run(machines, edit twin) == checked_run(machines, edit campus)
+    expect twin.asked == twin.restarted
+  })
 }
 
 test "a machine only runs out of time while no wave runs if it had little to spare" (seed: u64) {
@@ -300,8 +284,7 @@ test "a machine only runs out of time while no wave runs if it had little to spa
       pace: 50 * (1 + rng.below(3)),
     }
 
-    report = with Fleet = edit campus { run(machines) }
-    expect_truth(report, machines, campus)
+    report = checked_run(machines, edit campus)
 
     // It can take a few rounds of planning and checking to find out how long one takes.
     times = campus.idle_times
@@ -324,20 +307,16 @@ test "a small campus keeps the rules, whatever its first six health checks say" 
       campus.surprises.push(:only_down(names(state)))
     }
 
-    report = with Fleet = edit campus { run(machines) }
-    expect_truth(report, machines, campus)
-    expect report.conclusion is :ran_its_course
+    _ = checked_run(machines, edit campus)
   }
 }
 
 test "on a calm campus, the run matches its preview and leaves out nothing that could go" (
   seed: u64,
 ) {
-  var rng = random.new(seed)
   has_settings = each(false, true)
-  for _ in 0..20 {
-    machines = any_machines(edit rng)
-    settings = if has_settings { any_settings(edit rng) } else { Settings {} }
+  for_each_job(seed, (machines, edit rng) => {
+    settings = any_settings_if(has_settings, edit rng)
     var campus = Campus {
       settings,
       services: any_services(edit rng),
@@ -351,18 +330,15 @@ test "on a calm campus, the run matches its preview and leaves out nothing that 
       if rng.below(2) == 0 { :crash(printer) } else { :recovery(printer) }
     })
 
-    (previewed, report) = with Fleet = edit campus {
-      (preview(machines, settings), run(machines, settings))
-    }
-
-    expect_truth(report, machines, campus)
+    previewed = with Fleet = edit campus { preview(machines, settings) }
+    report = checked_run(machines, edit campus)
     expect report.waves == previewed.waves and report.outcomes == previewed.outcomes
     expect report.outcomes.all(outcome => outcome.status != :postponed(:unsettled))
     expect report.forbidden.all(set => not campus.is_available(set))
 
     // Plans cost many questions. With nothing to revise, there's one and then the empty one.
     expect campus.answered.count(call => call == :announcement) == min(report.waves.size, 1) + 1
-  }
+  })
 }
 
 // A slow model of a run, which makes a new plan for every wave.
@@ -378,49 +354,45 @@ fn run_with_fresh_plans(machines: [Machine], settings: Settings) {
   }
 }
 
+fn expect_waves_of_model(machines: [Machine], take campus: Campus) {
+  var twin = copy campus
+  _ = checked_run(machines, edit campus)
+  with Fleet = edit twin { run_with_fresh_plans(machines, campus.settings) }
+  expect campus.restarted == twin.restarted
+}
+
 test "a run starts the same waves as if it planned afresh for each" (seed: u64) {
-  var rng = random.new(seed)
   has_settings = each(false, true)
-  for _ in 0..20 {
-    machines = any_machines(edit rng)
-    settings = if has_settings { any_settings(edit rng) } else { Settings {} }
-    var campus = Campus {
-      settings,
+  for_each_job(seed, (machines, edit rng) => {
+    campus = Campus {
+      settings: any_settings_if(has_settings, edit rng),
       services: any_services(edit rng),
       remaining: 5m * rng.below(24),
       broken: any_names(edit rng, 2),
       offline: any_names(edit rng, 2),
       pace: 25 * rng.below(8),
+      surprises_in_waves: List.filled_by(rng.below(8), _ => {
+        if rng.below(2) == 0 { :calm } else { :only_down(any_names(edit rng, 3)) }
+      }),
     }
 
-    campus.surprises_in_waves = List.filled_by(rng.below(8), _ => {
-      if rng.below(2) == 0 { :calm } else { :only_down(any_names(edit rng, 3)) }
-    })
-
-    var twin = copy campus
-    _ = with Fleet = edit campus { run(machines, settings) }
-    with Fleet = edit twin { run_with_fresh_plans(machines, settings) }
-    expect campus.restarted == twin.restarted
-  }
+    expect_waves_of_model(machines, campus)
+  })
 }
 
-test "so does a run that's too long to keep making whole plans" (seed: u64) {
+test "a run that's too long for whole plans starts the waves that fresh plans would" (seed: u64) {
   set_time_limit(120s)
   var rng = random.new(seed)
   machines = List.filled_by(45, i => {
     Machine { name: "m{i}", kind: "k{rng.below(2)}", estimate: 5m * (1 + rng.below(4)) }
   })
 
-  var campus = Campus {
+  campus = Campus {
     services: [service_of(machines[8..], spare: 1)] + any_services(edit rng),
     remaining: 7h + 5m * rng.below(24),
     surprises_in_waves: machines.map(_ => :only_down(names("m{4 + rng.below(4)}"))),
     pace: 75 + 25 * rng.below(3),
   }
 
-  var twin = copy campus
-  report = with Fleet = edit campus { run(machines) }
-  with Fleet = edit twin { run_with_fresh_plans(machines, Settings {}) }
-  expect_truth(report, machines, campus)
-  expect campus.restarted == twin.restarted
+  expect_waves_of_model(machines, campus)
 }
