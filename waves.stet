@@ -13,7 +13,6 @@ import ./fleet {
   tool_never_failed, was_started,
 }
 import ./forbidden { Forbidden }
-import ./scheduler { Scheduler }
 import ./health { HealthLog }
 import ./launch { launch, was_turned_away_alone }
 import ./machine { InvalidMachine, Machine, check_machines, is_valid_list }
@@ -22,6 +21,7 @@ import ./planner { make_plan, observe }
 import ./progress { Progress, fewer_are_waiting }
 import ./report { Conclusion, Report, early_report, final_report, is_true_reason }
 import ./retries { Retries, blame_uses_a_try }
+import ./scheduler { Scheduler }
 import ./settings { Settings }
 
 // So every wave gets the checks that `launch` claims.
